@@ -1,0 +1,37 @@
+// The slope of the line, as far as it's known. "Meter m" is the track from m to m + 1.
+import ./measures { Position, Slope }
+
+pub data Gradient { from: Position, to: Position, slope: Slope } where from < to
+
+pub type Gradients { pub readonly sections: List<Gradient> }
+  // The sections are in order, and no meter has two slopes.
+  claim every i in 0..@sections.size {
+    every j in i + 1..@sections.size { @sections[i].to <= @sections[j].from }
+  }
+
+pub data Overlap {}
+
+pub fn Gradients.new() -> Gradients { Gradients { sections: [] } }
+
+// Adds a section, which has to lie beyond all the others.
+pub fn Gradients.push(edit self, section: Gradient) {
+  claim succeeds == every earlier in old @sections { earlier.to <= section.from }
+  claim @sections == if succeeds { old @sections + [section] } else { old @sections }
+
+  if @sections.last() is some(last) and section.from < last.to { fail Overlap {} }
+  @sections.push(section)
+}
+
+pub fn Gradients.slope_at(self, meter: Int) -> Slope? {
+  claim (result is not none) == @is_given(meter)
+  claim every section in @sections {
+    if section.from <= meter < section.to { result == some(section.slope) }
+  }
+
+  section = try @sections.get(@sections.partition_point(each => each.to <= meter))
+  if section.from <= meter { section.slope } else { none }
+}
+
+pub spec fn Gradients.is_given(self, meter: Int) -> Bool {
+  any section in @sections { section.from <= meter < section.to }
+}
