@@ -24,9 +24,7 @@ pub fn Gradients.push(edit self, section: Gradient) {
 
 pub fn Gradients.slope_at(self, meter: Int) -> Slope? {
   claim (result is not none) == @is_given(meter)
-  claim every section in @sections {
-    if section.from <= meter < section.to { result == some(section.slope) }
-  }
+  claim if result is some(slope) { slope.units == @rise_in(meter) }
 
   section = try @sections.get(@sections.partition_point(each => each.to <= meter))
   if section.from <= meter { section.slope } else { none }
@@ -34,4 +32,9 @@ pub fn Gradients.slope_at(self, meter: Int) -> Slope? {
 
 pub spec fn Gradients.is_given(self, meter: Int) -> Bool {
   any section in @sections { section.from <= meter < section.to }
+}
+
+// How much the line rises over this meter, in millionths of a meter. It means nothing in a gap.
+pub spec fn Gradients.rise_in(self, meter: Int) -> Int {
+  @sections.first_where(section => section.from <= meter < section.to)?.slope.units else 0
 }
