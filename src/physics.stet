@@ -68,3 +68,54 @@ pub spec fn stops(
     and 100 * speed * speed * train.length * 100_000_000
       <= fine_squared_speed(gradients, train, signal, steps)
 }
+
+// On a steady slope i, `stops` is the textbook's d ≥ v t + v² / 2 (b + g i), multiplied out. So the
+// train's length drops out, and a falling line takes away from the brakes.
+pub proof fn agrees_with_the_textbook(
+  gradients: Gradients,
+  train: Train,
+  signal: Int,
+  distance: Int,
+  speed: Int,
+  slope: Int,
+) {
+  require distance >= 0, speed >= 1
+  require every meter in signal - distance - train.length - 1..signal {
+    gradients.rise_in(meter) == slope
+  }
+
+  spec steps = 36 * distance - speed * train.delay.units
+  spec steady = train.braking.units * 100_000 + 981 * slope
+  claim stops(gradients, train, signal, distance, speed)
+    == (steps > 0 and speed * speed * 10_000_000_000 <= 72 * steps * steady)
+
+  if steps > 0 {
+    head = signal - steps / 36
+    steady_rise(gradients, head - train.length, head, slope)
+    steady_rise(gradients, head - 1 - train.length, head - 1, slope)
+    steady_curve(gradients, train, signal, steps / 36, slope)
+    prove fine_squared_speed(gradients, train, signal, steps) == 72 * steps * steady * train.length
+  }
+}
+
+proof fn steady_rise(gradients: Gradients, from: Int, to: Int, slope: Int) {
+  require from <= to, every meter in from..to { gradients.rise_in(meter) == slope }
+  claim rise(gradients, from, to) == (to - from) * slope
+}
+
+proof fn steady_curve(gradients: Gradients, train: Train, signal: Int, distance: Int, slope: Int) {
+  require distance >= 0
+  require every meter in signal - distance - train.length..signal {
+    gradients.rise_in(meter) == slope
+  }
+
+  claim squared_speed(gradients, train, signal, distance)
+    == 2 * distance * train.length * (train.braking.units * 100_000 + 981 * slope)
+
+  if distance > 0 {
+    head = signal - distance
+    steady_curve(gradients, train, signal, distance - 1, slope)
+    steady_rise(gradients, head - train.length, head, slope)
+    steady_rise(gradients, head + 1 - train.length, head + 1, slope)
+  }
+}

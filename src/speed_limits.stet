@@ -12,21 +12,26 @@ pub spec fn holds(limit: Limit, train: Train, head: Int) -> Bool {
   head >= limit.from and head - train.length < limit.to
 }
 
-// Whether this is the highest speed that breaks neither a limit nor the train's top speed.
-pub spec fn is_permitted_speed(limits: [Limit], train: Train, head: Int, speed: Int) -> Bool {
-  speed <= train.top_speed
-    and (every limit in limits {
-      if holds(limit, train, head) { speed <= limit.speed }
-    })
-    and (speed == train.top_speed
-      or any limit in limits { holds(limit, train, head) and speed == limit.speed })
+// The highest speed that breaks neither a limit nor the train's top speed.
+pub spec fn permitted_speed(limits: [Limit], train: Train, head: Int) -> Int {
+  claim 1 <= result <= train.top_speed
+  claim every limit in limits {
+    if holds(limit, train, head) { result <= limit.speed }
+  }
+
+  claim result == train.top_speed
+    or any limit in limits { holds(limit, train, head) and result == limit.speed }
+
+  last = limits.last() else return train.top_speed
+  others = permitted_speed(limits[..limits.size - 1], train, head)
+  if holds(last, train, head) { min(others, last.speed) } else { others }
 }
 
 // Also says how far back that speed holds, so that a walk along the line seldom has to ask again.
 pub fn permitted_at(limits: [Limit], train: Train, head: Int) -> Permitted {
   claim result.since <= head
   claim every earlier in result.since..=head {
-    is_permitted_speed(limits, train, earlier, result.speed)
+    result.speed == permitted_speed(limits, train, earlier)
   }
 
   var speed = train.top_speed, since = Int.min_value()

@@ -1,0 +1,93 @@
+// How much room one train needs to stop at one signal.
+import ./curve { Curve }
+import ./gradients { Gradients }
+import ./measures { Position, Train }
+import ./physics
+import ./speed_limits { Limit, permitted_at }
+
+pub data Track { gradients: Gradients, limits: List<Limit> }
+
+// `spacing` is the distance from the signal's first warning to the signal, or 0 if it has none.
+pub data Approach { signal: Position, spacing: Size }
+
+pub type Outcome =
+  | stops
+  | unknown  // A gradient is missing.
+  | runaway  // Somewhere on the approach, the train would roll past the signal even from a stand.
+
+// If the train stops, `meters` is its required distance. Otherwise that's at least `meters`.
+pub data Need { outcome: Outcome, meters: Int }
+
+// Whether a train that's warned this far before the signal, at the full speed that it's permitted
+// there, stops by the signal.
+pub spec fn is_in_time(track: Track, train: Train, signal: Int, distance: Int) -> Bool {
+  speed = speed_limits.permitted_speed(track.limits, train, signal - distance)
+  physics.stops(track.gradients, train, signal, distance, speed)
+}
+
+// Whether a warning would be too late everywhere from where it is to just short of this distance.
+spec fn is_late_until(track: Track, train: Train, approach: Approach, distance: Int) -> Bool {
+  every nearer in approach.spacing..distance {
+    not is_in_time(track, train, approach.signal, nearer)
+  }
+}
+
+// Where limits change, the curve can cross the permitted speed several times. The crossing that
+// counts is the one next to the warning, so the margin is how far that could move, or has to.
+pub spec fn is_need(need: Need, track: Track, train: Train, approach: Approach) -> Bool {
+  Approach { signal, spacing } = approach
+  furthest = max(need.meters, spacing)
+  need.meters >= 1
+    and not is_in_time(track, train, signal, need.meters - 1)
+    and (need.meters == 1 or physics.is_surveyed(track.gradients, train, signal, need.meters - 1))
+    and is_late_until(track, train, approach, need.meters)
+    and match need.outcome {
+      :stops => physics.is_surveyed(track.gradients, train, signal, furthest)
+        and (every distance in need.meters..=furthest {
+          is_in_time(track, train, signal, distance)
+        })
+        and every distance in 0..=furthest {
+          not physics.runs_away(track.gradients, train, signal, distance)
+        }
+      :unknown => not physics.is_surveyed(track.gradients, train, signal, furthest)
+      :runaway => any distance in 0..=furthest {
+        physics.is_surveyed(track.gradients, train, signal, distance)
+          and physics.runs_away(track.gradients, train, signal, distance)
+      }
+    }
+}
+
+pub fn room_needed(track: Track, train: Train, approach: Approach) -> Need {
+  claim is_need(result, track, train, approach)
+
+  Approach { signal, spacing } = approach
+  var curve = Curve.new(track.gradients, train, signal)
+    else return Need { outcome: :unknown, meters: 1 }
+  var permitted = permitted_at(track.limits, train, signal), meters = 1
+  while curve.reach() < max(meters, spacing) {
+    invariant curve.is_for(track.gradients, train, signal)
+    invariant 1 <= meters <= curve.reach() + 1 and curve.reach() <= max(meters, spacing)
+    invariant not is_in_time(track, train, signal, meters - 1)
+    invariant is_late_until(track, train, approach, meters)
+    invariant every distance in meters..=curve.reach() {
+      is_in_time(track, train, signal, distance)
+    }
+
+    invariant every distance in 0..=curve.reach() {
+      not physics.runs_away(track.gradients, train, signal, distance)
+    }
+
+    invariant every head in permitted.since..=signal - curve.reach() {
+      permitted.speed == speed_limits.permitted_speed(track.limits, train, head)
+    }
+
+    if not curve.extend() { return Need { outcome: :unknown, meters } }
+    if curve.ends_in_runaway() { return Need { outcome: :runaway, meters } }
+
+    head = signal - curve.reach()
+    if head < permitted.since { permitted = permitted_at(track.limits, train, head) }
+    if not curve.stops_from(permitted.speed) { meters = curve.reach() + 1 }
+  }
+
+  Need { outcome: :stops, meters }
+}
