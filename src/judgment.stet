@@ -1,0 +1,92 @@
+// The verdict on one signal, from all the trains that approach it.
+import ./braking { Approach, Need, Track }
+import ./measures { Position, Train }
+import ./physics
+
+pub type Trains = List<Train> where it.size > 0
+
+// A signal or a distant signal, by the side of the line.
+pub data Post { name: Text, at: Position }
+
+pub data Signal { post: Post, warning: Post? }
+  where if warning is some(first) { first.at < post.at } else { true }
+
+pub fn Signal.approach(self) -> Approach {
+  claim result.signal == @post.at
+  claim result.spacing == if @warning is some(first) { @post.at - first.at } else { 0 }
+
+  Approach {
+    signal: @post.at,
+    spacing: if @warning is some(first) { @post.at - first.at } else { 0 },
+  }
+}
+
+pub type Margin =
+  // How much earlier the warning is than it has to be. It's negative if it's too late.
+  | meters(Int)
+  | unknown(at_most: Int)  // A gradient is missing, but the rest of the line sets a bound.
+  | no_warning
+  | runaway
+
+// `needs` has an entry for each train, and `train` is the index of the one that needs the most.
+pub data Judgment { needs: List<Need>, train: Size, margin: Margin } where train < needs.size
+
+// The margin that one train has by itself.
+pub fn margin_for(signal: Signal, need: Need) -> Margin {
+  spare = signal.approach().spacing - need.meters
+  match need.outcome {
+    :runaway => :runaway
+    _ if signal.warning is none => :no_warning
+    :unknown => :unknown(spare)
+    :stops => :meters(spare)
+  }
+}
+
+// Of trains that need the same room, the first is named.
+pub fn judge(track: Track, trains: Trains, signal: Signal) -> Judgment {
+  spec approach = signal.approach()
+  spec named = result.needs[result.train]
+  claim result.needs.size == trains.size
+  claim every i, train in trains { braking.is_need(result.needs[i], track, train, approach) }
+
+  // **The most room.** A runaway needs more than any distance.
+  claim (result.margin is :runaway) == any need in result.needs { need.outcome is :runaway }
+  claim if result.margin is :runaway {
+    named.outcome is :runaway
+  } else {
+    every need in result.needs { need.meters <= named.meters }
+  }
+
+  claim (result.margin is :meters(_))
+    == (signal.warning is not none and every need in result.needs { need.outcome is :stops })
+  claim (result.margin is :no_warning) == (signal.warning is none and result.margin is not :runaway)
+  claim if result.margin is :meters(spare) | :unknown(spare) {
+    spare == approach.spacing - named.meters
+  }
+
+  // **No false comfort.** A signal that's clear stops every train, over gradients that are all
+  // given.
+  claim if result.margin is :meters(spare) and spare >= 0 {
+    every train in trains {
+      physics.is_surveyed(track.gradients, train, approach.signal, approach.spacing)
+        and braking.is_in_time(track, train, approach.signal, approach.spacing)
+    }
+  }
+
+  // **No false alarm.** If the warning is called too late, the train that's named overruns.
+  claim if result.margin is :meters(spare) | :unknown(spare) and spare < 0 {
+    not braking.is_in_time(track, trains[result.train], approach.signal, approach.spacing)
+  }
+
+  needs = trains.map(train => braking.room_needed(track, train, signal.approach()))
+  train = needs.find_max_by(need => (need.outcome is :runaway, need.meters))
+    else panic("there's at least one train")
+
+  // A train whose need is unknown might need more than this one.
+  var margin = margin_for(signal, needs[train])
+  if margin is :meters(spare) and needs.any(need => need.outcome is :unknown) {
+    margin = :unknown(spare)
+  }
+
+  Judgment { needs, train, margin }
+}
