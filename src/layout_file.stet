@@ -1,0 +1,214 @@
+// Reads a layout from comma-separated rows, which may come in any order. README.md has the format.
+import csv
+import ./braking { Track }
+import ./gradients { Gradient, Gradients }
+import ./judgment { Post, Signal, Trains }
+import ./measures {
+  Deceleration, Delay, Position, Slope, Speed, Tenths, Thousandths, Train, TrainLength,
+}
+import ./review { Layout }
+import ./speed_limits { Limit }
+
+// `line` is none if the trouble is with the file as a whole.
+pub data Problem { line: Int?, message: Text }
+
+// `form` is shown to someone whose row has the wrong number of values.
+table Kind | fewest: Int | most: Int | form: Str {
+  title    | 1           | 1         | "title, NAME"
+  train    | 5           | 5         | "train, NAME, LENGTH, TOP SPEED, BRAKING, DELAY"
+  gradient | 3           | 3         | "gradient, FROM, TO, SLOPE"
+  limit    | 3           | 3         | "limit, FROM, TO, SPEED"
+  signal   | 2           | 3         | "signal, NAME, POSITION, and optionally FIRST WARNING"
+  distant  | 2           | 2         | "distant, NAME, POSITION"
+}
+
+data Row { line: Int, kind: Kind, values: List<Text> }
+
+pub fn parse(text: Str) -> Layout {
+  var rows = List<Row>()
+  for index, line in text.trim_prefix("\u{feff}").lines() {
+    if split_row(index + 1, line) is some(row) { rows.push(row) }
+  }
+
+  title = read_title(rows)
+  trains = read_trains(rows)
+  track = Track { gradients: read_gradients(rows), limits: read_limits(rows) }
+  (signals, distants) = read_signals(rows)
+  if signals.is_empty() {
+    fail Problem { line: none, message: "there's no signal row" }
+  }
+
+  Layout { title, track, trains, signals, distants }
+}
+
+// Returns none for a blank line or a comment.
+fn split_row(line: Int, text: Str) -> Row? {
+  if text.trim().starts_with("#") { return none }
+  parsed = csv.rows(text.trim(), ',') catch e {
+    fail Problem { line, message: "{e.kind.message()}" }
+  }
+
+  var cells = (try parsed.first()).map(cell => Text(cell.trim()))
+
+  // A spreadsheet pads every row to the same width.
+  while cells.last() == "" { _ = cells.pop() }
+
+  word = try cells.first()
+  kind = Kind.from_name(word.lower_ascii()) else fail Problem {
+    line,
+    message: "a row begins with one of {Kind.all.map(each => each.name).join(", ")}, not \"{word}\"",
+  }
+
+  if not (kind.fewest <= cells.size - 1 <= kind.most) {
+    fail Problem { line, message: "expected {kind.form}" }
+  }
+
+  Row { line, kind, values: copy cells[1..] }
+}
+
+fn read_title(rows: [Row]) -> Text {
+  titles = rows.filter(row => row.kind is :title)
+  if titles.get(1) is some(second) { fail second.problem("there's already a title") }
+  if titles.first() is some(row) { row.values[0] } else { "Braking distances" }
+}
+
+fn read_trains(rows: [Row]) -> Trains {
+  var trains = List<Train>(), names = Set<Text>()
+  for row in rows.filter(each => each.kind is :train) {
+    name = row.name()
+    if names.has(name) { fail row.problem("there's already a train named {name}") }
+    names.add(name)
+    trains.push(Train {
+      name,
+      length: row.length(1),
+      top_speed: row.speed(2),
+      braking: row.braking(3),
+      delay: row.delay(4),
+    })
+  }
+
+  Trains.of(trains) else fail Problem { line: none, message: "there's no train row" }
+}
+
+fn read_gradients(rows: [Row]) -> Gradients {
+  var sections = List<(Int, Gradient)>()
+  for row in rows.filter(each => each.kind is :gradient) {
+    (from, to) = row.stretch()
+    sections.push((row.line, Gradient { from, to, slope: row.slope(2) }))
+  }
+
+  sections.sort_by(((_, section)) => section.from)
+  var gradients = Gradients.new()
+  for index, (line, section) in sections {
+    gradients.push(section) catch _ {
+      fail Problem { line, message: "this overlaps the gradient on line {sections[index - 1].0}" }
+    }
+  }
+
+  gradients
+}
+
+fn read_limits(rows: [Row]) -> List<Limit> {
+  rows.filter(row => row.kind is :limit).map(row => {
+    (from, to) = row.stretch()
+    Limit { from, to, speed: row.speed(2) }
+  })
+}
+
+// Returns the signals and the distant signals.
+fn read_signals(rows: [Row]) -> (List<Signal>, List<Post>) {
+  var placed = List<(Row, Post)>(), by_name = Map<Text, Post>()
+  for row in rows.filter(each => each.kind is :signal | :distant) {
+    post = Post { name: row.name(), at: row.position(1) }
+    if by_name.has(post.name) {
+      fail row.problem("there's already a signal named {post.name}")
+    }
+
+    by_name[post.name] = post
+    placed.push((row, post))
+  }
+
+  placed.sort_by(((_, post)) => post.at)
+  var signals = List<Signal>(), distants = List<Post>()
+  for (row, post) in placed {
+    if row.kind is :distant {
+      distants.push(post)
+    } else if row.values.get(2) is some(name) {
+      warning = by_name.get(name) else fail row.problem("there's no signal or distant named {name}")
+      if warning.at >= post.at {
+        fail row.problem("{name} has to be before {post.name} to warn of it")
+      }
+
+      signals.push(Signal { post, warning })
+    } else {
+      before = placed[..placed.partition_point(((_, other)) => other.at < post.at)]
+      signals.push(Signal { post, warning: before.last()?.1 })
+    }
+  }
+
+  (signals, distants)
+}
+
+fn Row.problem(self, message: Str) -> Problem { Problem { line: @line, message } }
+
+fn Row.bad_value(self, index: Size, wanted: Str) -> Problem {
+  @problem("expected {wanted}, not \"{@values[index]}\"")
+}
+
+fn Row.name(self) -> Text {
+  if @values[0].is_empty() { fail @problem("the name is missing") }
+  @values[0]
+}
+
+fn Row.stretch(self) -> (Position, Position) {
+  claim if succeeds { result.0 < result.1 }
+
+  (from, to) = (@position(0), @position(1))
+  if to <= from {
+    fail @problem("the end, {to}, has to be beyond the start, {from}")
+  }
+
+  (from, to)
+}
+
+fn Row.position(self, index: Size) -> Position {
+  if @values[index].to_int() is some(number) and Position.of(number) is some(valid) { return valid }
+  fail @bad_value(index, "a position in whole meters, from -10000000 to 10000000")
+}
+
+fn Row.length(self, index: Size) -> TrainLength {
+  if @values[index].to_int() is some(number) and TrainLength.of(number) is some(valid) {
+    return valid
+  }
+
+  fail @bad_value(index, "a length in whole meters, from 1 to 10000")
+}
+
+fn Row.speed(self, index: Size) -> Speed {
+  if @values[index].to_int() is some(number) and Speed.of(number) is some(valid) { return valid }
+  fail @bad_value(index, "a speed in whole km/h, from 1 to 1000")
+}
+
+fn Row.slope(self, index: Size) -> Slope {
+  if Thousandths.read(@values[index]) is some(number) and Slope.of(number) is some(valid) {
+    return valid
+  }
+
+  fail @bad_value(index, "a slope in per mille, from -1000 to 1000, with up to 3 decimals")
+}
+
+fn Row.braking(self, index: Size) -> Deceleration {
+  if Thousandths.read(@values[index]) is some(number) and Deceleration.of(number) is some(valid) {
+    return valid
+  }
+
+  fail @bad_value(index, "braking in m/s², from 0.01 to 10, with up to 3 decimals")
+}
+
+fn Row.delay(self, index: Size) -> Delay {
+  if Tenths.read(@values[index]) is some(number) and Delay.of(number) is some(valid) {
+    return valid
+  }
+
+  fail @bad_value(index, "a delay in seconds, from 0 to 600, with up to 1 decimal")
+}

@@ -1,0 +1,92 @@
+const smallest = "train, Local, 60, 72, 0.5, 3\nsignal, A, 1000\n"
+
+// What's said about these rows, which begin on line 3.
+fn refusal(rows: Str) -> Text {
+  _ = parse(smallest + rows) catch problem { return "{problem.line else 0}: {problem.message}" }
+  "accepted"
+}
+
+fn warnings(rows: Str) -> Text {
+  parse(smallest + rows).signals
+    .map(signal => "{signal.warning?.name else "nothing"}>{signal.post.name}")
+    .join(" ")
+}
+
+test "every kind of row is read, in any order" {
+  layout = parse("""
+    # A comment, with a stray " in it.
+    signal, Home, 2500
+    gradient, 1000, 3000, -3.788
+    title,"Here, and there"
+
+    limit, -200, 900, 60
+    train, Stone train, 540, 80, 0.325, 9.5
+    gradient, -200, 1000, +5
+    distant, Home R, 700
+    """)
+  distant = Post { name: "Home R", at: 700 }
+  expect layout.title == "Here, and there"
+  expect layout.trains
+    == [Train { name: "Stone train", length: 540, top_speed: 80, braking: 0.325, delay: 9.5 }]
+  expect layout.track.gradients.sections == [
+    Gradient { from: -200, to: 1000, slope: 5 },
+    Gradient { from: 1000, to: 3000, slope: -3.788 },
+  ]
+  expect layout.track.limits == [Limit { from: -200, to: 900, speed: 60 }]
+  expect layout.signals == [Signal { post: Post { name: "Home", at: 2500 }, warning: distant }]
+  expect layout.distants == [distant]
+}
+
+test "a spreadsheet's export is read" {
+  exported = "\u{feff}Train,Local,60,72,0.5,3\r\n,,,,,\r\nSignal,A,1000,,,\r\n"
+  expect parse(exported) == parse(smallest)
+}
+
+test warnings {
+  "signal, C, 3000\nsignal, B, 2000"    => "nothing>A A>B B>C"
+  "signal, C, 3000, A\nsignal, B, 2000" => "nothing>A A>B A>C"
+  "distant, R, 1500\nsignal, B, 2000"   => "nothing>A R>B"
+  "distant, R, 1000\nsignal, B, 1000"   => "nothing>A nothing>B"
+}
+
+test refusal {
+  "signal, B, 900, A"                       => "3: A has to be before B to warn of it"
+  "signal, B, 2000, B"                      => "3: B has to be before B to warn of it"
+  "signal, B, 2000, 500"                    => "3: there's no signal or distant named 500"
+  "\ndistant, A, 5"                         => "4: there's already a signal named A"
+  "signal, , 5"                             => "3: the name is missing"
+  "limit, 5, 5, 40"                         => "3: the end, 5, has to be beyond the start, 5"
+  "gradient, 0, 100"                        => "3: expected gradient, FROM, TO, SLOPE"
+  "gradient, 0, 1, 2, 5"                    => "3: expected gradient, FROM, TO, SLOPE"
+  "title, a\ntitle, b"                      => "4: there's already a title"
+  "train, Local, 1, 1, 1, 1"                => "3: there's already a train named Local"
+  "gradient, 50, 60, 1\ngradient, 0, 51, 1" => "3: this overlaps the gradient on line 4"
+}
+
+test "a row that isn't understood is refused, and not skipped" {
+  expect refusal("limt, 0, 5, 40").starts_with("3: a row begins with one of title, train")
+  expect refusal("title,\"open").starts_with("3: ")
+}
+
+test "a number is refused if it's out of range or would have to be rounded" {
+  (row, wanted) = each(
+    ("signal, B, 1.5", "a position"),
+    ("signal, B, 10000001", "a position"),
+    ("limit, 0, 5, 0", "a speed"),
+    ("gradient, 0, 5, 1:200", "a slope"),
+    ("gradient, 0, 5, 0.0001", "a slope"),
+    ("train, B, 0, 80, 0.5, 3", "a length"),
+    ("train, B, 60, 1001, 0.5, 3", "a speed"),
+    ("train, B, 60, 80, 0, 3", "braking"),
+    ("train, B, 60, 80, 0.5, -1", "a delay"),
+  )
+  expect refusal(row).starts_with("3: expected {wanted}")
+}
+
+test "a layout needs a train and a signal" {
+  expect parse("signal, A, 5") fails Problem { line: none, message: "there's no train row" }
+  expect parse("train, A, 1, 1, 1, 1") fails Problem {
+    line: none,
+    message: "there's no signal row",
+  }
+}
