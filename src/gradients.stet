@@ -38,3 +38,17 @@ pub spec fn Gradients.is_given(self, meter: Int) -> Bool {
 pub spec fn Gradients.rise_in(self, meter: Int) -> Int {
   @sections.first_where(section => section.from <= meter < section.to)?.slope.units else 0
 }
+
+// `from` is none if nothing is known before `to`.
+pub data Gap { from: Int?, to: Int }
+
+// The nearest stretch before this position that has no gradient.
+pub fn Gradients.gap_before(self, position: Int) -> Gap {
+  var to = position
+  for section in reverse @sections[..@sections.partition_point(each => each.from < position)] {
+    if section.to < to { return Gap { from: section.to, to } }
+    to = section.from
+  }
+
+  Gap { from: none, to }
+}

@@ -21,3 +21,9 @@ test "a section that overlaps another is refused" {
   var gradients = with_a_gap()
   expect gradients.push(Gradient { from: 99, to: 200, slope: 0 }) fails Overlap {}
 }
+
+test "the nearest gap is found behind sections that touch" {
+  expect with_a_gap().gap_before(each(90, 95, 100)) == Gap { from: 80, to: 90 }
+  expect with_a_gap().gap_before(80) == Gap { from: none, to: -100 }
+  expect with_a_gap().gap_before(120) == Gap { from: 100, to: 120 }
+}

@@ -1,0 +1,82 @@
+// How distances and verdicts are put in words, and the color of each verdict.
+import extra/tui { Color }
+import ./braking { Need }
+import ./judgment { Margin }
+import ./measures { Thousandths }
+import ./review { Review, Verdict }
+
+pub table color(verdict: Verdict) -> Color {
+  :runaway  => :magenta
+  :too_late => :red
+  :unknown  => :yellow
+  :clear    => :green
+}
+
+pub table label(verdict: Verdict) -> Str {
+  :runaway  => "can't stop"
+  :too_late => "too late"
+  :unknown  => "unknown"
+  :clear    => "clear"
+}
+
+pub fn meters(distance: Int) -> Text { "{distance.with_commas()} m" }
+
+pub fn kilometers(position: Int) -> Text { "{Thousandths.units(position)} km" }
+
+pub fn margin(value: Margin) -> Text {
+  match value {
+    :meters(spare) => if spare > 0 { "+{meters(spare)}" } else { meters(spare) }
+    :unknown(at_most) => if at_most < 0 { "? ≤{meters(at_most)}" } else { "unknown" }
+    :no_warning => "no warning"
+    :runaway => "can't stop"
+  }
+}
+
+pub fn need(value: Need) -> Text {
+  match value.outcome {
+    :stops => meters(value.meters)
+    :unknown => "unknown"
+    :runaway => "runaway"
+  }
+}
+
+// The verdict on a signal, in a few words.
+pub fn headline(reviewed: Review, index: Size) -> Text {
+  post = reviewed.layout.signals[index].post
+  judged = reviewed.judgments[index]
+  train = reviewed.layout.trains[judged.train].name
+  outcome = match judged.margin {
+    :meters(spare) if spare < 0 => "TOO LATE by {meters(-spare)} for {train}"
+    :meters(spare) => "clear by {meters(spare)} for {train}"
+    :unknown(at_most) if at_most < 0 => "TOO LATE by {meters(-at_most)} or more for {train}"
+    :unknown(_) => "margin unknown"
+    :no_warning => "no warning, so no margin"
+    :runaway => "{train} CAN'T STOP"
+  }
+
+  "{post.name} at {kilometers(post.at)}: {outcome}"
+}
+
+// The reason for that verdict.
+pub fn explanation(reviewed: Review, index: Size) -> Text {
+  signal = reviewed.layout.signals[index]
+  judged = reviewed.judgments[index]
+  if judged.margin is :runaway {
+    return "The line falls too steeply for its brakes to hold it."
+  }
+
+  given = if signal.warning is some(first) {
+    "{first.name} warns {meters(signal.approach().spacing)} before it."
+  } else {
+    "Nothing warns of it."
+  }
+
+  if judged.needs.all(each => each.outcome is :stops) {
+    train = reviewed.layout.trains[judged.train].name
+    return "{given} {train} needs the most room, {meters(judged.needs[judged.train].meters)}."
+  }
+
+  gap = reviewed.layout.track.gradients.gap_before(signal.post.at)
+  stretch = if gap.from is some(from) { "from {kilometers(from)} to" } else { "before" }
+  "{given} No gradient {stretch} {kilometers(gap.to)}."
+}
