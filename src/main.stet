@@ -1,23 +1,35 @@
-// braking
+// braking LAYOUT
 //
-// Shows a line diagram on the terminal until the user quits.
+// Loads a layout, judges its signals and shows them on the terminal until the user quits.
 import cli
 import io
 import screen_io { ScreenIo }
+import system
 import terminal
 import extra/term_ui as ui
+import ./app { App }
+import ./layout_file
+import ./review { Review }
 import ./view
 
-// Draws the braking curves for a railway line.
-data Options is cli.Cli {}
+// Draws braking curves back from each signal of a railway line, to show where a warning is too
+// late.
+data Options {
+  layout: cli.File,  // a file of train, gradient, limit, signal and distant rows
+}
+
+Options is cli.Cli { layout as "LAYOUT" }
 
 // How long the program has to finish after a signal such as SIGTERM.
 const time_to_stop = 5s
 
-// Takes over the terminal, runs the view until it ends, and then puts the terminal back.
-fn run_on_screen() -> ui.Ending {
+// The review stays out of the view's state, which is copied for every key.
+fn run_on_screen(reviewed: Review) -> ui.Ending {
+  var state = App.new()
   (ending, received) = terminal.full_screen(time_to_stop, screen => with ScreenIo = screen.io() {
-    ui.run_without_undo((edit provider) => with ui.View = edit provider { view.show() })
+    ui.run(edit state, (edit draft, edit provider) => with ui.View = edit provider {
+      view.show(edit draft, reviewed)
+    })
   })
 
   // If a signal stopped the program, it exits by that signal once main has returned.
@@ -26,8 +38,17 @@ fn run_on_screen() -> ui.Ending {
 }
 
 fn main() -> u8 {
-  _ = cli.read<Options>("braking") catch e { return cli.report(e) }
-  ending = run_on_screen() catch e { return io.report(1, "braking: can't use the terminal: {e}") }
+  options = cli.read<Options>("braking") catch e { return cli.report(e) }
+  text = io.read_text(options.layout.path()) catch e { return io.report(1, "braking: {e}") }
+  layout = layout_file.parse(text) catch problem {
+    place = if problem.line is some(line) { ":{line}" } else { "" }
+    message = "{options.layout.text()}{place}: {problem.message}"
+    return io.report(1, "braking: {system.unquoted_line(message)}")
+  }
+
+  ending = run_on_screen(Review.new(layout)) catch e {
+    return io.report(1, "braking: can't use the terminal: {e}")
+  }
 
   match ending {
     :quit => 0

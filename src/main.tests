@@ -1,9 +1,25 @@
 // These tests run the real main on a fake terminal. Time is simulated, so waiting takes no time.
 import sockets { FakeSignals }
-import system { FakeEnv, FakeLog, FakeStdin, FakeStdout }
+import system { FakeDisk, FakeEnv, FakeLog, FakeStdin, FakeStdout }
 import unix { FakeTerminal }
 
-with Env = FakeEnv.new(),
+fn disk_with(layout: Str) -> FakeDisk {
+  var disk = FakeDisk.new()
+  disk.files["line.csv"] = copy layout.bytes
+  disk
+}
+
+const short_line = """
+  title, Branch
+  train, Local, 60, 72, 0.5, 3
+  gradient, 0, 2000, -1.5
+  limit, 0, 2000, 60
+  distant, R, 800
+  signal, Home, 1000, R
+  """
+
+with Env = FakeEnv { vars: Map(), arguments: ["line.csv"] },
+  Fs, Disk = disk_with(short_line),
   Log = FakeLog.new(),
   Signals = FakeSignals.new(),
   Stdin = FakeStdin { input: [], stays_open: true },
@@ -15,7 +31,7 @@ test "q quits, and the terminal is put back" {
   run_as_written()
   Stdin.after(2s, "q")
   expect main() == 0 and Terminal.mode is :normal
-  expect Stdout.out.contains("Braking")
+  expect Stdout.out.contains("Home at 1.000 km: TOO LATE")
 }
 
 test "Ctrl-C isn't a success" {
@@ -34,4 +50,15 @@ test "the terminal is put back after SIGTERM" {
 test "it says so if there's no terminal" {
   Terminal.attached = false
   expect main() == 1 and Log.lines.any(line => line.contains("can't use the terminal"))
+}
+
+test "a mistake in the layout is reported with its line, before the screen is taken" {
+  Fs.files["line.csv"] = copy "title, Branch\nlimit, 0, 10\n".bytes
+  expect main() == 1 and Stdout.out.is_empty()
+  expect Log.lines == ["braking: line.csv:2: expected limit, FROM, TO, SPEED"]
+}
+
+test "a missing file is reported" {
+  Env.arguments = ["other.csv"]
+  expect main() == 1 and Log.lines.any(line => line.contains("no such file"))
 }

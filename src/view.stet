@@ -1,8 +1,111 @@
 // What the screen shows, and what each key does.
 import extra/term_ui as ui
+import extra/tui { Run, Style }
+import ./app { App }
+import ./judgment
+import ./review { Review, Verdict }
+import ./speed_limits
+import ./wording
 
-pub fn show() {
-  ui.label("Braking distances")
-  if ui.is_pressed(:char('q'), help: "quit") { ui.quit() }
+pub fn show(edit state: App, reviewed: Review) {
+  title_bar(reviewed)
+  ui.spacer()
+  verdict_banner(reviewed, state.signal(reviewed))
+  ui.row(height: :fixed(5), gap: 2, () => {
+    ranking(edit state, reviewed)
+    train_table(state, reviewed)
+  })
+
+  handle_keys(edit state, reviewed)
   ui.key_help()
+}
+
+fn handle_keys(edit state: App, reviewed: Review) {
+  if ui.is_pressed(:char('n'), help: "next margin") { state.jump(reviewed, 1) }
+  if ui.is_pressed(:char('p')) { state.jump(reviewed, -1) }
+  if ui.is_pressed(:char('w')) { state.select(0) }
+  if ui.is_pressed(:char(']')) { state.step(reviewed, 1) }
+  if ui.is_pressed(:char('[')) { state.step(reviewed, -1) }
+  if ui.is_pressed(:char('q'), help: "quit") { ui.quit() }
+}
+
+fn title_bar(reviewed: Review) {
+  counts = Verdict.all.filter(verdict => reviewed.count(verdict) > 0).map(verdict => Run {
+    text: "  {reviewed.count(verdict)} {wording.label(verdict)}",
+    style: Style { color: wording.color(verdict) },
+  })
+
+  ui.row(() => {
+    ui.label(reviewed.layout.title, style: Style { bold: true }, width: :fill)
+    ui.styled_text(counts, wraps: false)
+  })
+}
+
+fn verdict_banner(reviewed: Review, signal: Size) {
+  color = wording.color(review.verdict(reviewed.judgments[signal].margin))
+  style = Style { color, reverse: true, bold: true }
+  ui.row(style: style, () => ui.label(" {wording.headline(reviewed, signal)}", style: style))
+  ui.label(" {wording.explanation(reviewed, signal)}")
+}
+
+fn ranking(edit state: App, reviewed: Review) {
+  columns = [
+    ui.TableColumn { title: "#", width: :fixed("{reviewed.order.size}".size + 1), align: :right },
+    ui.TableColumn { title: "Signal" },
+    ui.TableColumn { title: "Margin", width: :fixed(11), align: :right },
+  ]
+  rank = ui.table_list(
+    "ranking",
+    columns,
+    reviewed.order.size,
+    state.rank,
+    width: :percent(35),
+    (row, column) => {
+      signal = reviewed.order[row]
+      margin = reviewed.judgments[signal].margin
+      match column {
+        0 => ui.label("{row + 1}", align: :right)
+        1 => ui.label(reviewed.layout.signals[signal].post.name)
+        else => ui.label(wording.margin(margin), style: margin_style(margin), align: :right)
+      }
+    },
+  )
+  if rank != state.rank { state.select(rank) }
+}
+
+fn margin_style(margin: judgment.Margin) -> Style {
+  Style { color: wording.color(review.verdict(margin)) }
+}
+
+// Lists the trains at the selected signal, with the one that needs the most room first.
+fn train_table(state: App, reviewed: Review) {
+  layout = reviewed.layout
+  signal = layout.signals[state.signal(reviewed)]
+  needs = reviewed.judgments[state.signal(reviewed)].needs
+  trains = List
+    .filled_by(needs.size, i => i)
+    .sorted_by(i => (needs[i].outcome is not :runaway, -needs[i].meters))
+
+  ui.column(width: :fill, () => {
+    train_row(["Train", "Warned at", "Needs", "Margin"], Style { bold: true }, Style { bold: true })
+    for index in trains {
+      train = layout.trains[index]
+      margin = judgment.margin_for(signal, needs[index])
+      speed = signal.warning.map(first => {
+        "{speed_limits.permitted_at(layout.track.limits, train, first.at).speed} km/h"
+      })
+
+      cells = [train.name, speed else "", wording.need(needs[index]), wording.margin(margin)]
+      train_row(cells, Style {}, margin_style(margin))
+    }
+  })
+}
+
+fn train_row(cells: [Text; 4], style: Style, last_style: Style) {
+  ui.row(() => {
+    ui.label(cells[0], style: style, width: :fill)
+    ui.label(cells[1], style: style, align: :right, width: :fixed(10))
+    ui.label(cells[2], style: style, align: :right, width: :fixed(10))
+    ui.label(cells[3], style: last_style, align: :right, width: :fixed(12))
+  })
 }

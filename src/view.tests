@@ -1,0 +1,44 @@
+import ./layout_file
+
+const sample: Str = embed "../layouts/kestrel-bay.csv"
+const down = "\x1b[B"
+
+fn screen_after(keys: Str, size: (Int, Int) = (80, 24), layout: Str = sample) -> Text {
+  reviewed = Review.new(layout_file.parse(layout))
+  var state = App.new(), session = ui.Session.new(size)
+  session.send_keys(keys)
+  frame =
+    session.render((edit provider) => with ui.View = edit provider { show(edit state, reviewed) })
+  frame.text()
+}
+
+// The name of the signal in the banner.
+fn selected_after(keys: Str) -> Text {
+  screen = screen_after(keys)
+  banner = screen.lines().first_where(line => line.contains(" km: ")) else panic("{screen}")
+  banner.trim().cut(' ').0
+}
+
+test "it opens on the smallest margin, with the train that needs the most room first" {
+  lines = screen_after("").lines().map(line => line.words().list().join(" "))
+  expect lines[0] == "Aldermoor to Kestrel Bay 2 too late 2 unknown 12 clear"
+  expect lines.has("A15 at 14.000 km: TOO LATE by 410 m for Stone train")
+  expect lines.has("1 A15 -410 m┃ Stone train 80 km/h 2,010 m -410 m")
+  expect lines.has("2 K27 -70 m Intermodal 100 km/h 1,704 m -104 m")
+}
+
+test "n visits every signal in order of margin, and then starts again" {
+  visited = List.filled_by(17, presses => selected_after("n".repeat(presses)))
+  expect visited.join(" ") == "A15 K27 K25 K23 A7 A1 K31 A5 A9 A3 A11 K21 A13 K19 A17 K29 A15"
+}
+
+test selected_after {
+  "nnp"    => "K27"
+  "p"      => "K29"
+  "nnnw"   => "A15"
+  down     => "K27"
+  "]"      => "A17"
+  "[["     => "A11"
+  "n]]]]]" => "K31"
+  "[[[n"   => "A3"
+}
