@@ -1,24 +1,70 @@
 // What the user is looking at, and how each command changes that.
 import ./review { Review }
+import ./viewport { Stretch, Viewport }
 
 pub type App {
   // The selected signal's place in order of smallest margin.
   pub readonly rank: Size = 0,
+  pub viewport: Viewport,
 }
 
-pub fn App.new() -> App { App {} }
+pub fn App.new(reviewed: Review) -> App { App { viewport: Viewport.new(whole_route(reviewed)) } }
 
 // The selected signal's index along the line.
 pub fn App.signal(self, reviewed: Review) -> Size { reviewed.order[@rank] }
 
-pub fn App.select(edit self, rank: Size) { @rank = rank }
+// The whole route stays in view if it's there now. Otherwise the view follows the selection.
+pub fn App.select(edit self, reviewed: Review, rank: Size) {
+  @rank = rank
+  if not @viewport.is_whole_route() { @show_approach(reviewed) }
+}
 
 // Moves through the signals in order of margin, and goes round at either end.
 pub fn App.jump(edit self, reviewed: Review, steps: Int) {
-  @select((@rank + steps).floor_mod(reviewed.order.size))
+  @select(reviewed, (@rank + steps).floor_mod(reviewed.order.size))
 }
 
 // Moves to a neighbor along the line, if there is one.
 pub fn App.step(edit self, reviewed: Review, steps: Int) {
-  if reviewed.order.find(@signal(reviewed) + steps) is some(rank) { @select(rank) }
+  if reviewed.order.find(@signal(reviewed) + steps) is some(rank) { @select(reviewed, rank) }
+}
+
+pub fn App.show_approach(edit self, reviewed: Review) {
+  @viewport.show(approach_stretch(reviewed, @signal(reviewed)))
+}
+
+pub fn App.show_route(edit self) { @viewport.show(@viewport.route) }
+
+pub fn App.zoom_in(edit self, reviewed: Review) { @viewport.zoom_in(@position(reviewed)) }
+
+pub fn App.zoom_out(edit self, reviewed: Review) { @viewport.zoom_out(@position(reviewed)) }
+
+fn App.position(self, reviewed: Review) -> Int {
+  reviewed.layout.signals[@signal(reviewed)].post.at
+}
+
+// Takes in the warning, every curve and the train at the start of each, with some room to spare.
+fn approach_stretch(reviewed: Review, index: Size) -> Stretch {
+  approach = reviewed.layout.signals[index].approach()
+  var length = 0
+  for train, need in reviewed.judgments[index].needs {
+    length = max(length, max(need.meters, approach.spacing) + reviewed.layout.trains[train].length)
+  }
+
+  border = length / 12 + 10
+  Stretch { from: approach.signal - length - border, to: approach.signal + border }
+}
+
+fn whole_route(reviewed: Review) -> Stretch {
+  var from = Int.max_value(), to = Int.min_value()
+  for index in 0..reviewed.layout.signals.size {
+    stretch = approach_stretch(reviewed, index)
+    (from, to) = (min(from, stretch.from), max(to, stretch.to))
+  }
+
+  for distant in reviewed.layout.distants {
+    (from, to) = (min(from, distant.at), max(to, distant.at + 1))
+  }
+
+  Stretch { from, to }
 }

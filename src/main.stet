@@ -25,7 +25,7 @@ const time_to_stop = 5s
 
 // The review stays out of the view's state, which is copied for every key.
 fn run_on_screen(reviewed: Review) -> ui.Ending {
-  var state = App.new()
+  var state = App.new(reviewed)
   (ending, received) = terminal.full_screen(time_to_stop, screen => with ScreenIo = screen.io() {
     ui.run(edit state, (edit draft, edit provider) => with ui.View = edit provider {
       view.show(edit draft, reviewed)

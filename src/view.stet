@@ -2,6 +2,7 @@
 import extra/term_ui as ui
 import extra/tui { Run, Style }
 import ./app { App }
+import ./diagram
 import ./judgment
 import ./review { Review, Verdict }
 import ./speed_limits
@@ -9,7 +10,7 @@ import ./wording
 
 pub fn show(edit state: App, reviewed: Review) {
   title_bar(reviewed)
-  ui.spacer()
+  ui.canvas((edit frame) => diagram.draw(edit frame, state, reviewed))
   verdict_banner(reviewed, state.signal(reviewed))
   ui.row(height: :fixed(5), gap: 2, () => {
     ranking(edit state, reviewed)
@@ -23,9 +24,15 @@ pub fn show(edit state: App, reviewed: Review) {
 fn handle_keys(edit state: App, reviewed: Review) {
   if ui.is_pressed(:char('n'), help: "next margin") { state.jump(reviewed, 1) }
   if ui.is_pressed(:char('p')) { state.jump(reviewed, -1) }
-  if ui.is_pressed(:char('w')) { state.select(0) }
+  if ui.is_pressed(:char('w')) { state.select(reviewed, 0) }
   if ui.is_pressed(:char(']')) { state.step(reviewed, 1) }
   if ui.is_pressed(:char('[')) { state.step(reviewed, -1) }
+  if ui.is_pressed(:enter, help: "approach") { state.show_approach(reviewed) }
+  if ui.is_pressed(:char('r'), help: "route") { state.show_route() }
+  if ui.is_pressed(:char('+')) or ui.is_pressed(:char('=')) { state.zoom_in(reviewed) }
+  if ui.is_pressed(:char('-')) { state.zoom_out(reviewed) }
+  if ui.is_pressed(:left) or ui.is_pressed(:char('h')) { state.viewport.scroll(-1) }
+  if ui.is_pressed(:right) or ui.is_pressed(:char('l')) { state.viewport.scroll(1) }
   if ui.is_pressed(:char('q'), help: "quit") { ui.quit() }
 }
 
@@ -42,8 +49,8 @@ fn title_bar(reviewed: Review) {
 }
 
 fn verdict_banner(reviewed: Review, signal: Size) {
-  color = wording.color(review.verdict(reviewed.judgments[signal].margin))
-  style = Style { color, reverse: true, bold: true }
+  plain = wording.margin_style(reviewed.judgments[signal].margin)
+  style = Style { ..plain, reverse: true, bold: true }
   ui.row(style: style, () => ui.label(" {wording.headline(reviewed, signal)}", style: style))
   ui.label(" {wording.explanation(reviewed, signal)}")
 }
@@ -66,15 +73,11 @@ fn ranking(edit state: App, reviewed: Review) {
       match column {
         0 => ui.label("{row + 1}", align: :right)
         1 => ui.label(reviewed.layout.signals[signal].post.name)
-        else => ui.label(wording.margin(margin), style: margin_style(margin), align: :right)
+        else => ui.label(wording.margin(margin), style: wording.margin_style(margin), align: :right)
       }
     },
   )
-  if rank != state.rank { state.select(rank) }
-}
-
-fn margin_style(margin: judgment.Margin) -> Style {
-  Style { color: wording.color(review.verdict(margin)) }
+  if rank != state.rank { state.select(reviewed, rank) }
 }
 
 // Lists the trains at the selected signal, with the one that needs the most room first.
@@ -96,7 +99,7 @@ fn train_table(state: App, reviewed: Review) {
       })
 
       cells = [train.name, speed else "", wording.need(needs[index]), wording.margin(margin)]
-      train_row(cells, Style {}, margin_style(margin))
+      train_row(cells, Style {}, wording.margin_style(margin))
     }
   })
 }

@@ -5,7 +5,7 @@ const down = "\x1b[B"
 
 fn screen_after(keys: Str, size: (Int, Int) = (80, 24), layout: Str = sample) -> Text {
   reviewed = Review.new(layout_file.parse(layout))
-  var state = App.new(), session = ui.Session.new(size)
+  var state = App.new(reviewed), session = ui.Session.new(size)
   session.send_keys(keys)
   frame =
     session.render((edit provider) => with ui.View = edit provider { show(edit state, reviewed) })
@@ -41,4 +41,37 @@ test selected_after {
   "[["     => "A11"
   "n]]]]]" => "K31"
   "[[[n"   => "A3"
+}
+
+// The labels on the row with this caption.
+fn lane(screen: Str, caption: Str) -> Text {
+  row = screen.lines().first_where(line => line.words().first() == caption) else panic("{screen}")
+  row.words().list()[1..].join(" ")
+}
+
+fn axis_after(keys: Str) -> Text { lane(screen_after(keys), "km").replace("╵", "") }
+
+test axis_after {
+  ""               => "0 5 10 15 20 25"
+  "n"              => "0 5 10 15 20 25"
+  "\r"             => "11.5 12 12.5 13 13.5 14"
+  "\rr"            => "0 5 10 15 20 25"
+  "\rn"            => "24 24.5 25 25.5 26"
+  "\rll"           => "12.5 13 13.5 14 14.5"
+  "\rlh"           => "11.5 12 12.5 13 13.5 14"
+  "\r\x1b[C\x1b[C" => "12.5 13 13.5 14 14.5"
+  "++"             => "8 10 12 14 16 18 20"
+  "++---"          => "0 5 10 15 20 25"
+}
+
+test "an approach shows its warning, and how much of the braking comes before that" {
+  screen = screen_after("\r")
+  expect lane(screen, "Signal") == "A13 A15" and lane(screen, "Margin") == "warning -410 m"
+  expect screen.contains("─{"█".repeat(11)}●{"━".repeat(39)}●─")
+  expect not screen_after("p\r").contains("█")
+}
+
+test "where labels would collide, the worst signals keep theirs" {
+  names = lane(screen_after("p", size: (50, 24)), "Signal")
+  expect names.contains("A15") and not names.contains("A13")
 }

@@ -1,5 +1,5 @@
 // How distances and verdicts are put in words, and the color of each verdict.
-import extra/tui { Color }
+import extra/tui { Color, Style }
 import ./braking { Need }
 import ./judgment { Margin }
 import ./measures { Thousandths }
@@ -11,6 +11,8 @@ pub table color(verdict: Verdict) -> Color {
   :unknown  => :yellow
   :clear    => :green
 }
+
+pub fn margin_style(value: Margin) -> Style { Style { color: color(review.verdict(value)) } }
 
 pub table label(verdict: Verdict) -> Str {
   :runaway  => "can't stop"

@@ -1,0 +1,29 @@
+// Stacks the lanes of the diagram along one scale, with their captions at the left.
+import extra/tui { Frame, Style }
+import ./app { App }
+import ./lanes
+import ./review { Review }
+import ./viewport { Scale }
+
+const caption_columns = 7
+
+pub fn draw(edit frame: Frame, state: App, reviewed: Review) {
+  if frame.columns <= caption_columns { return }
+
+  scale = Scale { shown: state.viewport.shown, columns: frame.columns - caption_columns }
+  var body = Frame.new((scale.columns, frame.rows))
+  axis_row = frame.rows - 1
+  signals_row = axis_row - 3
+
+  caption(edit frame, signals_row, "Signal")
+  caption(edit frame, signals_row + 2, "Margin")
+  lanes.draw_signals(edit body, signals_row, scale, reviewed, state.signal(reviewed))
+
+  caption(edit frame, axis_row, "km")
+  lanes.draw_axis(edit body, axis_row, scale)
+  frame.put_frame(caption_columns, 0, body)
+}
+
+fn caption(edit frame: Frame, row: Int, text: Str) {
+  frame.put(0, row, text.pad_start(caption_columns - 1), Style { dim: true })
+}
