@@ -1,6 +1,7 @@
 // Stacks the lanes of the diagram along one scale, with their captions at the left.
 import extra/tui { Frame, Style }
 import ./app { App }
+import ./bands
 import ./lanes
 import ./review { Review }
 import ./viewport { Scale }
@@ -13,11 +14,20 @@ pub fn draw(edit frame: Frame, state: App, reviewed: Review) {
   scale = Scale { shown: state.viewport.shown, columns: frame.columns - caption_columns }
   var body = Frame.new((scale.columns, frame.rows))
   axis_row = frame.rows - 1
-  signals_row = axis_row - 3
+  slopes_row = axis_row - 1
+  limits_row = slopes_row - 1
+  signals_row = limits_row - 3
+  track = reviewed.layout.track
 
   caption(edit frame, signals_row, "Signal")
   caption(edit frame, signals_row + 2, "Margin")
   lanes.draw_signals(edit body, signals_row, scale, reviewed, state.signal(reviewed))
+
+  caption(edit frame, limits_row, "Limit")
+  bands.draw_limits(edit body, limits_row, scale, track.limits)
+
+  caption(edit frame, slopes_row, "‰")
+  bands.draw_slopes(edit body, slopes_row, scale, track.gradients)
 
   caption(edit frame, axis_row, "km")
   lanes.draw_axis(edit body, axis_row, scale)

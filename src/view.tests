@@ -75,3 +75,12 @@ test "where labels would collide, the worst signals keep theirs" {
   names = lane(screen_after("p", size: (50, 24)), "Signal")
   expect names.contains("A15") and not names.contains("A13")
 }
+
+test "limits and slopes are stacked under the signals" {
+  screen = screen_after("nnn\r")
+  expect lane(screen, "Limit").replace("─", "") == "├160"
+
+  // The end of +7.5 has no room.
+  expect lane(screen, "‰").replace("─", "").replace("?", "") == "├├-3├+5"
+  expect lane(screen, "‰").contains("???")
+}
