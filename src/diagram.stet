@@ -2,11 +2,15 @@
 import extra/tui { Frame, Style }
 import ./app { App }
 import ./bands
+import ./height_graph
 import ./lanes
 import ./review { Review }
 import ./viewport { Scale }
 
 const caption_columns = 7
+
+// The signals, the limits, the slopes and the axis. The graphs share the rows that are left.
+const text_rows = 6
 
 pub fn draw(edit frame: Frame, state: App, reviewed: Review) {
   if frame.columns <= caption_columns { return }
@@ -15,7 +19,9 @@ pub fn draw(edit frame: Frame, state: App, reviewed: Review) {
   var body = Frame.new((scale.columns, frame.rows))
   axis_row = frame.rows - 1
   slopes_row = axis_row - 1
-  limits_row = slopes_row - 1
+  height_rows = max(frame.rows - text_rows, 0) / 4
+  height_row = slopes_row - height_rows
+  limits_row = height_row - 1
   signals_row = limits_row - 3
   track = reviewed.layout.track
 
@@ -25,6 +31,11 @@ pub fn draw(edit frame: Frame, state: App, reviewed: Review) {
 
   caption(edit frame, limits_row, "Limit")
   bands.draw_limits(edit body, limits_row, scale, track.limits)
+
+  if height_rows > 0 {
+    caption(edit frame, slopes_row - 1, "Height")
+    height_graph.draw(edit body, height_row, height_rows, scale, track.gradients)
+  }
 
   caption(edit frame, slopes_row, "‰")
   bands.draw_slopes(edit body, slopes_row, scale, track.gradients)
