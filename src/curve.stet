@@ -95,3 +95,8 @@ pub fn Curve.stops_from(self, speed: Speed) -> Bool {
   available = 1296 * @squared_speeds[meter] - 72 * gone * further + gone * gone * (further - nearer)
   i128(speed) * speed * @train.length * 10_000_000_000 <= available
 }
+
+// The square of the curve's speed at its far end, in (km/h)². This is only for drawing.
+pub fn Curve.rough_squared_speed(self) -> F64 {
+  F64(@squared_speeds[@reach()]) / F64(@train.length) / 1e8 * 3.6 * 3.6
+}

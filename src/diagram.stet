@@ -4,7 +4,9 @@ import ./app { App }
 import ./bands
 import ./height_graph
 import ./lanes
+import ./outline { Outlines }
 import ./review { Review }
+import ./speed_graph
 import ./viewport { Scale }
 
 const caption_columns = 7
@@ -12,7 +14,7 @@ const caption_columns = 7
 // The signals, the limits, the slopes and the axis. The graphs share the rows that are left.
 const text_rows = 6
 
-pub fn draw(edit frame: Frame, state: App, reviewed: Review) {
+pub fn draw(edit frame: Frame, state: App, reviewed: Review, outlines: Outlines) {
   if frame.columns <= caption_columns { return }
 
   scale = Scale { shown: state.viewport.shown, columns: frame.columns - caption_columns }
@@ -24,10 +26,26 @@ pub fn draw(edit frame: Frame, state: App, reviewed: Review) {
   limits_row = height_row - 1
   signals_row = limits_row - 3
   track = reviewed.layout.track
+  selected = state.signal(reviewed)
+
+  // The legend has the top row.
+  if signals_row > 1 {
+    graph = speed_graph.plot(scale, signals_row - 1, reviewed, outlines, selected)
+    if reviewed.layout.signals[selected].warning is some(first) {
+      for row in 1..signals_row { body.put(scale.column(first.at), row, "┊", Style {}) }
+    }
+
+    graph.draw(edit body, 1)
+    body.put_row(0, 0, speed_graph.legend(reviewed, selected))
+    caption(edit frame, 0, "km/h")
+    for speed in [graph.high / 2.0, 0.0, graph.high] {
+      caption(edit frame, 1 + graph.row_of(speed), "{speed}")
+    }
+  }
 
   caption(edit frame, signals_row, "Signal")
   caption(edit frame, signals_row + 2, "Margin")
-  lanes.draw_signals(edit body, signals_row, scale, reviewed, state.signal(reviewed))
+  lanes.draw_signals(edit body, signals_row, scale, reviewed, selected)
 
   caption(edit frame, limits_row, "Limit")
   bands.draw_limits(edit body, limits_row, scale, track.limits)

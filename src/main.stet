@@ -9,6 +9,7 @@ import terminal
 import extra/term_ui as ui
 import ./app { App }
 import ./layout_file
+import ./outline
 import ./review { Review }
 import ./view
 
@@ -25,10 +26,11 @@ const time_to_stop = 5s
 
 // The review stays out of the view's state, which is copied for every key.
 fn run_on_screen(reviewed: Review) -> ui.Ending {
+  outlines = outline.trace_all(reviewed)
   var state = App.new(reviewed)
   (ending, received) = terminal.full_screen(time_to_stop, screen => with ScreenIo = screen.io() {
     ui.run(edit state, (edit draft, edit provider) => with ui.View = edit provider {
-      view.show(edit draft, reviewed)
+      view.show(edit draft, reviewed, outlines)
     })
   })
 

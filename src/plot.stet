@@ -10,7 +10,13 @@ const dot_bits: [[u8; 4]; 2] = [[0x01, 0x02, 0x04, 0x40], [0x08, 0x10, 0x20, 0x8
 data Cell { dots: u8 = 0, style: Style = Style {} }
 
 // `scale` has a column for each dot. Values run from `low` at the bottom to `high` at the top.
-pub type Plot { pub readonly scale: Scale, rows: Size, low: F64, high: F64, cells: List<Cell> }
+pub type Plot {
+  pub readonly scale: Scale,
+  rows: Size,
+  low: F64,
+  pub readonly high: F64,
+  cells: List<Cell>,
+}
 
 pub fn Plot.new(text_scale: Scale, rows: Size, low: F64, high: F64) -> Plot {
   require rows > 0 and low < high

@@ -4,13 +4,14 @@ import extra/tui { Run, Style }
 import ./app { App }
 import ./diagram
 import ./judgment
+import ./outline { Outlines }
 import ./review { Review, Verdict }
 import ./speed_limits
 import ./wording
 
-pub fn show(edit state: App, reviewed: Review) {
+pub fn show(edit state: App, reviewed: Review, outlines: Outlines) {
   title_bar(reviewed)
-  ui.canvas((edit frame) => diagram.draw(edit frame, state, reviewed))
+  ui.canvas((edit frame) => diagram.draw(edit frame, state, reviewed, outlines))
   verdict_banner(reviewed, state.signal(reviewed))
   ui.row(height: :fixed(5), gap: 2, () => {
     ranking(edit state, reviewed)

@@ -5,10 +5,13 @@ const down = "\x1b[B"
 
 fn screen_after(keys: Str, size: (Int, Int) = (80, 24), layout: Str = sample) -> Text {
   reviewed = Review.new(layout_file.parse(layout))
+  outlines = outline.trace_all(reviewed)
   var state = App.new(reviewed), session = ui.Session.new(size)
   session.send_keys(keys)
-  frame =
-    session.render((edit provider) => with ui.View = edit provider { show(edit state, reviewed) })
+  frame = session.render((edit provider) => with ui.View = edit provider {
+    show(edit state, reviewed, outlines)
+  })
+
   frame.text()
 }
 
@@ -83,4 +86,10 @@ test "limits and slopes are stacked under the signals" {
   // The end of +7.5 has no room.
   expect lane(screen, "‰").replace("─", "").replace("?", "") == "├├-3├+5"
   expect lane(screen, "‰").contains("???")
+}
+
+test "the graph says whose permitted speed it shows, and marks the warning" {
+  screen = screen_after("\r")
+  expect lane(screen, "km/h").contains("permitted for Stone train")
+  expect lane(screen, "160") == "┊"
 }

@@ -1,0 +1,91 @@
+// The graph of speed along the line: what one train is permitted, and the stopping curves.
+import extra/tui { Run, Style }
+import ./judgment { Signal }
+import ./outline { Outline, Outlines }
+import ./plot { Plot }
+import ./review { Review }
+import ./speed_limits { permitted_at }
+import ./viewport { Scale }
+import ./wording
+
+const permitted_style = Style { color: :blue }
+const other_train_style = Style { dim: true }
+
+// The top of the graph is a multiple of this, in km/h.
+const speed_step = 20
+
+// Each signal has the curve of the train that decides it, and the selected one has every train's.
+pub fn plot(
+  scale: Scale,
+  rows: Size,
+  reviewed: Review,
+  outlines: Outlines,
+  selected: Size,
+) -> Plot {
+  require rows > 0
+
+  layout = reviewed.layout
+  train = reviewed.judgments[selected].train
+  dots = Scale { ..scale, columns: scale.columns * 2 }
+  permitted = List.filled_by(dots.columns, column => {
+    head = dots.middle(column).floor().to_int() else panic("the route is finite")
+    F64(permitted_at(layout.track.limits, layout.trains[train], head).speed)
+  })
+
+  var highest = permitted.max() else panic("a scale has columns")
+  for curves in outlines {
+    for curve in curves { highest = max(highest, curve.top_speed) }
+  }
+
+  var graph = Plot.new(scale, rows, 0.0, (highest / F64(speed_step)).ceil() * F64(speed_step))
+  graph.line(0, permitted, permitted_style)
+  for curve in outlines[selected] {
+    draw_curve(edit graph, layout.signals[selected], curve, other_train_style)
+  }
+
+  // Where curves cross, the worst and then the selected one are on top.
+  for index in reverse [selected] + reviewed.order {
+    judged = reviewed.judgments[index]
+    (signal, curve) = (layout.signals[index], outlines[index][judged.train])
+    style = Style { ..wording.margin_style(judged.margin), bold: index == selected }
+    shade_late_part(edit graph, signal, curve, style)
+    draw_curve(edit graph, signal, curve, style)
+  }
+
+  graph
+}
+
+fn draw_curve(edit graph: Plot, signal: Signal, curve: Outline, style: Style) {
+  at = signal.post.at
+  (first, end) = graph.scale.columns_of(at - curve.length(), at)
+  if first >= end { return }
+
+  speeds = List.filled_by(end - first, i => curve.speed_at(F64(at) - graph.scale.middle(first + i)))
+  graph.line(first, speeds, style)
+
+  // The last of the fall is too steep for the middle of a column to catch.
+  if at <= graph.scale.shown.to { graph.stroke(end - 1, speeds[speeds.size - 1], 0.0, style) }
+}
+
+// Fills in under the part of a curve that comes before its warning.
+fn shade_late_part(edit graph: Plot, signal: Signal, curve: Outline, style: Style) {
+  warning = signal.warning else return
+  start = signal.post.at - curve.length()
+  if start >= warning.at { return }
+
+  (first, end) = graph.scale.columns_of(start, warning.at)
+  for column in first..end {
+    speed = curve.speed_at(F64(signal.post.at) - graph.scale.middle(column))
+    graph.stroke(column, 0.0, speed, style)
+  }
+}
+
+pub fn legend(reviewed: Review, selected: Size) -> List<Run> {
+  train = reviewed.layout.trains[reviewed.judgments[selected].train]
+  [
+    Run { text: "⠒⠒ permitted for {train.name}  ", style: permitted_style },
+    Run { text: "⠒⢄ stopping  " },
+    Run { text: "⣿⣿ too late  ", style: Style { color: wording.color(:too_late) } },
+    Run { text: "⠒⢄ other trains", style: other_train_style },
+  ]
+}
