@@ -5,6 +5,8 @@ import ./viewport { Stretch, Viewport }
 pub type App {
   // The selected signal's place in order of smallest margin.
   pub readonly rank: Size = 0,
+  // The one train whose curves are drawn, if the user has chosen one.
+  pub readonly train: Size? = none,
   pub viewport: Viewport,
 }
 
@@ -12,6 +14,17 @@ pub fn App.new(reviewed: Review) -> App { App { viewport: Viewport.new(whole_rou
 
 // The selected signal's index along the line.
 pub fn App.signal(self, reviewed: Review) -> Size { reviewed.order[@rank] }
+
+// The train whose curve is in front at a signal.
+pub fn App.train_at(self, reviewed: Review, signal: Size) -> Size {
+  @train else reviewed.judgments[signal].train
+}
+
+// Goes through the trains, and then back to the one that decides each signal.
+pub fn App.next_train(edit self, reviewed: Review) {
+  next = if @train is some(current) { current + 1 } else { 0 }
+  @train = if next < reviewed.layout.trains.size { next } else { none }
+}
 
 // The whole route stays in view if it's there now. Otherwise the view follows the selection.
 pub fn App.select(edit self, reviewed: Review, rank: Size) {

@@ -30,13 +30,13 @@ pub fn draw(edit frame: Frame, state: App, reviewed: Review, outlines: Outlines)
 
   // The legend has the top row.
   if signals_row > 1 {
-    graph = speed_graph.plot(scale, signals_row - 1, reviewed, outlines, selected)
+    graph = speed_graph.plot(scale, signals_row - 1, reviewed, outlines, state)
     if reviewed.layout.signals[selected].warning is some(first) {
       for row in 1..signals_row { body.put(scale.column(first.at), row, "┊", Style {}) }
     }
 
     graph.draw(edit body, 1)
-    body.put_row(0, 0, speed_graph.legend(reviewed, selected))
+    body.put_row(0, 0, speed_graph.legend(reviewed, state))
     caption(edit frame, 0, "km/h")
     for speed in [graph.high / 2.0, 0.0, graph.high] {
       caption(edit frame, 1 + graph.row_of(speed), "{speed}")

@@ -1,5 +1,6 @@
 // The graph of speed along the line: what one train is permitted, and the stopping curves.
 import extra/tui { Run, Style }
+import ./app { App }
 import ./judgment { Signal }
 import ./outline { Outline, Outlines }
 import ./plot { Plot }
@@ -15,21 +16,17 @@ const other_train_style = Style { dim: true }
 const speed_step = 20
 
 // Each signal has the curve of the train that decides it, and the selected one has every train's.
-pub fn plot(
-  scale: Scale,
-  rows: Size,
-  reviewed: Review,
-  outlines: Outlines,
-  selected: Size,
-) -> Plot {
+// If the user has chosen a train, there are only its curves, colored by its own margins.
+pub fn plot(scale: Scale, rows: Size, reviewed: Review, outlines: Outlines, state: App) -> Plot {
   require rows > 0
 
   layout = reviewed.layout
-  train = reviewed.judgments[selected].train
+  selected = state.signal(reviewed)
+  train = layout.trains[state.train_at(reviewed, selected)]
   dots = Scale { ..scale, columns: scale.columns * 2 }
   permitted = List.filled_by(dots.columns, column => {
     head = dots.middle(column).floor().to_int() else panic("the route is finite")
-    F64(permitted_at(layout.track.limits, layout.trains[train], head).speed)
+    F64(permitted_at(layout.track.limits, train, head).speed)
   })
 
   var highest = permitted.max() else panic("a scale has columns")
@@ -39,15 +36,23 @@ pub fn plot(
 
   var graph = Plot.new(scale, rows, 0.0, (highest / F64(speed_step)).ceil() * F64(speed_step))
   graph.line(0, permitted, permitted_style)
-  for curve in outlines[selected] {
-    draw_curve(edit graph, layout.signals[selected], curve, other_train_style)
+  if state.train is none {
+    for curve in outlines[selected] {
+      draw_curve(edit graph, layout.signals[selected], curve, other_train_style)
+    }
   }
 
   // Where curves cross, the worst and then the selected one are on top.
   for index in reverse [selected] + reviewed.order {
-    judged = reviewed.judgments[index]
-    (signal, curve) = (layout.signals[index], outlines[index][judged.train])
-    style = Style { ..wording.margin_style(judged.margin), bold: index == selected }
+    (signal, judged) = (layout.signals[index], reviewed.judgments[index])
+    margin = if state.train is some(chosen) {
+      judgment.margin_for(signal, judged.needs[chosen])
+    } else {
+      judged.margin
+    }
+
+    curve = outlines[index][state.train_at(reviewed, index)]
+    style = Style { ..wording.margin_style(margin), bold: index == selected }
     shade_late_part(edit graph, signal, curve, style)
     draw_curve(edit graph, signal, curve, style)
   }
@@ -80,12 +85,16 @@ fn shade_late_part(edit graph: Plot, signal: Signal, curve: Outline, style: Styl
   }
 }
 
-pub fn legend(reviewed: Review, selected: Size) -> List<Run> {
-  train = reviewed.layout.trains[reviewed.judgments[selected].train]
+pub fn legend(reviewed: Review, state: App) -> List<Run> {
+  train = reviewed.layout.trains[state.train_at(reviewed, state.signal(reviewed))]
   [
     Run { text: "⠒⠒ permitted for {train.name}  ", style: permitted_style },
     Run { text: "⠒⢄ stopping  " },
     Run { text: "⣿⣿ too late  ", style: Style { color: wording.color(:too_late) } },
-    Run { text: "⠒⢄ other trains", style: other_train_style },
+    if state.train is none {
+      Run { text: "⠒⢄ other trains", style: other_train_style }
+    } else {
+      Run { text: "this train only", style: Style { bold: true } }
+    },
   ]
 }

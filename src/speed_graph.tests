@@ -9,7 +9,7 @@ fn graph_of(rows: Str) -> List<Text> {
   )
   scale = Scale { shown: Stretch { from: 250, to: 1050 }, columns: 16 }
   var frame = Frame.new((16, 4))
-  plot(scale, 4, reviewed, outline.trace_all(reviewed), 0).draw(edit frame, 0)
+  plot(scale, 4, reviewed, outline.trace_all(reviewed), App.new(reviewed)).draw(edit frame, 0)
   frame.text().lines().map(line => Text(line))
 }
 

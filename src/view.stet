@@ -3,23 +3,27 @@ import extra/term_ui as ui
 import extra/tui { Run, Style }
 import ./app { App }
 import ./diagram
-import ./judgment
 import ./outline { Outlines }
 import ./review { Review, Verdict }
-import ./speed_limits
+import ./train_table
 import ./wording
 
-pub fn show(edit state: App, reviewed: Review, outlines: Outlines) {
-  title_bar(reviewed)
-  ui.canvas((edit frame) => diagram.draw(edit frame, state, reviewed, outlines))
-  verdict_banner(reviewed, state.signal(reviewed))
-  ui.row(height: :fixed(5), gap: 2, () => {
-    ranking(edit state, reviewed)
-    train_table(state, reviewed)
-  })
+const min_table_rows = 5
 
-  handle_keys(edit state, reviewed)
-  ui.key_help()
+pub fn show(edit state: App, reviewed: Review, outlines: Outlines) {
+  ui.with_size((_, rows) => {
+    table_rows = max(rows / 5, min_table_rows)
+    title_bar(reviewed)
+    ui.canvas((edit frame) => diagram.draw(edit frame, state, reviewed, outlines))
+    verdict_banner(reviewed, state.signal(reviewed))
+    ui.row(height: :fixed(table_rows), gap: 1, () => {
+      ranking(edit state, reviewed)
+      train_table.show(state, reviewed, table_rows)
+    })
+
+    handle_keys(edit state, reviewed)
+    ui.key_help()
+  })
 }
 
 fn handle_keys(edit state: App, reviewed: Review) {
@@ -34,6 +38,7 @@ fn handle_keys(edit state: App, reviewed: Review) {
   if ui.is_pressed(:char('-')) { state.zoom_out(reviewed) }
   if ui.is_pressed(:left) or ui.is_pressed(:char('h')) { state.viewport.scroll(-1) }
   if ui.is_pressed(:right) or ui.is_pressed(:char('l')) { state.viewport.scroll(1) }
+  if ui.is_pressed(:char('t'), help: "train") { state.next_train(reviewed) }
   if ui.is_pressed(:char('q'), help: "quit") { ui.quit() }
 }
 
@@ -79,37 +84,4 @@ fn ranking(edit state: App, reviewed: Review) {
     },
   )
   if rank != state.rank { state.select(reviewed, rank) }
-}
-
-// Lists the trains at the selected signal, with the one that needs the most room first.
-fn train_table(state: App, reviewed: Review) {
-  layout = reviewed.layout
-  signal = layout.signals[state.signal(reviewed)]
-  needs = reviewed.judgments[state.signal(reviewed)].needs
-  trains = List
-    .filled_by(needs.size, i => i)
-    .sorted_by(i => (needs[i].outcome is not :runaway, -needs[i].meters))
-
-  ui.column(width: :fill, () => {
-    train_row(["Train", "Warned at", "Needs", "Margin"], Style { bold: true }, Style { bold: true })
-    for index in trains {
-      train = layout.trains[index]
-      margin = judgment.margin_for(signal, needs[index])
-      speed = signal.warning.map(first => {
-        "{speed_limits.permitted_at(layout.track.limits, train, first.at).speed} km/h"
-      })
-
-      cells = [train.name, speed else "", wording.need(needs[index]), wording.margin(margin)]
-      train_row(cells, Style {}, wording.margin_style(margin))
-    }
-  })
-}
-
-fn train_row(cells: [Text; 4], style: Style, last_style: Style) {
-  ui.row(() => {
-    ui.label(cells[0], style: style, width: :fill)
-    ui.label(cells[1], style: style, align: :right, width: :fixed(10))
-    ui.label(cells[2], style: style, align: :right, width: :fixed(10))
-    ui.label(cells[3], style: last_style, align: :right, width: :fixed(12))
-  })
 }

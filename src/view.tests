@@ -26,8 +26,8 @@ test "it opens on the smallest margin, with the train that needs the most room f
   lines = screen_after("").lines().map(line => line.words().list().join(" "))
   expect lines[0] == "Aldermoor to Kestrel Bay 2 too late 2 unknown 12 clear"
   expect lines.has("A15 at 14.000 km: TOO LATE by 410 m for Stone train")
-  expect lines.has("1 A15 -410 m┃ Stone train 80 km/h 2,010 m -410 m")
-  expect lines.has("2 K27 -70 m Intermodal 100 km/h 1,704 m -104 m")
+  expect lines.has("1 A15 -410 m┃ ▸ Stone train 80 2,010 m -410 m")
+  expect lines.has("2 K27 -70 m Intermodal 100 1,704 m -104 m")
 }
 
 test "n visits every signal in order of margin, and then starts again" {
@@ -92,4 +92,28 @@ test "the graph says whose permitted speed it shows, and marks the warning" {
   screen = screen_after("\r")
   expect lane(screen, "km/h").contains("permitted for Stone train")
   expect lane(screen, "160") == "┊"
+}
+
+test "t goes through the trains and back, and never changes a verdict" {
+  screen = screen_after("\rtt")
+  expect lane(screen, "km/h").contains("permitted for Local") and screen.contains("▸ Local")
+  expect screen.contains("TOO LATE by 410 m for Stone train")
+  expect lane(screen, "Margin") == "warning -410 m"
+
+  // The local train is warned in time, so nothing is filled in at the foot of the graph.
+  expect not lane(screen, "0").contains("⣿") and lane(screen_after("\r"), "0").contains("⣿")
+  expect screen_after("\rttttt") == screen_after("\r")
+}
+
+test "the table scrolls to the chosen train when they don't all fit" {
+  layout = "{sample}train, Tram, 30, 50, 1.2, 1\n"
+  expect screen_after("", layout: layout).contains("Train (4 of 5)")
+  expect not screen_after("", layout: layout).contains("Tram")
+  expect screen_after("ttttt", layout: layout).contains("▸ Tram")
+}
+
+test "a need that ends where the tail clears a limit shows the speeds on both sides" {
+  layout =
+    "train,Local,60,72,0.5,3\ngradient,0,5000,0\nlimit,0,4715,20\nsignal,A,5000\ndistant,R,4000"
+  expect screen_after("", layout: layout).contains("20→72     226 m      +774 m")
 }

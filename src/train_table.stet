@@ -1,0 +1,63 @@
+// What each train needs at the selected signal.
+import extra/term_ui as ui
+import extra/tui { Style }
+import ./app { App }
+import ./braking { Need, Track }
+import ./judgment
+import ./measures { Train }
+import ./review { Review }
+import ./speed_limits { permitted_at }
+import ./wording
+
+const heading = Style { bold: true }
+
+// The train that needs the most room is first, and the one whose curves are in front has a mark.
+pub fn show(state: App, reviewed: Review, rows: Size) {
+  layout = reviewed.layout
+  selected = state.signal(reviewed)
+  signal = layout.signals[selected]
+  needs = reviewed.judgments[selected].needs
+  marked = state.train_at(reviewed, selected)
+  order = List
+    .filled_by(needs.size, i => i)
+    .sorted_by(i => (needs[i].outcome is not :runaway, -needs[i].meters))
+
+  // If they don't all fit, the list scrolls to the mark.
+  room = max(rows - 1, 1)
+  place = order.find(marked) else panic("every train is listed")
+  shown = order[max(place + 1 - room, 0)..].first_items(room)
+  title = if shown.size < order.size { "  Train ({shown.size} of {order.size})" } else { "  Train" }
+
+  ui.column(width: :fill, () => {
+    table_row([title, "From km/h", "Needs", "Margin"], heading, heading)
+    for index in shown {
+      (train, need) = (layout.trains[index], needs[index])
+      margin = judgment.margin_for(signal, need)
+      cells = [
+        "{if index == marked { "▸" } else { " " }} {train.name}",
+        starting_speed(layout.track, train, signal.post.at, need),
+        wording.need(need),
+        wording.margin(margin),
+      ]
+      table_row(cells, Style {}, wording.margin_style(margin))
+    }
+  })
+}
+
+// Gives two speeds if the need ends just where the tail clears a limit.
+fn starting_speed(track: Track, train: Train, signal: Int, need: Need) -> Text {
+  if need.outcome is not :stops { return "" }
+
+  at_start = permitted_at(track.limits, train, signal - need.meters).speed
+  just_after = permitted_at(track.limits, train, signal - need.meters + 1).speed
+  if just_after > at_start { "{at_start}→{just_after}" } else { "{at_start}" }
+}
+
+fn table_row(cells: [Text; 4], style: Style, last_style: Style) {
+  ui.row(() => {
+    ui.label(cells[0], style: style, width: :fill)
+    ui.label(cells[1], style: style, align: :right, width: :fixed(10))
+    ui.label(cells[2], style: style, align: :right, width: :fixed(10))
+    ui.label(cells[3], style: last_style, align: :right, width: :fixed(12))
+  })
+}
