@@ -8,6 +8,7 @@ pub type App {
   // The one train whose curves are drawn, if the user has chosen one.
   pub readonly train: Size? = none,
   pub viewport: Viewport,
+  pub is_help_open: Bool = false,
 }
 
 pub fn App.new(reviewed: Review) -> App { App { viewport: Viewport.new(whole_route(reviewed)) } }

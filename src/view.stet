@@ -3,6 +3,7 @@ import extra/term_ui as ui
 import extra/tui { Run, Style }
 import ./app { App }
 import ./diagram
+import ./help
 import ./outline { Outlines }
 import ./review { Review, Verdict }
 import ./train_table
@@ -22,24 +23,27 @@ pub fn show(edit state: App, reviewed: Review, outlines: Outlines) {
     })
 
     handle_keys(edit state, reviewed)
-    ui.key_help()
+    help.show_summary()
   })
+
+  if state.is_help_open { help.show_dialog(edit state.is_help_open) }
 }
 
 fn handle_keys(edit state: App, reviewed: Review) {
-  if ui.is_pressed(:char('n'), help: "next margin") { state.jump(reviewed, 1) }
+  if ui.is_pressed(:char('n')) { state.jump(reviewed, 1) }
   if ui.is_pressed(:char('p')) { state.jump(reviewed, -1) }
   if ui.is_pressed(:char('w')) { state.select(reviewed, 0) }
   if ui.is_pressed(:char(']')) { state.step(reviewed, 1) }
   if ui.is_pressed(:char('[')) { state.step(reviewed, -1) }
-  if ui.is_pressed(:enter, help: "approach") { state.show_approach(reviewed) }
-  if ui.is_pressed(:char('r'), help: "route") { state.show_route() }
+  if ui.is_pressed(:enter) { state.show_approach(reviewed) }
+  if ui.is_pressed(:char('r')) { state.show_route() }
   if ui.is_pressed(:char('+')) or ui.is_pressed(:char('=')) { state.zoom_in(reviewed) }
   if ui.is_pressed(:char('-')) { state.zoom_out(reviewed) }
   if ui.is_pressed(:left) or ui.is_pressed(:char('h')) { state.viewport.scroll(-1) }
   if ui.is_pressed(:right) or ui.is_pressed(:char('l')) { state.viewport.scroll(1) }
-  if ui.is_pressed(:char('t'), help: "train") { state.next_train(reviewed) }
-  if ui.is_pressed(:char('q'), help: "quit") { ui.quit() }
+  if ui.is_pressed(:char('t')) { state.next_train(reviewed) }
+  if ui.is_pressed(:char('?')) { state.is_help_open = true }
+  if ui.is_pressed(:char('q')) { ui.quit() }
 }
 
 fn title_bar(reviewed: Review) {

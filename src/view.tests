@@ -117,3 +117,9 @@ test "a need that ends where the tail clears a limit shows the speeds on both si
     "train,Local,60,72,0.5,3\ngradient,0,5000,0\nlimit,0,4715,20\nsignal,A,5000\ndistant,R,4000"
   expect screen_after("", layout: layout).contains("20→72     226 m      +774 m")
 }
+
+test "? opens the help, and closes it again" {
+  expect screen_after("").contains("? help  q quit")
+  expect screen_after("?").contains("the worst signal")
+  expect screen_after(each("??", "?\x1b")) == screen_after("")
+}
