@@ -123,3 +123,32 @@ test "? opens the help, and closes it again" {
   expect screen_after("?").contains("the worst signal")
   expect screen_after(each("??", "?\x1b")) == screen_after("")
 }
+
+type Oddity = sample_line | nothing_known | steep | tiny | far_apart | crowded
+
+table odd_layout(oddity: Oddity) -> Str {
+  :sample_line   => sample
+  :nothing_known => "train,T,10000,1000,0.01,600\nsignal,A,-10000000"
+  :steep         => "train,T,100,90,0.3,5\ngradient,0,900,0\ngradient,900,2000,-1000\nsignal,A,400\nsignal,B,1300"
+  :tiny          => "train,T,1,1,10,0\ngradient,-5,5,1000\nsignal,A,0\nsignal,B,1"
+  :far_apart     => "train,T,9,50,1,1\ngradient,0,99,0\nsignal,A,-10000000\nsignal,B,10000000"
+  :crowded       => "train,貨物列車,9,50,1,1\ngradient,0,999,0\nsignal,第一閉塞信号機,500\nsignal,B,500\nsignal,C,501"
+}
+
+test "any keys can be pressed, on a screen of any size" (
+  oddity: Oddity,
+  columns: u8,
+  rows: u8,
+  choices: List<u8>,
+) {
+  keys = "npw[]\rr+++++--hlt?"
+  typed = choices.map(choice => "{Char(keys[choice % keys.size])}").join("")
+  expect screen_after(typed, (Int(columns), Int(rows) / 4), odd_layout(oddity)).lines().size
+    <= rows / 4
+}
+
+test "every odd layout can be zoomed all the way in and out, with its verdict in sight" {
+  layout = odd_layout(each(Oddity.all))
+  keys = each("", "\r", "\rn", "+".repeat(40), "+".repeat(40) + "-".repeat(40))
+  expect screen_after(keys, layout: layout).contains(" km: ")
+}
