@@ -12,6 +12,10 @@ import ./wording
 const permitted_style = Style { color: :blue }
 const other_train_style = Style { dim: true }
 
+// On a long route, clear curves that are narrower than this would merge into a block, and hide the
+// others.
+const min_clear_dots = 3
+
 // The top of the graph is a multiple of this, in km/h.
 const speed_step = 20
 
@@ -52,6 +56,9 @@ pub fn plot(scale: Scale, rows: Size, reviewed: Review, outlines: Outlines, stat
     }
 
     curve = outlines[index][state.train_at(reviewed, index)]
+    is_narrow = curve.length() * dots.columns < min_clear_dots * dots.shown.span()
+    if is_narrow and index != selected and review.verdict(margin) is :clear { continue }
+
     style = Style { ..wording.margin_style(margin), bold: index == selected }
     shade_late_part(edit graph, signal, curve, style)
     draw_curve(edit graph, signal, curve, style)

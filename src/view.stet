@@ -9,17 +9,21 @@ import ./review { Review, Verdict }
 import ./train_table
 import ./wording
 
-const min_table_rows = 5
+const min_table_rows = 3
+
+// On a narrower screen, the two tables wouldn't have room for any names.
+const columns_for_both_tables = 70
 
 pub fn show(edit state: App, reviewed: Review, outlines: Outlines) {
-  ui.with_size((_, rows) => {
-    table_rows = max(rows / 5, min_table_rows)
+  ui.with_size((columns, rows) => {
+    table_rows = max((rows + 1) / 5, min_table_rows)
     title_bar(reviewed)
     ui.canvas((edit frame) => diagram.draw(edit frame, state, reviewed, outlines))
     verdict_banner(reviewed, state.signal(reviewed))
     ui.row(height: :fixed(table_rows), gap: 1, () => {
-      ranking(edit state, reviewed)
-      train_table.show(state, reviewed, table_rows)
+      has_room = columns >= columns_for_both_tables
+      ranking(edit state, reviewed, if has_room { :percent(35) } else { :fill })
+      if has_room { train_table.show(state, reviewed, table_rows) }
     })
 
     handle_keys(edit state, reviewed)
@@ -65,7 +69,7 @@ fn verdict_banner(reviewed: Review, signal: Size) {
   ui.label(" {wording.explanation(reviewed, signal)}")
 }
 
-fn ranking(edit state: App, reviewed: Review) {
+fn ranking(edit state: App, reviewed: Review, width: ui.Length) {
   columns = [
     ui.TableColumn { title: "#", width: :fixed("{reviewed.order.size}".size + 1), align: :right },
     ui.TableColumn { title: "Signal" },
@@ -76,7 +80,7 @@ fn ranking(edit state: App, reviewed: Review) {
     columns,
     reviewed.order.size,
     state.rank,
-    width: :percent(35),
+    width: width,
     (row, column) => {
       signal = reviewed.order[row]
       margin = reviewed.judgments[signal].margin

@@ -152,3 +152,14 @@ test "every odd layout can be zoomed all the way in and out, with its verdict in
   keys = each("", "\r", "\rn", "+".repeat(40), "+".repeat(40) + "-".repeat(40))
   expect screen_after(keys, layout: layout).contains(" km: ")
 }
+
+test "a narrow screen keeps the graph and the signals' names" {
+  screen = screen_after("", size: (50, 17))
+  expect screen.contains("1 A15") and screen.contains("km/h ") and not screen.contains("Needs")
+}
+
+test "on a long route, only the curves that need a look are drawn" {
+  var layout = "train,Local,60,72,0.5,3\ngradient,0,300000,0\ndistant,R,500\ndistant,Near,99900"
+  for number in 1..300 { layout.add("\nsignal,S{number},{number * 1000}") }
+  expect lane(screen_after("", layout: layout), "0").char_count() == 1
+}
