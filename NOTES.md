@@ -19,3 +19,18 @@ One answer isn't on the safe side by itself:
 5. A required distance is rounded up to a whole meter, never down, and no further.
 6. A missing gradient gives an unknown margin. It's never taken as level.
 7. Jumping visits every signal once, smallest margin first.
+
+## Other rules
+- Where limits change, a curve can cross the permitted speed more than once. The crossing next to the warning counts, so a margin is how far that warning could move toward the signal, or has to move back. A train that's warned inside a limit may therefore be given a distance that starts from a higher speed, after the limit.
+- A limit holds with the head exactly at its start, and no longer with the tail exactly at its end. Where limits overlap, the lowest holds. Where there's none, a train runs at its top speed.
+- A margin of 0 m is clear. Of trains that need the same room, the first in the file is named.
+- If one train's need is unknown, so is the signal's margin. If the gradients that are given already show that the warning is too late, it's counted as too late, with the least that it's short by.
+- If a train would roll past the signal even from a stand somewhere on the approach, the verdict is "can't stop", whatever else is missing.
+- A signal with nothing before it has no warning, and is counted as unknown.
+- The order is: can't stop, too late, unknown, no warning, clear. Ties keep their order along the line, and jumping goes round at either end.
+- Jumping keeps the whole route in view if it's there, and otherwise zooms to the new approach. The whole route is what the approaches and distants cover.
+- Choosing a train changes the curves that are drawn, and never a verdict.
+- Where a column covers several stretches, it shows the lowest limit, any gap or else the steepest fall, and the worst signal. A clear signal's curve is left out if it's narrower than a column and a half, unless it's selected.
+- Below 70 columns, the table of trains is left out.
+- A file with any mistake is refused, with its line and exit code 1. That includes overlapping gradients, a name used twice, and a number that would have to be rounded.
+- There's one direction of travel. The other needs a file of its own.

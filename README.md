@@ -1,2 +1,103 @@
 # Braking distance line diagram
-A full-screen terminal viewer that shows whether each train could stop after its first warning.
+A full-screen terminal viewer for reviewing a draft signal layout. It draws each train's stopping curve backward from each signal, over the real gradients, and shows where the first warning comes too late.
+
+    stet build
+    tmp/main layouts/kestrel-bay.csv
+
+It needs a UTF-8 terminal whose font has braille, and is best at 80 by 24 or more. Here is the sample's worst approach, after Enter:
+
+```text
+Aldermoor to Kestrel Bay                         2 too late  2 unknown  12 clear
+  km/h ⠒⠒ permitted for Stone train  ⠒⢄ stopping  ⣿⣿ too late  ⠒⢄ other trains
+   160                            ┊
+                                  ┊          ⠤⠤⠤⠤⠤⣤⣤⣤⡤⣄⣀⣀
+                               ⠒⠒⠒⠒⠒⠒⠒⠒⠒⠦⠤⠤⠤⢤⣀⣀⣀⣀⡀   ⠉⠉⠙⠚⠛⠿⠶⢶⣦⣤⣀⣀
+    80 ⠉⠉⠙⠒⠒⠒⠒⠦⠤⠤⠤⣄⣀⣀⣀⠉⢸⣿⣿⣿⣿⣿⣿⣿⣿⣿⣿⡟⠒⠒⠒⠒⠒⠦⠤⠤⠤⠤⠤⠤⣄⣀⣀⣀⣀⣀⡀⠒⠒⠒⠦⠤⠤⢤⣀⣈⣉⠙⠛⠳⠶⣤⣄⣀⠉⠉⠉⠉⠉⠉⠉⠉⠉
+                     ⠈⠉⢸⣿⣿⣿⣿⣿⣿⣿⣿⣿⣿⡇                  ⠉⠉⠉⠉⠉⠙⠒⠒⠒⠒⠦⠤⠤⠤⣄⣀⣀⡀⣛⣶⣄
+     0                 ⢸⣿⣿⣿⣿⣿⣿⣿⣿⣿⣿⡇                                   ⠉⠉⠓⠲⢤
+Signal                           A13                                     A15
+       ────────────────███████████●━━━━━━━━━━━━━━━━━━━━━━━━━━━━━━━━━━━━━━━●─────
+Margin                         warning                                 -410 m
+ Limit ├──────────────────────────────────120───────────────────────────────────
+       ⣿⣿⣿⣿⣿⣿⣿⣿⣷⣶⣶⣶⣶⣶⣶⣶⣶⣶⣶⣶⣶⣶⣶⣶⣶⣦⣤⣤⣤⣤⣤⣤⣤⣤⣀⣀⣀⣀⣀⣀⣀⣀⡀
+Height ⣿⣿⣿⣿⣿⣿⣿⣿⣿⣿⣿⣿⣿⣿⣿⣿⣿⣿⣿⣿⣿⣿⣿⣿⣿⣿⣿⣿⣿⣿⣿⣿⣿⣿⣿⣿⣿⣿⣿⣿⣿⣿⣿⣿⣿⣿⣿⣿⣿⣿⣿⣷⣶⣶⣶⣶⣶⣶⣶⣶⣤⣤⣤⣤⣤⣤⣤⣤⣄⣀⣀⣀⣀
+     ‰ ├──────────-9───────────├──────────────────────-18───────────────────────
+    km     ╵11.5       ╵12          ╵12.5        ╵13         ╵13.5        ╵14
+ A15 at 14.000 km: TOO LATE by 410 m for Stone train
+ A13 warns 1,600 m before it. Stone train needs the most room, 2,010 m.
+  # Signal          Margin    Train              From km/h     Needs      Margin
+  1 A15             -410 m┃ ▸ Stone train               80   2,010 m      -410 m
+  2 K27              -70 m    Intermodal               100   1,704 m      -104 m
+  3 K25            unknown    Express                  120   1,162 m      +438 m
+  4 K23            unknown    Local                    120     958 m      +642 m
+n/p jump  ←→ scroll  +/- zoom  enter approach  r route  t train  ? help  q quit
+```
+
+| Key | What it does |
+|-|-|
+| `n` `p`, or ↓ ↑ | Next or previous signal, in order of smallest margin. `w` goes back to the worst |
+| `]` `[` | Next or previous signal along the line |
+| Enter, `r` | Zoom to the selected approach, or to the whole route |
+| `+` `-` | Zoom in or out |
+| ← →, or `h` `l` | Scroll |
+| `t` | Show each train's curves in turn |
+| `?`, `q` | Help, quit |
+
+## The layout file
+It has comma-separated rows, in any order. Blank lines and lines that begin with `#` are skipped. Positions are whole meters, within 10,000 km of 0, and trains run toward higher ones.
+
+```csv
+title, Branch line
+
+# name, length in m, top speed in km/h, braking on the level in m/s², delay before it acts in s
+train, Local, 70, 120, 0.8, 2
+train, Freight, 500, 80, 0.3, 10
+
+# from, to, per mille (positive where the line rises)
+gradient, -600, 2000, 0
+gradient, 2000, 4000, -7.5
+
+# from, to, km/h
+limit, 0, 4000, 100
+
+# name, position, and optionally the name of the signal's first warning
+distant, B1R, 200
+signal, B1, 1400
+signal, B3, 2500
+signal, B5, 3200, B1
+```
+
+A signal's first warning is the nearest signal or distant before it, unless it names another, as on a four-aspect line. A distant only warns, and isn't judged.
+
+## How a signal is judged
+A train is warned at the highest speed that it's permitted, holds that speed for its delay, and then brakes. Its deceleration is its braking figure plus 9.81 m/s² times the average slope under it. Its *required distance* is how near the signal that warning can be. The *margin* is the distance from the first warning to the signal, less the largest required distance. NOTES.md has the assumptions, which a reviewer should read.
+
+## What's proved
+These hold for every layout, once it has been read, and for the way of braking that's described above. src/physics.stet defines that, and on a steady slope it's proved equal to the textbook's v t + v² / 2 (b + g i).
+
+- If a signal is clear, every train stops by it from the first warning. If its warning is too late, the train that's named doesn't.
+- A signal's margin comes from the train that needs the most room, and that's the one named.
+- The slope that's used is the average under the train's whole length.
+- The speed that's used is the lowest of the train's top speed and every limit that its head has reached and its tail hasn't cleared.
+- A train stops from its required distance, and not from a meter less.
+- A signal has no numeric margin if a gradient is missing under any train between its warning and the signal. A train's need is only called unknown because of a missing gradient.
+- The order for jumping has each signal once, with known margins from smallest to largest, and nothing that may be unsafe after a signal that's clear.
+
+## What's only tested
+- Reading the file, including which signal warns of which.
+- That braking over changing slopes matches a train that's driven forward in time, on random lines.
+- Everything on the screen, and the keys. Curves are drawn from a few points each, but the numbers are exact.
+- Overflow is checked at run time, and tested at the ends of the ranges.
+
+Loading takes time in proportion to the length of the approaches and the number of trains. With ten trains, 500 km takes under a second, and 20,000 km about 40 seconds.
+
+## The code
+| In src/ | What it has |
+|-|-|
+| measures, gradients, speed_limits | The line and the trains |
+| physics, curve, braking | What stopping means, one curve, and the room that one train needs |
+| judgment, review | The verdict on a signal, and the order of all of them |
+| layout_file | Reading the file |
+| app, viewport | The selection and the zoom |
+| view, train_table, help, wording | The screen and its keys |
+| diagram, speed_graph, outline, lanes, bands, height_graph, plot | The diagram's lanes |
