@@ -63,18 +63,17 @@ pub fn room_needed(track: Track, train: Train, approach: Approach) -> Need {
   Approach { signal, spacing } = approach
   var curve = Curve.new(track.gradients, train, signal)
     else return Need { outcome: :unknown, meters: 1 }
+
+  // `meters` is one more than the furthest distance so far from which the train overruns.
   var permitted = permitted_at(track.limits, train, signal), meters = 1
   while curve.reach() < max(meters, spacing) {
-    invariant curve.is_for(track.gradients, train, signal)
     invariant 1 <= meters <= curve.reach() + 1 and curve.reach() <= max(meters, spacing)
     invariant not is_in_time(track, train, signal, meters - 1)
+
+    // Beyond the warning, the walk only goes on while each place is too late.
     invariant is_late_until(track, train, approach, meters)
     invariant every distance in meters..=curve.reach() {
       is_in_time(track, train, signal, distance)
-    }
-
-    invariant every distance in 0..=curve.reach() {
-      not physics.runs_away(track.gradients, train, signal, distance)
     }
 
     invariant every head in permitted.since..=signal - curve.reach() {

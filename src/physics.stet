@@ -94,7 +94,6 @@ pub proof fn agrees_with_the_textbook(
     steady_rise(gradients, head - train.length, head, slope)
     steady_rise(gradients, head - 1 - train.length, head - 1, slope)
     steady_curve(gradients, train, signal, steps / 36, slope)
-    prove fine_squared_speed(gradients, train, signal, steps) == 72 * steps * steady * train.length
   }
 }
 
@@ -116,6 +115,5 @@ proof fn steady_curve(gradients: Gradients, train: Train, signal: Int, distance:
     head = signal - distance
     steady_curve(gradients, train, signal, distance - 1, slope)
     steady_rise(gradients, head - train.length, head, slope)
-    steady_rise(gradients, head + 1 - train.length, head + 1, slope)
   }
 }
