@@ -32,6 +32,20 @@ spec fn is_late_until(track: Track, train: Train, approach: Approach, distance: 
   }
 }
 
+// Whether the gradients that are given show a runaway within this distance of the signal.
+pub spec fn shows_runaway(track: Track, train: Train, signal: Int, within: Int) -> Bool {
+  any distance in 0..=within {
+    physics.is_surveyed(track.gradients, train, signal, distance)
+      and physics.runs_away(track.gradients, train, signal, distance)
+  }
+}
+
+// Whether the curve gets this far back from the signal, with no gap or runaway on the way.
+spec fn is_reached(track: Track, train: Train, signal: Int, distance: Int) -> Bool {
+  physics.is_surveyed(track.gradients, train, signal, distance)
+    and not shows_runaway(track, train, signal, distance)
+}
+
 // Where limits change, the curve can cross the permitted speed several times. The crossing that
 // counts is the one next to the warning, so the margin is how far that could move, or has to.
 pub spec fn is_need(need: Need, track: Track, train: Train, approach: Approach) -> Bool {
@@ -39,26 +53,34 @@ pub spec fn is_need(need: Need, track: Track, train: Train, approach: Approach) 
   furthest = max(need.meters, spacing)
   need.meters >= 1
     and not is_in_time(track, train, signal, need.meters - 1)
-    and (need.meters == 1 or physics.is_surveyed(track.gradients, train, signal, need.meters - 1))
+    and (need.meters == 1 or is_reached(track, train, signal, need.meters - 1))
     and is_late_until(track, train, approach, need.meters)
+    and (every distance in need.meters..=furthest {
+      if is_reached(track, train, signal, distance) { is_in_time(track, train, signal, distance) }
+    })
     and match need.outcome {
-      :stops => physics.is_surveyed(track.gradients, train, signal, furthest)
-        and (every distance in need.meters..=furthest {
-          is_in_time(track, train, signal, distance)
-        })
-        and every distance in 0..=furthest {
-          not physics.runs_away(track.gradients, train, signal, distance)
-        }
+      :stops => is_reached(track, train, signal, furthest)
       :unknown => not physics.is_surveyed(track.gradients, train, signal, furthest)
-      :runaway => any distance in 0..=furthest {
-        physics.is_surveyed(track.gradients, train, signal, distance)
-          and physics.runs_away(track.gradients, train, signal, distance)
-      }
+        and not shows_runaway(track, train, signal, furthest)
+      :runaway => shows_runaway(track, train, signal, furthest)
     }
+}
+
+// The rule leaves no choice, even of the bound that's given for a need that isn't known.
+pub proof fn has_one_need(a: Need, b: Need, track: Track, train: Train, approach: Approach) {
+  require is_need(a, track, train, approach), is_need(b, track, train, approach)
+  claim a == b
 }
 
 pub fn room_needed(track: Track, train: Train, approach: Approach) -> Need {
   claim is_need(result, track, train, approach)
+
+  // **Rounded up, and no further.** A required distance rests on gradients that are all given.
+  claim if result.outcome is :stops {
+    physics.is_surveyed(track.gradients, train, approach.signal, result.meters)
+      and is_in_time(track, train, approach.signal, result.meters)
+      and not is_in_time(track, train, approach.signal, result.meters - 1)
+  }
 
   Approach { signal, spacing } = approach
   var curve = Curve.new(track.gradients, train, signal)
@@ -69,6 +91,7 @@ pub fn room_needed(track: Track, train: Train, approach: Approach) -> Need {
   while curve.reach() < max(meters, spacing) {
     invariant 1 <= meters <= curve.reach() + 1 and curve.reach() <= max(meters, spacing)
     invariant not is_in_time(track, train, signal, meters - 1)
+    invariant not shows_runaway(track, train, signal, curve.reach())
 
     // Beyond the warning, the walk only goes on while each place is too late.
     invariant is_late_until(track, train, approach, meters)

@@ -70,12 +70,38 @@ pub fn judge(track: Track, trains: Trains, signal: Signal) -> Judgment {
     every train in trains {
       physics.is_surveyed(track.gradients, train, approach.signal, approach.spacing)
         and braking.is_in_time(track, train, approach.signal, approach.spacing)
+        and not braking.shows_runaway(track, train, approach.signal, approach.spacing)
     }
   }
 
-  // **No false alarm.** If the warning is called too late, the train that's named overruns.
+  // **No danger hidden by a gap.** What the gradients that are given show is never just unknown.
+  claim every train in trains {
+    if braking.shows_runaway(track, train, approach.signal, approach.spacing) {
+      result.margin is :runaway
+    }
+  }
+
+  claim every train in trains {
+    if signal.warning is not none
+        and physics.is_surveyed(track.gradients, train, approach.signal, approach.spacing)
+        and not braking.is_in_time(track, train, approach.signal, approach.spacing) {
+      result.margin is :runaway or (result.margin is :meters(spare) | :unknown(spare) and spare < 0)
+    }
+  }
+
+  // **No false alarm.** A signal that stops every train is clear. If the warning is called too
+  // late, the train that's named overruns, over gradients that are all given.
+  claim if signal.warning is not none and every train in trains {
+    physics.is_surveyed(track.gradients, train, approach.signal, approach.spacing)
+      and braking.is_in_time(track, train, approach.signal, approach.spacing)
+      and not braking.shows_runaway(track, train, approach.signal, approach.spacing)
+  } {
+    result.margin is :meters(spare) and spare >= 0
+  }
+
   claim if result.margin is :meters(spare) | :unknown(spare) and spare < 0 {
-    not braking.is_in_time(track, trains[result.train], approach.signal, approach.spacing)
+    physics.is_surveyed(track.gradients, trains[result.train], approach.signal, approach.spacing)
+      and not braking.is_in_time(track, trains[result.train], approach.signal, approach.spacing)
   }
 
   needs = trains.map(train => braking.room_needed(track, train, signal.approach()))

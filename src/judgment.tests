@@ -45,3 +45,7 @@ test "a train that can't be held is named, with or without a warning" {
 test "a signal that has no warning has no margin" {
   expect judged(0, 0, none) == ("Express", :no_warning)
 }
+
+test "a runaway is reported even if a gradient is missing further back" {
+  expect judged(-35, 19_000, 18_000) == ("Freight", :runaway)
+}
