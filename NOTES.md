@@ -23,7 +23,7 @@ One answer isn't on the safe side by itself:
 ## Other rules
 - Where limits change, a curve can cross the permitted speed more than once. The crossing next to the warning counts, so a margin is how far that warning could move toward the signal, or has to move back. A train that's warned inside a limit may therefore be given a distance that starts from a higher speed, after the limit.
 - A limit holds with the head exactly at its start, and no longer with the tail exactly at its end. Where limits overlap, the lowest holds. Where there's none, a train runs at its top speed.
-- A margin of 0 m is clear. Of trains that need the same room, the first in the file is named.
+- A margin of 0 m is clear. Of trains that need the same room, the first in the file is named. Trains that can't stop all count as needing the same.
 - If one train's need is unknown, so is the signal's margin. If the gradients that are given already show that the warning is too late, it's counted as too late, with the least that it's short by.
 - If a train would roll past the signal even from a stand somewhere on the approach, the verdict is "can't stop", whatever else is missing.
 - A signal with nothing before it has no warning, and is counted as unknown.

@@ -33,6 +33,13 @@ pub data Judgment { needs: List<Need>, train: Size, margin: Margin } where train
 
 // The margin that one train has by itself.
 pub fn margin_for(signal: Signal, need: Need) -> Margin {
+  claim (result is :runaway) == (need.outcome is :runaway)
+  claim (result is :no_warning) == (signal.warning is none and need.outcome is not :runaway)
+  claim (result is :meters(_)) == (signal.warning is not none and need.outcome is :stops)
+  claim if result is :meters(meters) | :unknown(meters) {
+    meters == signal.approach().spacing - need.meters
+  }
+
   spare = signal.approach().spacing - need.meters
   match need.outcome {
     :runaway => :runaway
@@ -42,7 +49,27 @@ pub fn margin_for(signal: Signal, need: Need) -> Margin {
   }
 }
 
-// Of trains that need the same room, the first is named.
+// A runaway needs more than any distance, and the same as another runaway.
+spec fn needs_more(first: Need, second: Need) -> Bool {
+  second.outcome is not :runaway and (first.outcome is :runaway or first.meters > second.meters)
+}
+
+// The trains' indexes, from the one that needs the most room. Ties keep the order of the file.
+pub fn by_most_room(needs: [Need]) -> List<Int> {
+  claim result.size == needs.size and is_permutation(result, range_list(0, needs.size))
+  claim every train in result { 0 <= train < needs.size }
+  claim every i in 0..result.size {
+    every j in i + 1..result.size {
+      needs_more(needs[result[i]], needs[result[j]])
+        or (not needs_more(needs[result[j]], needs[result[i]]) and result[i] < result[j])
+    }
+  }
+
+  var order = List.filled_by(needs.size, i => i)
+  order.sort_by(i => if needs[i].outcome is :runaway { (0, 0) } else { (1, -needs[i].meters) })
+  order
+}
+
 pub fn judge(track: Track, trains: Trains, signal: Signal) -> Judgment {
   spec approach = signal.approach()
   spec named = result.needs[result.train]
@@ -56,6 +83,9 @@ pub fn judge(track: Track, trains: Trains, signal: Signal) -> Judgment {
   } else {
     every need in result.needs { need.meters <= named.meters }
   }
+
+  // Of trains that need the same room, the first is named.
+  claim every earlier in result.needs[..result.train] { needs_more(named, earlier) }
 
   claim (result.margin is :meters(_))
     == (signal.warning is not none and every need in result.needs { need.outcome is :stops })
@@ -105,8 +135,7 @@ pub fn judge(track: Track, trains: Trains, signal: Signal) -> Judgment {
   }
 
   needs = trains.map(train => braking.room_needed(track, train, signal.approach()))
-  train = needs.find_max_by(need => (need.outcome is :runaway, need.meters))
-    else panic("there's at least one train")
+  train = by_most_room(needs)[0]
 
   // A train whose need is unknown might need more than this one.
   var margin = margin_for(signal, needs[train])

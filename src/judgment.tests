@@ -7,10 +7,14 @@ const freight = Train { name: "Freight", length: 700, top_speed: 80, braking: 0.
 const local = Train { name: "Local", length: 60, top_speed: 72, braking: 0.5, delay: 3 }
 
 // Judges a signal at 20 km, on a slope that's known from `known_from`.
-fn judged(slope: Slope, known_from: Position, warned_at: Position?) -> (Text, Margin) {
+fn judged(
+  slope: Slope,
+  known_from: Position,
+  warned_at: Position?,
+  trains: Trains = [local, express, freight],
+) -> (Text, Margin) {
   var gradients = Gradients.new()
   gradients.push(Gradient { from: known_from, to: 20_000, slope })
-  trains: Trains = [local, express, freight]
   signal = Signal {
     post: Post { name: "Home", at: 20_000 },
     warning: warned_at.map(at => Post { name: "Distant", at }),
@@ -48,4 +52,20 @@ test "a signal that has no warning has no margin" {
 
 test "a runaway is reported even if a gradient is missing further back" {
   expect judged(-35, 19_000, 18_000) == ("Freight", :runaway)
+}
+
+test "of trains that need the same room, the first is named" {
+  twin = Train { ..express, name: "Twin" }
+  expect judged(0, 0, 18_000, [local, express, twin]).0 == "Express"
+  expect judged(0, 0, 18_000, [local, twin, express]).0 == "Twin"
+}
+
+test "of trains that can't be held, the first is named, wherever each runs away" {
+  var gradients = Gradients.new()
+  gradients.push(Gradient { from: 0, to: 19_900, slope: -200 })
+  gradients.push(Gradient { from: 19_900, to: 20_000, slope: 0 })
+  signal = Signal { post: Post { name: "Home", at: 20_000 }, warning: none }
+  trains: Trains = each([local, express], [express, local])
+  judgment = judge(Track { gradients, limits: [] }, trains, signal)
+  expect judgment.needs.all(need => need.outcome is :runaway) and judgment.train == 0
 }

@@ -18,9 +18,7 @@ pub fn show(state: App, reviewed: Review, rows: Size) {
   signal = layout.signals[selected]
   needs = reviewed.judgments[selected].needs
   marked = state.train_at(reviewed, selected)
-  order = List
-    .filled_by(needs.size, i => i)
-    .sorted_by(i => (needs[i].outcome is not :runaway, -needs[i].meters))
+  order = judgment.by_most_room(needs)
 
   // If they don't all fit, the list scrolls to the mark.
   room = max(rows - 1, 1)
