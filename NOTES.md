@@ -27,7 +27,7 @@ One answer isn't on the safe side by itself:
 - If one train's need is unknown, so is the signal's margin. If the gradients that are given already show that the warning is too late, it's counted as too late, with the least that it's short by.
 - If a train would roll past the signal even from a stand somewhere on the approach, the verdict is "can't stop", whatever else is missing.
 - A signal with nothing before it has no warning, and is counted as unknown.
-- The order is: can't stop, too late, unknown, no warning, clear. Ties keep their order along the line, and jumping goes round at either end.
+- The order is: can't stop, too late, unknown, no warning, clear. A margin that isn't known is placed by the most that it could be. Ties keep their order along the line, and jumping goes round at either end.
 - Jumping keeps the whole route in view if it's there, and otherwise zooms to the new approach. The whole route is what the approaches and distants cover.
 - Choosing a train changes the curves that are drawn, and never a verdict.
 - Where a column covers several stretches, it shows the lowest limit, any gap or else the steepest fall, and the worst signal. A clear signal's curve is left out if it's narrower than a column and a half, unless it's selected.

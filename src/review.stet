@@ -2,14 +2,17 @@
 import ./braking { Track }
 import ./judgment { Judgment, Margin, Post, Signal, Trains }
 
-// `signals` and `distants` are in order along the line.
 pub data Layout {
   title: Text,
   track: Track,
   trains: Trains,
   signals: List<Signal>,
   distants: List<Post>,
-} where signals.size > 0
+}
+  where signals.size > 0
+    // Both lists are in order along the line.
+    and (every i in 1..signals.size { signals[i - 1].post.at <= signals[i].post.at })
+    and every i in 1..distants.size { distants[i - 1].at <= distants[i].at }
 
 pub type Verdict = runaway | too_late | unknown | clear
 
@@ -37,10 +40,28 @@ fn urgency(margin: Margin) -> (Int, Int) {
   }
 }
 
+// Whether the first margin has to be looked at before the second. If neither does, they tie. A
+// margin that's only bounded is placed by its bound.
+spec fn is_more_urgent(first: Margin, second: Margin) -> Bool {
+  match (first, second) {
+    (_, :runaway) => false
+    (:runaway, _) => true
+    (:meters(a), :meters(b)) | (:unknown(a), :unknown(b)) => a < b
+    (:meters(a), :unknown(b)) => a < 0 and a < b
+    (:unknown(a), :meters(b)) => b >= 0 or a < b
+    (:meters(a), :no_warning) => a < 0
+    (:unknown(_), :no_warning) => true
+    (:no_warning, :meters(b)) => b >= 0
+    (:no_warning, :unknown(_) | :no_warning) => false
+  }
+}
+
+// Someone who stops at the first signal with a milder verdict has seen all the worse ones.
 spec fn may_precede(first: Margin, second: Margin) -> Bool {
   (if first is :meters(a) and second is :meters(b) { a <= b } else { true })
     and (if first is :meters(a) and a >= 0 { second is :meters(_) } else { true })
     and (if second is :runaway { first is :runaway } else { true })
+    and (if verdict(second) is :too_late { verdict(first) is :runaway | :too_late } else { true })
 }
 
 // `order` holds indexes of signals, with the smallest margin first.
@@ -58,14 +79,21 @@ pub type Review {
   claim is_permutation(@order, range_list(0, @judgments.size))
   claim every signal in @order { 0 <= signal < @judgments.size }
 
-  // **Smallest margin first.** Nothing that may be unsafe comes after a signal that's clear.
+  // **Smallest margin first,** and ties in order along the line.
+  claim every i in 0..@order.size {
+    every j in i + 1..@order.size {
+      (first, second) = (@judgments[@order[i]].margin, @judgments[@order[j]].margin)
+      is_more_urgent(first, second) or (not is_more_urgent(second, first) and @order[i] < @order[j])
+    }
+  }
+
+  // **Nothing is buried** behind a signal with a milder verdict.
   claim every i in 0..@order.size {
     every j in i + 1..@order.size {
       may_precede(@judgments[@order[i]].margin, @judgments[@order[j]].margin)
     }
   }
 
-// Signals with the same margin keep their order along the line.
 pub fn Review.new(take layout: Layout) -> Review {
   claim result.layout == layout
 
