@@ -1,4 +1,6 @@
 // What the user is looking at, and how each command changes that.
+part proofs/jumping
+
 import ./review { Review }
 import ./viewport { Stretch, Viewport }
 
@@ -35,6 +37,8 @@ pub fn App.select(edit self, reviewed: Review, rank: Size) {
 
 // Moves through the signals in order of margin, and goes round at either end.
 pub fn App.jump(edit self, reviewed: Review, steps: Int) {
+  claim @rank == (old @rank + steps).floor_mod(reviewed.order.size)
+
   @select(reviewed, (@rank + steps).floor_mod(reviewed.order.size))
 }
 

@@ -34,6 +34,18 @@ pub fn show(edit state: App, reviewed: Review, outlines: Outlines) {
 }
 
 fn handle_keys(edit state: App, reviewed: Review) {
+  // Left to itself, the list of signals would take these keys, and stop at either end.
+  ui.intercept_keys(event => {
+    if state.is_help_open { return false }
+    match event {
+      :key(:down, _) => state.jump(reviewed, 1)
+      :key(:up, _) => state.jump(reviewed, -1)
+      else => return false
+    }
+
+    true
+  })
+
   if ui.is_pressed(:char('n')) { state.jump(reviewed, 1) }
   if ui.is_pressed(:char('p')) { state.jump(reviewed, -1) }
   if ui.is_pressed(:char('w')) { state.select(reviewed, 0) }

@@ -2,6 +2,7 @@ import ./layout_file
 
 const sample: Str = embed "../layouts/kestrel-bay.csv"
 const down = "\x1b[B"
+const up = "\x1b[A"
 
 fn screen_after(keys: Str, size: (Int, Int) = (80, 24), layout: Str = sample) -> Text {
   reviewed = Review.new(layout_file.parse(layout))
@@ -44,6 +45,15 @@ test selected_after {
   "[["     => "A11"
   "n]]]]]" => "K31"
   "[[[n"   => "A3"
+}
+
+test "the arrows jump as n and p do, and go round at either end too" {
+  (arrows, letters) = each((up, "p"), ("p{down}", "pn"), ("\r{up}{up}", "\rpp"), ("n{up}", "np"))
+  expect screen_after(arrows) == screen_after(letters)
+}
+
+test "the arrows don't move the selection behind the help" {
+  expect screen_after("?{each(up, down)}?") == screen_after("")
 }
 
 // The labels on the row with this caption.
