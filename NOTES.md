@@ -19,6 +19,7 @@ One answer isn't on the safe side by itself:
 5. A required distance is rounded up to a whole meter, never down, and no further.
 6. A missing gradient gives an unknown margin. It's never taken as level.
 7. Jumping visits every signal once, smallest margin first.
+8. A signal's first warning is the post that its row names, or else the nearest one before it.
 
 ## Other rules
 - Where limits change, a curve can cross the permitted speed more than once. The crossing next to the warning counts, so a margin is how far that warning could move toward the signal, or has to move back. A train that's warned inside a limit may therefore be given a distance that starts from a higher speed, after the limit.
@@ -26,6 +27,7 @@ One answer isn't on the safe side by itself:
 - A margin of 0 m is clear. Of trains that need the same room, the first in the file is named. Trains that can't stop all count as needing the same.
 - If one train's need is unknown, so is the signal's margin. If the gradients that are given already show that the warning is too late, it's counted as too late, with the least that it's short by.
 - If a train would roll past the signal even from a stand somewhere on the approach, the verdict is "can't stop", whatever else is missing.
+- A post at the same position as a signal doesn't warn of it. If the nearest posts before it share a position, the last in the file is named.
 - A signal with nothing before it has no warning, and is counted as unknown.
 - The order is: can't stop, too late, unknown, no warning, clear. A margin that isn't known is placed by the most that it could be. Ties keep their order along the line, and jumping goes round at either end.
 - Jumping keeps the whole route in view if it's there, and otherwise zooms to the new approach. The whole route is what the approaches and distants cover.

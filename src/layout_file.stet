@@ -1,4 +1,6 @@
 // Reads a layout from comma-separated rows, which may come in any order. README.md has the format.
+part proofs/rows
+
 import csv
 import ./braking { Track }
 import ./gradients { Gradient, Gradients }
@@ -22,7 +24,7 @@ table Kind | fewest: Int | most: Int | form: Str {
   distant  | 2           | 2         | "distant, NAME, POSITION"
 }
 
-data Row { line: Int, kind: Kind, values: List<Text> }
+data Row { line: Int, kind: Kind, values: List<Text> } where kind.fewest <= values.size <= kind.most
 
 pub fn parse(text: Str) -> Layout {
   var rows = List<Row>()
@@ -117,8 +119,81 @@ fn read_limits(rows: [Row]) -> List<Limit> {
 
 // Returns the signals and the distant signals.
 fn read_signals(rows: [Row]) -> (List<Signal>, List<Post>) {
+  claim if succeeds {
+    has_signals_of(rows, result.0) and has_distants_of(rows, result.1)
+  }
+
+  claim if succeeds { has_unique_names(rows) }
+
+  posts = Posts.read(rows)
+  var signals = List<Signal>(), distants = List<Post>()
+  for done, (row, post) in posts.placed {
+    invariant signals.size == posts.placed[..done].count(each => each.0.kind is :signal)
+    invariant distants.size == posts.placed[..done].count(each => each.0.kind is :distant)
+    invariant every each in posts.placed[..done] {
+      if each.0.kind is :signal {
+        any signal in signals { gives_signal(rows, each.0, signal) }
+      } else {
+        any distant in distants { gives_post(each.0, distant) }
+      }
+    }
+
+    invariant every signal in signals {
+      any source in rows { gives_signal(rows, source, signal) }
+    }
+
+    invariant every distant in distants {
+      any source in rows { source.kind is :distant and gives_post(source, distant) }
+    }
+
+    if row.kind is :distant {
+      distants.push(post)
+    } else {
+      signals.push(Signal { post, warning: posts.first_warning(row, post) })
+    }
+  }
+
+  (signals, distants)
+}
+
+// The signals and distants of a file's rows.
+type Posts { rows: [Row], placed: List<(Row, Post)>, by_name: Map<Text, Post> }
+  claim every each in @placed { @rows.has(each.0) and gives_post(each.0, each.1) }
+  claim every row in @rows {
+    if is_post(row) {
+      any each in @placed { each.0 == row }
+    }
+  }
+  claim every name, post in @by_name { post.name == name and is_in_file(@rows, post) }
+  claim every i in 0..@placed.size {
+    every j in 0..i { @placed[j].1.at <= @placed[i].1.at }
+  }
+
+fn Posts.read(rows: [Row]) -> Posts {
+  claim if succeeds { result.rows == rows and has_unique_names(rows) }
+  claim if succeeds {
+    result.placed.count(each => each.0.kind is :signal) == rows.count(row => row.kind is :signal)
+      and result.placed.count(each => each.0.kind is :distant)
+        == rows.count(row => row.kind is :distant)
+  }
+
   var placed = List<(Row, Post)>(), by_name = Map<Text, Post>()
-  for row in rows.filter(each => each.kind is :signal | :distant) {
+  for done, row in rows {
+    invariant every each in placed { rows.has(each.0) and gives_post(each.0, each.1) }
+    invariant every earlier in rows[..done] {
+      if is_post(earlier) {
+        by_name.has(earlier.values[0]) and any each in placed { each.0 == earlier }
+      }
+    }
+
+    invariant every name, post in by_name { post.name == name and is_in_file(rows, post) }
+    invariant has_unique_names(rows[..done])
+    invariant placed.count(each => each.0.kind is :signal)
+      == rows[..done].count(each => each.kind is :signal)
+    invariant placed.count(each => each.0.kind is :distant)
+      == rows[..done].count(each => each.kind is :distant)
+
+    if row.kind is not :signal | :distant { continue }
     post = Post { name: row.name(), at: row.position(1) }
     if by_name.has(post.name) {
       fail row.problem("there's already a signal named {post.name}")
@@ -129,24 +204,24 @@ fn read_signals(rows: [Row]) -> (List<Signal>, List<Post>) {
   }
 
   placed.sort_by(((_, post)) => post.at)
-  var signals = List<Signal>(), distants = List<Post>()
-  for (row, post) in placed {
-    if row.kind is :distant {
-      distants.push(post)
-    } else if row.values.get(2) is some(name) {
-      warning = by_name.get(name) else fail row.problem("there's no signal or distant named {name}")
-      if warning.at >= post.at {
-        fail row.problem("{name} has to be before {post.name} to warn of it")
-      }
+  Posts { rows, placed, by_name }
+}
 
-      signals.push(Signal { post, warning })
-    } else {
-      before = placed[..placed.partition_point(((_, other)) => other.at < post.at)]
-      signals.push(Signal { post, warning: before.last()?.1 })
+// The post that a signal's row names, or else the nearest one before the signal.
+fn Posts.first_warning(self, row: Row, post: Post) -> Post? {
+  claim if succeeds { is_first_warning(@rows, row, post, result) }
+
+  if row.values.get(2) is some(name) {
+    warning = @by_name.get(name) else fail row.problem("there's no signal or distant named {name}")
+    if warning.at >= post.at {
+      fail row.problem("{name} has to be before {post.name} to warn of it")
     }
+
+    return warning
   }
 
-  (signals, distants)
+  before = @placed[..@placed.partition_point(((_, other)) => other.at < post.at)]
+  before.last()?.1
 }
 
 fn Row.problem(self, message: Str) -> Problem { Problem { line: @line, message } }
@@ -172,6 +247,8 @@ fn Row.stretch(self) -> (Position, Position) {
 }
 
 fn Row.position(self, index: Size) -> Position {
+  claim if succeeds { @values[index].to_int() == result }
+
   if @values[index].to_int() is some(number) and Position.of(number) is some(valid) { return valid }
   fail @bad_value(index, "a position in whole meters, from -10000000 to 10000000")
 }

@@ -47,6 +47,10 @@ test warnings {
   "signal, C, 3000, A\nsignal, B, 2000" => "nothing>A A>B A>C"
   "distant, R, 1500\nsignal, B, 2000"   => "nothing>A R>B"
   "distant, R, 1000\nsignal, B, 1000"   => "nothing>A nothing>B"
+  "distant, R, 1000\nsignal, B, 1001"   => "nothing>A R>B"
+  "distant, R, 999\ndistant, Q, 998"    => "R>A"
+  "distant, R, 1001"                    => "nothing>A"
+  "signal, B, 2000, R\ndistant, R, -5"  => "R>A R>B"
 }
 
 test refusal {
