@@ -20,6 +20,7 @@ One answer isn't on the safe side by itself:
 6. A missing gradient gives an unknown margin. It's never taken as level.
 7. Jumping visits every signal once, smallest margin first.
 8. A signal's first warning is the post that its row names, or else the nearest one before it.
+9. Every train, gradient, limit, signal and distant in the file reaches the layout once and unchanged, or the file is refused.
 
 ## Other rules
 - Where limits change, a curve can cross the permitted speed more than once. The crossing next to the warning counts, so a margin is how far that warning could move toward the signal, or has to move back. A train that's warned inside a limit may therefore be given a distance that starts from a higher speed, after the limit.

@@ -27,11 +27,12 @@ table Kind | fewest: Int | most: Int | form: Str {
 data Row { line: Int, kind: Kind, values: List<Text> } where kind.fewest <= values.size <= kind.most
 
 pub fn parse(text: Str) -> Layout {
-  var rows = List<Row>()
-  for index, line in text.trim_prefix("\u{feff}").lines() {
-    if split_row(index + 1, line) is some(row) { rows.push(row) }
+  // **The layout is the file's.** No row is lost, changed or made up.
+  claim if succeeds {
+    is_layout_of(split_rows(text.trim_prefix("\u{feff}").lines()), result)
   }
 
+  rows = split_rows(text.trim_prefix("\u{feff}").lines())
   title = read_title(rows)
   trains = read_trains(rows)
   track = Track { gradients: read_gradients(rows), limits: read_limits(rows) }
@@ -43,8 +44,25 @@ pub fn parse(text: Str) -> Layout {
   Layout { title, track, trains, signals, distants }
 }
 
+fn split_rows(lines: [Str]) -> List<Row> {
+  claim if succeeds { are_rows_of(lines, result) }
+
+  var rows = List<Row>()
+  for index, line in lines {
+    invariant are_rows_of(lines[..index], rows)
+
+    if split_row(index + 1, line) is some(row) { rows.push(row) }
+  }
+
+  rows
+}
+
 // Returns none for a blank line or a comment.
 fn split_row(line: Int, text: Str) -> Row? {
+  claim if succeeds {
+    if result is some(row) { row.line == line and spells(text, row) } else { is_skipped(text) }
+  }
+
   if text.trim().starts_with("#") { return none }
   parsed = csv.rows(text.trim(), ',') catch e {
     fail Problem { line, message: "{e.kind.message()}" }
@@ -53,7 +71,12 @@ fn split_row(line: Int, text: Str) -> Row? {
   var cells = (try parsed.first()).map(cell => Text(cell.trim()))
 
   // A spreadsheet pads every row to the same width.
-  while cells.last() == "" { _ = cells.pop() }
+  spec padded = cells
+  while cells.last() == "" {
+    invariant cells.is_prefix_of(padded) and every i in cells.size..padded.size { padded[i] == "" }
+
+    _ = cells.pop()
+  }
 
   word = try cells.first()
   kind = Kind.from_name(word.lower_ascii()) else fail Problem {
@@ -75,8 +98,13 @@ fn read_title(rows: [Row]) -> Text {
 }
 
 fn read_trains(rows: [Row]) -> Trains {
+  claim if succeeds { has_trains_of(rows, result) }
+
   var trains = List<Train>(), names = Set<Text>()
-  for row in rows.filter(each => each.kind is :train) {
+  train_rows = rows.filter(each => each.kind is :train)
+  for done, row in train_rows {
+    invariant trains.size == done and every i, train in trains { gives_train(train_rows[i], train) }
+
     name = row.name()
     if names.has(name) { fail row.problem("there's already a train named {name}") }
     names.add(name)
@@ -93,8 +121,14 @@ fn read_trains(rows: [Row]) -> Trains {
 }
 
 fn read_gradients(rows: [Row]) -> Gradients {
+  claim if succeeds { has_gradients_of(rows, result.sections) }
+
   var sections = List<(Int, Gradient)>()
-  for row in rows.filter(each => each.kind is :gradient) {
+  gradient_rows = rows.filter(each => each.kind is :gradient)
+  for done, row in gradient_rows {
+    invariant sections.size == done
+      and every i, each in sections { gives_gradient(gradient_rows[i], each.1) }
+
     (from, to) = row.stretch()
     sections.push((row.line, Gradient { from, to, slope: row.slope(2) }))
   }
@@ -102,6 +136,8 @@ fn read_gradients(rows: [Row]) -> Gradients {
   sections.sort_by(((_, section)) => section.from)
   var gradients = Gradients.new()
   for index, (line, section) in sections {
+    invariant gradients.sections == sections[..index].map(each => each.1)
+
     gradients.push(section) catch _ {
       fail Problem { line, message: "this overlaps the gradient on line {sections[index - 1].0}" }
     }
@@ -111,10 +147,16 @@ fn read_gradients(rows: [Row]) -> Gradients {
 }
 
 fn read_limits(rows: [Row]) -> List<Limit> {
-  rows.filter(row => row.kind is :limit).map(row => {
-    (from, to) = row.stretch()
-    Limit { from, to, speed: row.speed(2) }
-  })
+  claim if succeeds { has_limits_of(rows, result) }
+
+  rows.filter(row => row.kind is :limit).map(row => row.limit())
+}
+
+fn Row.limit(self) -> Limit {
+  claim if succeeds and @kind is :limit { gives_limit(self, result) }
+
+  (from, to) = @stretch()
+  Limit { from, to, speed: @speed(2) }
 }
 
 // Returns the signals and the distant signals.
@@ -247,8 +289,6 @@ fn Row.stretch(self) -> (Position, Position) {
 }
 
 fn Row.position(self, index: Size) -> Position {
-  claim if succeeds { @values[index].to_int() == result }
-
   if @values[index].to_int() is some(number) and Position.of(number) is some(valid) { return valid }
   fail @bad_value(index, "a position in whole meters, from -10000000 to 10000000")
 }

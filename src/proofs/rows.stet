@@ -1,6 +1,87 @@
 // What it means for a layout to be what a file's rows say. None of this is built into the program.
 part of layout_file
 
+spec fn is_skipped(line: Str) -> Bool {
+  line.trim().starts_with("#")
+    or (csv.rows(line.trim(), ',') returns parsed
+      and (parsed.is_empty() or every cell in parsed[0] { cell.trim() == "" }))
+}
+
+// A row's kind and values are its line's cells, trimmed, and any cells after those are blank.
+spec fn spells(line: Str, row: Row) -> Bool {
+  not line.trim().starts_with("#")
+    and csv.rows(line.trim(), ',') returns parsed
+    and parsed.first() is some(cells)
+    and row.values.size < cells.size
+    and cells[0].trim().lower_ascii() == row.kind.name
+    and every i in 1..cells.size { cells[i].trim() == (row.values.get(i - 1) else "") }
+}
+
+// Each line that isn't skipped has one row, in the same order.
+spec fn are_rows_of(lines: [Str], rows: [Row]) -> Bool {
+  (every row in rows {
+    1 <= row.line <= lines.size and spells(lines[row.line - 1], row)
+  })
+    and (every i in 1..rows.size { rows[i - 1].line < rows[i].line })
+    and every index, line in lines {
+      is_skipped(line) or any row in rows { row.line == index + 1 }
+    }
+}
+
+spec fn is_layout_of(rows: [Row], layout: Layout) -> Bool {
+  has_trains_of(rows, layout.trains)
+    and has_gradients_of(rows, layout.track.gradients.sections)
+    and has_limits_of(rows, layout.track.limits)
+    and has_signals_of(rows, layout.signals)
+    and has_distants_of(rows, layout.distants)
+    and has_unique_names(rows)
+}
+
+spec fn gives_train(row: Row, train: Train) -> Bool {
+  row.kind is :train
+    and row.values[0] == train.name
+    and row.values[1].to_int() == train.length
+    and row.values[2].to_int() == train.top_speed
+    and Thousandths.read(row.values[3]) == train.braking
+    and Tenths.read(row.values[4]) == train.delay
+}
+
+// The order matters, since it decides which of two trains is named.
+spec fn has_trains_of(rows: [Row], trains: [Train]) -> Bool {
+  given = rows.filter(row => row.kind is :train)
+  trains.size == given.size and every i, train in trains { gives_train(given[i], train) }
+}
+
+spec fn gives_gradient(row: Row, section: Gradient) -> Bool {
+  row.kind is :gradient
+    and row.values[0].to_int() == section.from
+    and row.values[1].to_int() == section.to
+    and Thousandths.read(row.values[2]) == section.slope
+}
+
+spec fn has_gradients_of(rows: [Row], sections: [Gradient]) -> Bool {
+  given = rows.filter(row => row.kind is :gradient)
+  sections.size == given.size
+    and (every row in given {
+      any section in sections { gives_gradient(row, section) }
+    })
+    and every section in sections {
+      any row in given { gives_gradient(row, section) }
+    }
+}
+
+spec fn gives_limit(row: Row, limit: Limit) -> Bool {
+  row.kind is :limit
+    and row.values[0].to_int() == limit.from
+    and row.values[1].to_int() == limit.to
+    and row.values[2].to_int() == limit.speed
+}
+
+spec fn has_limits_of(rows: [Row], limits: [Limit]) -> Bool {
+  given = rows.filter(row => row.kind is :limit)
+  limits.size == given.size and every i, limit in limits { gives_limit(given[i], limit) }
+}
+
 spec fn is_post(row: Row) -> Bool { row.kind is :signal | :distant }
 
 spec fn gives_post(row: Row, post: Post) -> Bool {
