@@ -63,7 +63,8 @@ fn split_row(line: Int, text: Str) -> Row? {
     if result is some(row) { row.line == line and spells(text, row) } else { is_skipped(text) }
   }
 
-  if text.trim().starts_with("#") { return none }
+  // What follows a lone carriage return may look like a row of its own, so csv gets to refuse that.
+  if text.trim().starts_with("#") and not text.trim().has('\r') { return none }
   parsed = csv.rows(text.trim(), ',') catch e {
     fail Problem { line, message: "{e.kind.message()}" }
   }

@@ -1,3 +1,5 @@
+import ./drafts
+
 const smallest = "train, Local, 60, 72, 0.5, 3\nsignal, A, 1000\n"
 
 // What's said about these rows, which begin on line 3.
@@ -37,6 +39,11 @@ test "every kind of row is read, in any order" {
   expect layout.distants == [distant]
 }
 
+test "any valid file is accepted, and read as the layout that it was written from" (seed: u64) {
+  draft = drafts.draft(seed)
+  expect parse(draft.file) == draft.layout
+}
+
 test "a spreadsheet's export is read" {
   exported = "\u{feff}Train,Local,60,72,0.5,3\r\n,,,,,\r\nSignal,A,1000,,,\r\n"
   expect parse(exported) == parse(smallest)
@@ -72,6 +79,11 @@ test "a row that isn't understood is refused, and not skipped" {
   expect refusal("title,\"open").starts_with("3: ")
 }
 
+test "a row can't hide behind a lone carriage return, which an editor may show as a new line" {
+  expect refusal(each("# Slow here\rlimit, 0, 5, 40", "title, A\rlimit, 0, 5, 40"))
+    .starts_with("3: ")
+}
+
 test "a number is refused if it's out of range or would have to be rounded" {
   (row, wanted) = each(
     ("signal, B, 1.5", "a position"),
@@ -79,6 +91,10 @@ test "a number is refused if it's out of range or would have to be rounded" {
     ("limit, 0, 5, 0", "a speed"),
     ("gradient, 0, 5, 1:200", "a slope"),
     ("gradient, 0, 5, 0.0001", "a slope"),
+    ("gradient, 0, 5, -1000.001", "a slope"),
+    ("train, B, 60, 80, 0.5004, 3", "braking"),
+    ("train, B, 60, 80, 0.5, 3.04", "a delay"),
+    ("limit, 0, 5, 40.5", "a speed"),
     ("train, B, 0, 80, 0.5, 3", "a length"),
     ("train, B, 60, 1001, 0.5, 3", "a speed"),
     ("train, B, 60, 80, 0, 3", "braking"),

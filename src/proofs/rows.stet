@@ -1,15 +1,17 @@
 // What it means for a layout to be what a file's rows say. None of this is built into the program.
 part of layout_file
 
+spec fn is_comment(line: Str) -> Bool { line.trim().starts_with("#") and not line.trim().has('\r') }
+
 spec fn is_skipped(line: Str) -> Bool {
-  line.trim().starts_with("#")
+  is_comment(line)
     or (csv.rows(line.trim(), ',') returns parsed
       and (parsed.is_empty() or every cell in parsed[0] { cell.trim() == "" }))
 }
 
 // A row's kind and values are its line's cells, trimmed, and any cells after those are blank.
 spec fn spells(line: Str, row: Row) -> Bool {
-  not line.trim().starts_with("#")
+  not is_comment(line)
     and csv.rows(line.trim(), ',') returns parsed
     and parsed.first() is some(cells)
     and row.values.size < cells.size
