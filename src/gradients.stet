@@ -44,8 +44,21 @@ pub data Gap { from: Int?, to: Int }
 
 // The nearest stretch before this position that has no gradient.
 pub fn Gradients.gap_before(self, position: Int) -> Gap {
+  claim result.to <= position and every meter in result.to..position { @is_given(meter) }
+  claim if result.from is some(from) {
+    from < result.to
+      and @is_given(from - 1)
+      and every meter in from..result.to { not @is_given(meter) }
+  } else {
+    every section in @sections { section.from >= result.to }
+  }
+
   var to = position
-  for section in reverse @sections[..@sections.partition_point(each => each.from < position)] {
+  before = @sections[..@sections.partition_point(each => each.from < position)]
+  for done, section in reverse before {
+    invariant to == if done == before.size { position } else { before[done].from }
+    invariant every meter in to..position { @is_given(meter) }
+
     if section.to < to { return Gap { from: section.to, to } }
     to = section.from
   }

@@ -1,8 +1,10 @@
 // The shapes of the stopping curves, kept as a few points each so that any zoom draws quickly.
-import ./braking { Track }
+import ./braking { Need, Track }
 import ./curve { Curve }
+import ./judgment { Signal }
 import ./measures { Position, Train }
-import ./review { Review }
+import ./physics
+import ./review { Layout, Review }
 import ./speed_limits { permitted_at }
 
 const max_segments = 64
@@ -12,25 +14,71 @@ data Point { distance: Int, squared_speed: F64 }
 
 // A train runs at `top_speed` until it meets the curve through `points`.
 pub type Outline { pub readonly top_speed: F64, points: List<Point> }
+  claim @points.size > 0
 
 // By signal, and then by train.
 pub type Outlines = List<List<Outline>>
 
 pub fn trace_all(reviewed: Review) -> Outlines {
-  layout = reviewed.layout
-  List.filled_by(layout.signals.size, signal => List.filled_by(layout.trains.size, train => {
-    meters = reviewed.judgments[signal].needs[train].meters
-    Outline.new(layout.track, layout.trains[train], layout.signals[signal].post.at, meters)
-  }))
+  // **A curve is as long as its required distance,** for each train at each signal.
+  claim result.size == reviewed.judgments.size
+  claim every signal, judged in reviewed.judgments { span_all(result[signal], judged.needs) }
+
+  var outlines = Outlines()
+  for index, signal in reviewed.layout.signals {
+    invariant outlines.size == index
+    invariant every done in 0..index { span_all(outlines[done], reviewed.judgments[done].needs) }
+
+    outlines.push(trace_signal(reviewed.layout, signal, reviewed.judgments[index].needs))
+  }
+
+  outlines
+}
+
+fn trace_signal(layout: Layout, signal: Signal, needs: [Need]) -> List<Outline> {
+  proved require needs.size == layout.trains.size
+  proved require every i, train in layout.trains {
+    braking.is_need(needs[i], layout.track, train, signal.approach())
+  }
+
+  claim span_all(result, needs)
+
+  var outlines = List<Outline>()
+  for index, train in layout.trains {
+    invariant span_all(outlines, needs[..index])
+
+    outlines.push(Outline.new(layout.track, train, signal.post.at, needs[index].meters))
+  }
+
+  outlines
+}
+
+// If a need isn't known, the last meter of its bound may have no gradient.
+spec fn span_all(outlines: [Outline], needs: [Need]) -> Bool {
+  outlines.size == needs.size and every i, need in needs {
+    length = outlines[i].length()
+    length == need.meters or (need.outcome is not :stops and length == need.meters - 1)
+  }
 }
 
 // Goes back `meters` from the signal, or as far as there are gradients.
 pub fn Outline.new(track: Track, train: Train, signal: Position, meters: Int) -> Outline {
+  require meters >= 1
+
+  claim 0 <= result.length() <= meters
+  claim result.length() == 0 or physics.is_surveyed(track.gradients, train, signal, result.length())
+  claim result.length() == meters
+    or not physics.is_surveyed(track.gradients, train, signal, result.length() + 1)
+
   var points: List<Point> = [Point { distance: 0, squared_speed: 0.0 }]
   if Curve.new(track.gradients, train, signal) is some(start) {
     var curve = start
     step = meters.ceil_div(max_segments)
     while curve.reach() < meters and curve.extend() {
+      invariant curve.reach() <= meters and curve.is_for(track.gradients, train, signal)
+      invariant points.size > 0
+      invariant if curve.reach() % step == 0 { points[points.size - 1].distance == curve.reach() }
+
       if curve.reach() % step == 0 { points.push(far_end(curve)) }
     }
 

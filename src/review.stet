@@ -74,6 +74,12 @@ pub type Review {
   claim every i, signal in @layout.signals {
     @judgments[i] == judgment.judge(@layout.track, @layout.trains, signal)
   }
+  claim every i, signal in @layout.signals {
+    needs = @judgments[i].needs
+    needs.size == @layout.trains.size and every j, train in @layout.trains {
+      braking.is_need(needs[j], @layout.track, train, signal.approach())
+    }
+  }
 
   // **Each signal once.**
   claim is_permutation(@order, range_list(0, @judgments.size))
