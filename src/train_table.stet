@@ -11,6 +11,11 @@ import ./wording
 
 const heading = Style { bold: true }
 
+// Of the columns after the name.
+const least_widths: [Size; 3] = [10, 10, 12]
+
+data Line { cells: [Text; 4], style: Style = Style {}, last_style: Style }
+
 // The train that needs the most room is first, and the one whose curves are in front has a mark.
 pub fn show(state: App, reviewed: Review, rows: Size) {
   layout = reviewed.layout
@@ -26,19 +31,33 @@ pub fn show(state: App, reviewed: Review, rows: Size) {
   shown = order[max(place + 1 - room, 0)..].first_items(room)
   title = if shown.size < order.size { "  Train ({shown.size} of {order.size})" } else { "  Train" }
 
+  lines = shown.map(index => {
+    (train, need) = (layout.trains[index], needs[index])
+    margin = judgment.margin_for(signal, need)
+    cells = [
+      "{if index == marked { "▸" } else { " " }} {train.name}",
+      starting_speed(layout.track, train, signal.post.at, need),
+      wording.need(need),
+      wording.margin(margin),
+    ]
+    Line { cells, last_style: wording.margin_style(margin) }
+  })
+
+  // A name may be cut short, but a number mustn't be.
+  var widths = least_widths
+  for line in lines {
+    for i, figure in line.cells[1..] { widths[i] = max(widths[i], figure.char_count() + 1) }
+  }
+
+  titles = Line {
+    cells: [title, "From km/h", "Needs", "Margin"],
+    style: heading,
+    last_style: heading,
+  }
+
   ui.column(width: :fill, () => {
-    table_row([title, "From km/h", "Needs", "Margin"], heading, heading)
-    for index in shown {
-      (train, need) = (layout.trains[index], needs[index])
-      margin = judgment.margin_for(signal, need)
-      cells = [
-        "{if index == marked { "▸" } else { " " }} {train.name}",
-        starting_speed(layout.track, train, signal.post.at, need),
-        wording.need(need),
-        wording.margin(margin),
-      ]
-      table_row(cells, Style {}, wording.margin_style(margin))
-    }
+    titles.show(widths)
+    for line in lines { line.show(widths) }
   })
 }
 
@@ -51,11 +70,11 @@ fn starting_speed(track: Track, train: Train, signal: Int, need: Need) -> Text {
   if just_after > at_start { "{at_start}→{just_after}" } else { "{at_start}" }
 }
 
-fn table_row(cells: [Text; 4], style: Style, last_style: Style) {
+fn Line.show(self, widths: [Size; 3]) {
   ui.row(() => {
-    ui.label(cells[0], style: style, width: :fill)
-    ui.label(cells[1], style: style, align: :right, width: :fixed(10))
-    ui.label(cells[2], style: style, align: :right, width: :fixed(10))
-    ui.label(cells[3], style: last_style, align: :right, width: :fixed(12))
+    ui.label(@cells[0], style: @style, width: :fill)
+    ui.label(@cells[1], style: @style, align: :right, width: :fixed(widths[0]))
+    ui.label(@cells[2], style: @style, align: :right, width: :fixed(widths[1]))
+    ui.label(@cells[3], style: @last_style, align: :right, width: :fixed(widths[2]))
   })
 }

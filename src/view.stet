@@ -85,7 +85,8 @@ fn ranking(edit state: App, reviewed: Review, width: ui.Length) {
   columns = [
     ui.TableColumn { title: "#", width: :fixed("{reviewed.order.size}".size + 1), align: :right },
     ui.TableColumn { title: "Signal" },
-    ui.TableColumn { title: "Margin", width: :fixed(11), align: :right },
+    // The padding keeps the column still, unless a margin needs more room.
+    ui.TableColumn { title: "Margin".pad_start(11), width: :fit, align: :right },
   ]
   rank = ui.table_list(
     "ranking",

@@ -173,3 +173,8 @@ test "on a long route, only the curves that need a look are drawn" {
   for number in 1..300 { layout.add("\nsignal,S{number},{number * 1000}") }
   expect lane(screen_after("", layout: layout), "0").char_count() == 1
 }
+
+test "the tables widen their columns for the longest distances" {
+  train = "train,T,1,1000,0.01,0\nsignal,A,20000\ndistant,R,19000\n"
+  expect screen_after("", layout: "{train}gradient,0,20000,0").count(" ? ≤-19,000 m") == 3
+}

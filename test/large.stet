@@ -26,6 +26,6 @@ fn main() {
 
   driver.play(
     "{express}gradient, -10000000, 10000000, 0\ndistant, R, -9999800\nsignal, End, 10000000",
-    [("", "clear by 19,998,255 m for Express")],
+    [("", "clear by 19,998,255 m for Express"), ("", "1,545 m +19,998,255 m")],
   )
 }
