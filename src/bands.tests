@@ -1,3 +1,4 @@
+import ./drafts
 import ./gradients { Gradient }
 import ./viewport { Stretch }
 
@@ -39,4 +40,28 @@ test "gradients beyond the screen leave no false gap, and hide no real one" {
   ]).contains("?")
   expect slopes_row([Gradient { from: 3000, to: 4000, slope: 0 }]) == "?".repeat(20)
   expect slopes_row([]) == "?".repeat(20)
+}
+
+test "a column shows the lowest limit and slope of any meter that it touches, or else a gap" (
+  seed: u64,
+  offset: u8,
+  span: u16,
+) {
+  layout = drafts.draft(seed).layout
+  track = layout.track
+  from = layout.signals[0].post.at - 10 * Int(offset)
+  shown = Stretch { from, to: from + 1 + span % 5000 }
+  limits = lowest_limits(track.limits, Scale { ..scale, shown })
+  slopes = lowest_slopes(track.gradients, Scale { ..scale, shown })
+  for column in 0..scale.columns {
+    first = from + column * shown.span() / scale.columns
+    end = from + ((column + 1) * shown.span()).ceil_div(scale.columns)
+    touched = track.limits.filter(limit => limit.from < end and limit.to > first)
+    expect limits[column] == touched.map(limit => limit.speed).min()
+
+    given = List
+      .filled_by(end - first, i => first + i)
+      .filter_map(meter => track.gradients.slope_at(meter))
+    expect slopes[column] == if given.size == end - first { given.min() } else { none }
+  }
 }

@@ -112,12 +112,6 @@ fn middle(screen: Screen, graph: Graph, column: Int) -> F64 {
   F64(screen.shown.from) + (F64(column) + 0.5) * F64(screen.shown.span()) / F64(graph.dots.size)
 }
 
-fn touches(screen: Screen, graph: Graph, column: Int, from: Int, to: Int) -> Bool {
-  (shown, columns) = (screen.shown, graph.dots.size)
-  (from - shown.from) * columns < (column + 1) * shown.span()
-    and (to - shown.from) * columns > column * shown.span()
-}
-
 fn permitted_line(screen: Screen, graph: Graph) -> List<Stroke> {
   layout = screen.reviewed.layout
   train = layout.trains[screen.chosen else screen.judged().train]
@@ -147,16 +141,17 @@ fn curve(screen: Screen, graph: Graph, index: Int, train_index: Int, style: Styl
   )
 
   var strokes = List<Stroke>(), previous: Speeds? = none
-  for column in 0..graph.dots.size {
-    if not touches(screen, graph, column, at - length, at) { continue }
+  columns = graph.dots.size
+  for column in 0..columns {
+    if not screen.touches(column, columns, at - length, at) { continue }
     head = middle(screen, graph, column).clamp(F64(at - length), F64(at))
     speeds = stopping_speeds(sections, train, head, at, meters, F64(top_speed))
     is_late = not style.dim
       and signal.warning is some(first)
       and at - length < first.at
-      and touches(screen, graph, column, at - length, first.at)
-    is_last = touches(screen, graph, column, at - 1, at)
-      and not (column + 1 < graph.dots.size and touches(screen, graph, column + 1, at - 1, at))
+      and screen.touches(column, columns, at - length, first.at)
+    is_last = screen.touches(column, columns, at - 1, at)
+      and not (column + 1 < columns and screen.touches(column + 1, columns, at - 1, at))
     strokes.push(graph.stroke(column, previous else speeds, speeds, style))
     if is_late or is_last { strokes.push(graph.stroke(column, speeds, stand, style)) }
     previous = speeds

@@ -2,8 +2,7 @@
 // The wording is spelled out again here, so that a slip in the program's isn't shared.
 import extra/tui { Color }
 import ./drafts
-import ./judgment { Margin }
-import ./screens { Cell, Keys, Screen, color_of, speed_allowed, words }
+import ./screens { Cell, Keys, Screen, color_of, meters, short_margin, speed_allowed, words }
 
 type Columns = Int where 80 <= it <= 130
 type Rows = Int where 24 <= it <= 36
@@ -20,20 +19,7 @@ test "the verdicts, trains and distances on the screen are the ones that were ju
   check_tables(screen)
 }
 
-fn meters(distance: Int) -> Text { "{distance.with_commas()} m" }
-
 fn kilometers(at: Int) -> Text { "{(F64(at) / 1000.0).to_fixed(3)} km" }
-
-fn short_margin(margin: Margin) -> Text {
-  match margin {
-    :meters(spare) if spare > 0 => "+{meters(spare)}"
-    :meters(spare) => meters(spare)
-    :unknown(at_most) if at_most < 0 => "? ≤{meters(at_most)}"
-    :unknown(_) => "unknown"
-    :no_warning => "no warning"
-    :runaway => "can't stop"
-  }
-}
 
 fn check_counts(screen: Screen) {
   var expected = copy screen.reviewed.layout.title

@@ -103,6 +103,12 @@ pub fn Screen.row_of(self, caption: Str) -> Int {
   @rows.find_where(row => words(row[..first_column]) == caption) else panic("no row is {caption}")
 }
 
+// Whether any of a stretch is in a column, if what's shown is divided into this many.
+pub fn Screen.touches(self, column: Int, columns: Int, from: Int, to: Int) -> Bool {
+  (from - @shown.from) * columns < (column + 1) * @shown.span()
+    and (to - @shown.from) * columns > column * @shown.span()
+}
+
 // The margin that one train has by itself.
 pub fn Screen.own_margin(self, index: Int, train: Int) -> Margin {
   signal = @reviewed.layout.signals[index]
@@ -111,6 +117,19 @@ pub fn Screen.own_margin(self, index: Int, train: Int) -> Margin {
   first = signal.warning else return :no_warning
   spare = signal.post.at - first.at - need.meters
   if need.outcome is :stops { :meters(spare) } else { :unknown(spare) }
+}
+
+pub fn meters(distance: Int) -> Text { "{distance.with_commas()} m" }
+
+pub fn short_margin(margin: Margin) -> Text {
+  match margin {
+    :meters(spare) if spare > 0 => "+{meters(spare)}"
+    :meters(spare) => meters(spare)
+    :unknown(at_most) if at_most < 0 => "? ≤{meters(at_most)}"
+    :unknown(_) => "unknown"
+    :no_warning => "no warning"
+    :runaway => "can't stop"
+  }
 }
 
 pub fn color_of(margin: Margin) -> Color {
