@@ -34,6 +34,12 @@ test "q quits, and the terminal is put back" {
   expect Stdout.out.contains("Home at 1.000 km: TOO LATE")
 }
 
+test "q quits from the help too" {
+  run_as_written()
+  Stdin.after(1s, "?q")
+  expect main() == 0 and Terminal.mode is :normal
+}
+
 test "Ctrl-C isn't a success" {
   run_as_written()
   Stdin.after(1s, "\x03")
@@ -56,6 +62,11 @@ test "a mistake in the layout is reported with its line, before the screen is ta
   Fs.files["line.csv"] = copy "title, Branch\nlimit, 0, 10\n".bytes
   expect main() == 1 and Stdout.out.is_empty()
   expect Log.lines == ["braking: line.csv:2: expected limit, FROM, TO, SPEED"]
+}
+
+test "a mistake in the file as a whole is reported without a line" {
+  Fs.files["line.csv"] = copy "signal, A, 5\n".bytes
+  expect main() == 1 and Log.lines == ["braking: line.csv: there's no train row"]
 }
 
 test "a missing file is reported" {

@@ -10,6 +10,7 @@ test "each signal is marked where it is, with its own verdict, name and margin" 
   screen = screens.open(drafts.draft(seed).layout, keys, (80, 24))
   check_track(screen)
   check_labels(screen)
+  check_warning_line(screen)
 }
 
 test "a jump keeps the whole route in view, or else shows all of the new approach" (
@@ -57,6 +58,16 @@ fn check_track(screen: Screen) {
       expect cell.style.color == color_of(judged.margin)
     } else {
       expect cell.mark == '─'
+    }
+  }
+}
+
+// It runs down the graph, behind the curves.
+fn check_warning_line(screen: Screen) {
+  warned = screen.signal().warning.map(first => column_of(screen, first.at))
+  for row in screen.rows[screen.row_of("km/h") + 1..screen.row_of("Signal")] {
+    for column, cell in row[first_column..] {
+      expect if warned == column { cell.mark != ' ' } else { cell.mark != '┊' }
     }
   }
 }

@@ -20,6 +20,11 @@ test "an unknown margin says where the gradient is missing" {
     == "TOO LATE by 141 m or more for Local. R warns 100 m before it. No gradient before 4.700 km."
 }
 
+test "a gap is reported even if it's only under a train that isn't the one named" {
+  expect said("train,Long,900,30,0.5,3\ngradient,3500,5000,0\ndistant,R,4000")
+    == "margin unknown. R warns 1,000 m before it. No gradient before 3.500 km."
+}
+
 test "a runaway and a signal with no warning are explained" {
   expect said("gradient,0,5000,-60").starts_with("Local CAN'T STOP. The line falls too steeply")
   expect said("gradient,0,5000,0")
