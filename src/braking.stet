@@ -90,8 +90,10 @@ pub fn room_needed(track: Track, train: Train, approach: Approach) -> Need {
   var permitted = permitted_at(track.limits, train, signal), meters = 1
   while curve.reach() < max(meters, spacing) {
     invariant 1 <= meters <= curve.reach() + 1 and curve.reach() <= max(meters, spacing)
-    invariant not is_in_time(track, train, signal, meters - 1)
     invariant not shows_runaway(track, train, signal, curve.reach())
+
+    // This is why the answer is rounded up no further than it has to be.
+    invariant not is_in_time(track, train, signal, meters - 1)
 
     // Beyond the warning, the walk only goes on while each place is too late.
     invariant is_late_until(track, train, approach, meters)

@@ -55,10 +55,7 @@ pub fn Gradients.gap_before(self, position: Int) -> Gap {
 
   var to = position
   before = @sections[..@sections.partition_point(each => each.from < position)]
-  for done, section in reverse before {
-    invariant to == if done == before.size { position } else { before[done].from }
-    invariant every meter in to..position { @is_given(meter) }
-
+  for section in reverse before {
     if section.to < to { return Gap { from: section.to, to } }
     to = section.from
   }

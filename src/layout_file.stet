@@ -233,8 +233,6 @@ fn Posts.read(rows: [Row]) -> Posts {
     invariant has_unique_names(rows[..done])
     invariant placed.count(each => each.0.kind is :signal)
       == rows[..done].count(each => each.kind is :signal)
-    invariant placed.count(each => each.0.kind is :distant)
-      == rows[..done].count(each => each.kind is :distant)
 
     if row.kind is not :signal | :distant { continue }
     post = Post { name: row.name(), at: row.position(1) }

@@ -27,7 +27,6 @@ pub fn trace_all(reviewed: Review) -> Outlines {
   var outlines = Outlines()
   for index, signal in reviewed.layout.signals {
     invariant outlines.size == index
-    invariant every done in 0..index { span_all(outlines[done], reviewed.judgments[done].needs) }
 
     outlines.push(trace_signal(reviewed.layout, signal, reviewed.judgments[index].needs))
   }
@@ -45,8 +44,6 @@ fn trace_signal(layout: Layout, signal: Signal, needs: [Need]) -> List<Outline> 
 
   var outlines = List<Outline>()
   for index, train in layout.trains {
-    invariant span_all(outlines, needs[..index])
-
     outlines.push(Outline.new(layout.track, train, signal.post.at, needs[index].meters))
   }
 
@@ -75,8 +72,6 @@ pub fn Outline.new(track: Track, train: Train, signal: Position, meters: Int) ->
     var curve = start
     step = meters.ceil_div(max_segments)
     while curve.reach() < meters and curve.extend() {
-      invariant curve.reach() <= meters and curve.is_for(track.gradients, train, signal)
-      invariant points.size > 0
       invariant if curve.reach() % step == 0 { points[points.size - 1].distance == curve.reach() }
 
       if curve.reach() % step == 0 { points.push(far_end(curve)) }

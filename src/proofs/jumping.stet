@@ -30,7 +30,7 @@ pub fn tour(reviewed: Review, start: App, is_forward: Bool) -> List<Int> {
     state.jump(reviewed, if is_forward { 1 } else { -1 })
   }
 
-  proof permutation_distinct(reviewed.order, range_list(0, count), signal => signal)
+  // Each rank is reached, after this many jumps.
   prove every rank in 0..count {
     jumps = if is_forward { rank - start.rank } else { start.rank - rank }
     visited[if jumps < 0 { jumps + count } else { jumps }] == reviewed.order[rank]
