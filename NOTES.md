@@ -27,7 +27,7 @@ One answer isn't on the safe side by itself:
 - A limit holds with the head exactly at its start, and no longer with the tail exactly at its end. Where limits overlap, the lowest holds. Where there's none, a train runs at its top speed.
 - A margin of 0 m is clear. Of trains that need the same room, the first in the file is named. Trains that can't stop all count as needing the same.
 - If one train's need is unknown, so is the signal's margin. If the gradients that are given already show that the warning is too late, it's counted as too late, with the least that it's short by.
-- If a train would roll past the signal even from a stand somewhere on the approach, the verdict is "can't stop", whatever else is missing.
+- If a train would roll past the signal even from a stand somewhere on the approach, the verdict is "can't stop", whatever else is missing. That takes the gradients from its tail there to the signal, so a steep fall with a gap after it is unknown.
 - A post at the same position as a signal doesn't warn of it. If the nearest posts before it share a position, the last in the file is named.
 - A signal with nothing before it has no warning, and is counted as unknown.
 - The order is: can't stop, too late, unknown, no warning, clear. A margin that isn't known is placed by the most that it could be. Ties keep their order along the line, and jumping goes round at either end.

@@ -73,22 +73,43 @@ A signal's first warning is the nearest signal or distant before it, unless it n
 A train is warned at the highest speed that it's permitted, holds that speed for its delay, and then brakes. Its deceleration is its braking figure plus 9.81 m/s² times the average slope under it. Its *required distance* is how near the signal that warning can be. The *margin* is the distance from the first warning to the signal, less the largest required distance. NOTES.md has the assumptions, which a reviewer should read.
 
 ## What's proved
-These hold for every layout, once it has been read, and for the way of braking that's described above. src/physics.stet defines that, and on a steady slope it's proved equal to the textbook's v t + v² / 2 (b + g i).
+**Reading the file.** If a file is accepted:
 
-- If a signal is clear, every train stops by it from the first warning. If its warning is too late, the train that's named doesn't.
-- A signal's margin comes from the train that needs the most room, and that's the one named.
+- Each train, gradient, limit, signal and distant in it is in the layout once, with the values in its row, and the layout has no others. Only comments and blank rows are skipped.
+- A signal's first warning is a post of the file that's before it: the one that its row names, or else the nearest. It has none only if nothing is before it.
+
+These proofs stop at the library's functions that split text into lines and cells, and read a number from a cell.
+
+**The verdicts.** These hold for every layout, and for the way of braking that's described above. src/physics.stet defines that, and on a steady slope it's proved equal to the textbook's v t + v² / 2 (b + g i).
+
+- A signal that has a warning is clear exactly when every train stops by it from there, over gradients that are all given, and none would roll past it from a stand on the way. If its warning is too late, the train that's named doesn't stop.
+- A signal's margin comes from the train that needs the most room, and that's the one named. Of trains that need the same, it's the first in the file.
 - The slope that's used is the average under the train's whole length.
 - The speed that's used is the lowest of the train's top speed and every limit that its head has reached and its tail hasn't cleared.
 - A train stops from its required distance, and not from a meter less.
 - A signal has no numeric margin if a gradient is missing under any train between its warning and the signal. A train's need is only called unknown because of a missing gradient.
-- The order for jumping has each signal once, with known margins from smallest to largest, and nothing that may be unsafe after a signal that's clear.
+- A gap never hides what the other gradients show. If they reach from the signal back to a place on the approach where a train can't be held, the verdict is "can't stop". If they cover a train's whole approach and it overruns, the verdict is that or "too late".
+
+**The order.**
+
+- The signals are ranked: can't stop, too late, unknown, no warning, clear. Within those, the smallest margin or bound is first, and ties keep their order along the line.
+- Jumping either way from any signal visits each one once in a round. Forward from the worst, it follows that ranking.
+
+**The curves.** The curve that's prepared for each train at each signal is exactly as long as its required distance, if that's known, and never goes over a missing gradient. The proof stops there, before its height is worked out or it's drawn.
+
+The proofs are about calls that return, so they don't rule out a panic.
 
 ## What's only tested
-- Reading the file, including which signal warns of which.
+- That a valid file is accepted, on random files, and that a mistake is refused with its line, on examples.
 - That braking over changing slopes matches a train that's driven forward in time, on random lines.
-- Everything on the screen, and the keys. Curves are drawn from a few points each, but the numbers are exact.
-- Overflow is checked at run time, and tested at the ends of the ranges.
+- Everything on the screen, and which key does what. On random layouts and after random keys, the verdicts, trains, distances, colors and signals' marks are compared with the review, and each dot of the speed graph with a separate model. Curves are drawn from a few points each, but the numbers are exact.
+- The limits and slopes that each column stands for are tested on random layouts. Their labels, the heights, the axis and the help are tested on examples.
 
+## What's checked at run time
+- Overflow, which is also tested at the ends of the ranges.
+- That a layout's signals and distants are in order along the line.
+
+## Speed
 Loading takes time in proportion to the length of the approaches and the number of trains. With ten trains, 500 km takes under a second, and 20,000 km about 40 seconds.
 
 ## The code
@@ -98,6 +119,8 @@ Loading takes time in proportion to the length of the approaches and the number 
 | physics, curve, braking | What stopping means, one curve, and the room that one train needs |
 | judgment, review | The verdict on a signal, and the order of all of them |
 | layout_file | Reading the file |
+| proofs/rows, proofs/jumping | What it means to read a file faithfully, and to visit every signal |
 | app, viewport | The selection and the zoom |
 | view, train_table, help, wording | The screen and its keys |
 | diagram, speed_graph, outline, lanes, bands, height_graph, plot | The diagram's lanes |
+| drafts.tests, screens.tests, screen_*.tests | Random layouts, and the checks of the screen that use them |

@@ -76,6 +76,14 @@ test "a short steep dip is made up for, and a long one is a runaway" {
   expect need_at_5000(sections, [], express, 1000).outcome == with_dip_from.1
 }
 
+test "a steep fall isn't a runaway for certain if there's a gap between it and the signal" {
+  sections = [
+    Gradient { from: 0, to: 4200, slope: -150 },
+    Gradient { from: 4500, to: 5000, slope: 0 },
+  ]
+  expect need_at_5000(sections, [], express, 2000) == Need { outcome: :unknown, meters: 301 }
+}
+
 test "the ends of every range are in reach of the arithmetic" {
   train = Train { name: "Largest", length: 10_000, top_speed: 1000, braking: 10, delay: 600 }
   sections = [Gradient { from: -10_000_000, to: 10_000_000, slope: 1000 }]
