@@ -84,6 +84,11 @@ test "a row can't hide behind a lone carriage return, which an editor may show a
     .starts_with("3: ")
 }
 
+test "a row can't hide behind a word processor's line break, or in quotes" {
+  rows = each("# Heavy\u{2028}train, Freight, 700, 100, 0.2, 10", "title,\"A\rlimit, 0, 5, 40\"")
+  expect refusal(rows).starts_with("3: ")
+}
+
 test "a number is refused if it's out of range or would have to be rounded" {
   (row, wanted) = each(
     ("signal, B, 1.5", "a position"),
