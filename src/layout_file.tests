@@ -1,3 +1,4 @@
+import extra/tui { Run }
 import ./drafts
 
 const smallest = "train, Local, 60, 72, 0.5, 3\nsignal, A, 1000\n"
@@ -87,6 +88,24 @@ test "a row can't hide behind a lone carriage return, which an editor may show a
 test "a row can't hide behind a word processor's line break, or in quotes" {
   rows = each("# Heavy\u{2028}train, Freight, 700, 100, 0.2, 10", "title,\"A\rlimit, 0, 5, 40\"")
   expect refusal(rows).starts_with("3: ")
+}
+
+// The characters that begin a new line on a screen, according to the library that lays out text.
+const line_endings: List<Text> = List
+  .filled_by(0x3000, code => Char.of(u32(code)))
+  .filter_map(mark => "{try mark}")
+  .filter(mark => tui.wrap([Run { text: "a{mark}b" }], 80).size > 1)
+
+test "whatever ends one of its lines, a file is read in full or refused" (seed: u64) {
+  draft = drafts.draft(seed)
+  lines = draft.file.lines()
+  for ending in line_endings + ["\r"] {
+    for at in 1..lines.size {
+      file = lines[..at].join("\n") + ending + lines[at..].join("\n")
+      layout = parse(file) catch _ { continue }
+      expect layout == draft.layout
+    }
+  }
 }
 
 test "a number is refused if it's out of range or would have to be rounded" {
