@@ -63,8 +63,11 @@ fn split_row(line: Int, text: Str) -> Row? {
     if result is some(row) { row.line == line and spells(text, row) } else { is_skipped(text) }
   }
 
-  // What follows a lone carriage return may look like a row of its own, so csv gets to refuse that.
-  if text.trim().starts_with("#") and not text.trim().has('\r') { return none }
+  if has_line_break(text.trim()) {
+    fail Problem { line, message: "this has a line break that isn't LF or CR LF" }
+  }
+
+  if text.trim().starts_with("#") { return none }
   parsed = csv.rows(text.trim(), ',') catch e {
     fail Problem { line, message: "{e.kind.message()}" }
   }
@@ -90,6 +93,12 @@ fn split_row(line: Int, text: Str) -> Row? {
   }
 
   Row { line, kind, values: copy cells[1..] }
+}
+
+// An editor may begin a new line at any of these, so what follows can look like a row of its own.
+fn has_line_break(text: Str) -> Bool {
+  text.has('\r')
+    or text.chars.any(mark => mark is '\u{b}' | '\u{c}' | '\u{85}' | '\u{2028}' | '\u{2029}')
 }
 
 fn read_title(rows: [Row]) -> Text {
