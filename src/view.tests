@@ -178,3 +178,29 @@ test "the tables widen their columns for the longest distances" {
   train = "train,T,1,1000,0.01,0\nsignal,A,20000\ndistant,R,19000\n"
   expect screen_after("", layout: "{train}gradient,0,20000,0").count(" ? ≤-19,000 m") == 3
 }
+
+// On one line, wherever the screen wrapped it.
+fn flowed(screen: Str) -> Text { screen.words().list().join(" ") }
+
+const long_named = "Class 66 + 20 JNA stone wagons (loaded)"
+
+fn sample_with_long_names() -> Text {
+  sample.replace("Stone train", long_named).replace("A1", "Aldermoor Junction Down A1")
+}
+
+test "long names don't push the verdict, its train or its distance off the screen" {
+  screen = flowed(screen_after("", layout: sample_with_long_names()))
+  expect screen.contains("TOO LATE by 410 m for {long_named}")
+  expect screen.contains("{long_named} needs the most room, 2,010 m.")
+
+  steep = sample_with_long_names().replace("14900, -18", "14900, -35")
+  expect flowed(screen_after("", layout: steep)).contains("{long_named} CAN'T STOP")
+}
+
+test "a long name doesn't hide that the curves are only one train's" {
+  expect screen_after("tttt", layout: sample_with_long_names()).contains("this train only")
+}
+
+test "the narrowest table still says how many trains there are" {
+  expect screen_after("", size: (70, 20)).contains("3 of 4")
+}
