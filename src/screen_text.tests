@@ -2,6 +2,7 @@
 // The wording is spelled out again here, so that a slip in the program's isn't shared.
 import extra/tui { Color }
 import ./drafts
+import ./layout_file
 import ./screens { Cell, Keys, Screen, color_of, meters, short_margin, speed_allowed, words }
 
 type Columns = Int where 80 <= it <= 130
@@ -17,6 +18,48 @@ test "the verdicts, trains and distances on the screen are the ones that were ju
   check_counts(screen)
   check_banner(screen)
   check_tables(screen)
+}
+
+type AnyColumns = Int where 40 <= it <= 130
+type AnyRows = Int where 20 <= it <= 36
+type NameParts = List<NamePart> where it.size <= 6
+
+table NamePart | text: Str {
+  short        | "Up "
+  word         | "Aldermoor "
+  unbroken     | "Class66+20"
+  wide         | "第一閉塞"
+}
+
+test "however long the names are, the verdict and all that qualifies it are on the screen" (
+  seed: u64,
+  keys: Keys,
+  train_parts: NameParts,
+  post_parts: NameParts,
+  columns: AnyColumns,
+  rows: AnyRows,
+) {
+  file = drafts.draft(seed).file
+    .replace(", P", ", {post_parts.map(part => part.text).join("")}P")
+    .replace(", Train", ", {train_parts.map(part => part.text).join("")}T")
+  screen = screens.open(layout_file.parse(file), keys, (columns, rows))
+  expect shows(screen, headline(screen) + reason(screen))
+
+  // The graph and its legend may give way to the words.
+  if screen.rows.any(row => words(row).starts_with("km/h ")) {
+    expect shows(screen, "this train only") == (screen.chosen is not none)
+  }
+
+  // The table of trains has the rows between its heading and the line of keys.
+  if screen.rows.find_where(row => words(row).contains("From km/h")) is some(heading) {
+    (room, trains) = (rows - heading - 2, screen.reviewed.layout.trains.size)
+    if room < trains { expect shows(screen, "{room} of {trains}") }
+  }
+}
+
+// Whether the screen has this text, wherever it wraps.
+fn shows(screen: Screen, text: Str) -> Bool {
+  screen.rows.map(row => words(row)).join("").replace(" ", "").contains(text.replace(" ", ""))
 }
 
 fn kilometers(at: Int) -> Text { "{(F64(at) / 1000.0).to_fixed(3)} km" }
@@ -38,6 +81,13 @@ fn check_counts(screen: Screen) {
 }
 
 fn check_banner(screen: Screen) {
+  banner = screen.row_of("km") + 1
+  expect words(screen.rows[banner]) == headline(screen)
+  expect screen.rows[banner].all(cell => cell.style.color == color_of(screen.judged().margin))
+  expect words(screen.rows[banner + 1]) == reason(screen)
+}
+
+fn headline(screen: Screen) -> Text {
   (signal, judged) = (screen.signal(), screen.judged())
   train = screen.reviewed.layout.trains[judged.train].name
   verdict = match judged.margin {
@@ -49,23 +99,22 @@ fn check_banner(screen: Screen) {
     :runaway => "{train} CAN'T STOP"
   }
 
-  banner = screen.row_of("km") + 1
-  expect words(screen.rows[banner])
-    == "{signal.post.name} at {kilometers(signal.post.at)}: {verdict}"
-  expect screen.rows[banner].all(cell => cell.style.color == color_of(judged.margin))
+  "{signal.post.name} at {kilometers(signal.post.at)}: {verdict}"
+}
 
+fn reason(screen: Screen) -> Text {
+  (signal, judged) = (screen.signal(), screen.judged())
+  train = screen.reviewed.layout.trains[judged.train].name
   warned = signal.warning.map(
     first => "{first.name} warns {meters(signal.post.at - first.at)} before it."
   ) else "Nothing warns of it."
-  reason = if judged.margin is :runaway {
+  if judged.margin is :runaway {
     "The line falls too steeply for its brakes to hold it."
   } else if judged.needs.any(need => need.outcome is :unknown) {
     "{warned} No gradient {nearest_gap(screen)}."
   } else {
     "{warned} {train} needs the most room, {meters(judged.needs[judged.train].meters)}."
   }
-
-  expect words(screen.rows[banner + 1]) == reason
 }
 
 fn nearest_gap(screen: Screen) -> Text {
