@@ -35,5 +35,6 @@ One answer isn't on the safe side by itself:
 - Choosing a train changes the curves that are drawn, and never a verdict.
 - Where a column covers several stretches, it shows the lowest limit, any gap or else the steepest fall, and the worst signal. A clear signal's curve is left out if it's narrower than a column and a half, unless it's selected.
 - Below 70 columns, the table of trains is left out.
+- The selected signal's verdict and its reason wrap onto more rows if they have to, so its names are given in full there. The tables and the legend cut long names short.
 - A file with any mistake is refused, with its line and exit code 1. That includes overlapping gradients, a name used twice, a number that would have to be rounded, and a line break other than LF or CR LF, even in a comment or in quotes.
 - There's one direction of travel. The other needs a file of its own.

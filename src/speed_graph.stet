@@ -92,16 +92,17 @@ fn shade_late_part(edit graph: Plot, signal: Signal, curve: Outline, style: Styl
   }
 }
 
+// A long name pushes the end off the screen, so the notice of a chosen train comes first.
 pub fn legend(reviewed: Review, state: App) -> List<Run> {
   train = reviewed.layout.trains[state.train_at(reviewed, state.signal(reviewed))]
-  [
+  marks: List<Run> = [
     Run { text: "⠒⠒ permitted for {train.name}  ", style: permitted_style },
     Run { text: "⠒⢄ stopping  " },
     Run { text: "⣿⣿ too late  ", style: Style { color: wording.color(:too_late) } },
-    if state.train is none {
-      Run { text: "⠒⢄ other trains", style: other_train_style }
-    } else {
-      Run { text: "this train only", style: Style { bold: true } }
-    },
   ]
+  if state.train is none {
+    marks + [Run { text: "⠒⢄ other trains", style: other_train_style }]
+  } else {
+    [Run { text: "this train only  ", style: Style { bold: true } }] + marks
+  }
 }

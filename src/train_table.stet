@@ -29,7 +29,7 @@ pub fn show(state: App, reviewed: Review, rows: Size) {
   room = max(rows - 1, 1)
   place = order.find(marked) else panic("every train is listed")
   shown = order[max(place + 1 - room, 0)..].first_items(room)
-  title = if shown.size < order.size { "  Train ({shown.size} of {order.size})" } else { "  Train" }
+  title = if shown.size < order.size { "  {shown.size} of {order.size} trains" } else { "  Train" }
 
   lines = shown.map(index => {
     (train, need) = (layout.trains[index], needs[index])

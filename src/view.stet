@@ -74,11 +74,12 @@ fn title_bar(reviewed: Review) {
   })
 }
 
+// It takes as many rows as its words need, and the diagram has the rest.
 fn verdict_banner(reviewed: Review, signal: Size) {
   plain = wording.margin_style(reviewed.judgments[signal].margin)
   style = Style { ..plain, reverse: true, bold: true }
-  ui.row(style: style, () => ui.label(" {wording.headline(reviewed, signal)}", style: style))
-  ui.label(" {wording.explanation(reviewed, signal)}")
+  ui.column(padding: (1, 0), style: style, () => ui.text(wording.headline(reviewed, signal)))
+  ui.column(padding: (1, 0), () => ui.text(wording.explanation(reviewed, signal)))
 }
 
 fn ranking(edit state: App, reviewed: Review, width: ui.Length) {

@@ -117,7 +117,7 @@ test "t goes through the trains and back, and never changes a verdict" {
 
 test "the table scrolls to the chosen train when they don't all fit" {
   layout = "{sample}train, Tram, 30, 50, 1.2, 1\n"
-  expect screen_after("", layout: layout).contains("Train (4 of 5)")
+  expect screen_after("", layout: layout).contains("4 of 5 trains")
   expect not screen_after("", layout: layout).contains("Tram")
   expect screen_after("ttttt", layout: layout).contains("▸ Tram")
 }
