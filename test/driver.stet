@@ -6,12 +6,9 @@ import settings
 import tasks
 import extra/tui
 
-// A large layout is worked out before anything is drawn.
-const patience = 120s
-
 // Opens the layout. For each step, types its keys and waits until the screen shows its text. Then
-// quits.
-pub fn play(layout: Str, steps: [(Str, Str)]) {
+// quits. `patience` has to allow for working out a large layout, before anything is drawn.
+pub fn play(layout: Str, steps: [(Str, Str)], patience: Duration = 120s) {
   program = settings.program("PROGRAM") else panic("PROGRAM isn't set")
   options = exec.Start {
     input: :terminal,
@@ -27,7 +24,7 @@ pub fn play(layout: Str, steps: [(Str, Str)]) {
   var screen = tui.Pane.new(80, 24, 0)
   for (keys, text) in steps {
     terminal.add(keys.bytes)
-    wait_for(terminal, edit screen, text)
+    wait_for(terminal, edit screen, text, patience)
   }
 
   // Read to the end, since it can't end while the terminal's buffer is full.
@@ -37,7 +34,7 @@ pub fn play(layout: Str, steps: [(Str, Str)]) {
 }
 
 // Plays the program's output on `screen`, which is a terminal emulator, until that shows `text`.
-fn wait_for(terminal: net.Conn, edit screen: tui.Pane, text: Str) {
+fn wait_for(terminal: net.Conn, edit screen: tui.Pane, text: Str, patience: Duration) {
   while not screen.frame(0).text().contains(text) {
     output = tasks.limit_waits(patience, () => terminal.next()) catch _ { none }
     _ = screen.push(output else panic("it didn't show {text}, but {screen.frame(0).text()}"))
