@@ -3,7 +3,7 @@ import ./curve { Curve }
 import ./gradients { Gradients }
 import ./measures { Position, Train }
 import ./physics
-import ./speed_limits { Limit, permitted_at }
+import ./speed_limits { Limit, Lookout }
 
 pub data Track { gradients: Gradients, limits: List<Limit> }
 
@@ -86,8 +86,10 @@ pub fn room_needed(track: Track, train: Train, approach: Approach) -> Need {
   var curve = Curve.new(track.gradients, train, signal)
     else return Need { outcome: :unknown, meters: 1 }
 
+  var lookout = Lookout.new(track.limits, train)
+
   // `meters` is one more than the furthest distance so far from which the train overruns.
-  var permitted = permitted_at(track.limits, train, signal), meters = 1
+  var permitted = lookout.permitted_at(signal), meters = 1
   while curve.reach() < max(meters, spacing) {
     invariant 1 <= meters <= curve.reach() + 1 and curve.reach() <= max(meters, spacing)
     invariant not shows_runaway(track, train, signal, curve.reach())
@@ -109,7 +111,7 @@ pub fn room_needed(track: Track, train: Train, approach: Approach) -> Need {
     if curve.ends_in_runaway() { return Need { outcome: :runaway, meters } }
 
     head = signal - curve.reach()
-    if head < permitted.since { permitted = permitted_at(track.limits, train, head) }
+    if head < permitted.since { permitted = lookout.permitted_at(head) }
     if not curve.stops_from(permitted.speed) { meters = curve.reach() + 1 }
   }
 

@@ -47,3 +47,46 @@ pub fn permitted_at(limits: [Limit], train: Train, head: Int) -> Permitted {
 
   Permitted { speed, since }
 }
+
+// How far back a Lookout sees at a time, in meters. It's about as long as an approach.
+const lookout_meters = 2000
+
+// Gives a train's permitted speed on a walk back along the line. It keeps the limits that are
+// nearby, so that it needn't go through all of them at each change of speed.
+pub type Lookout {
+  pub readonly limits: [Limit],
+  pub readonly train: read Train,
+  nearby: List<Limit>,
+  from: Int,
+  to: Int,
+}
+  claim every head in @from..@to {
+    permitted_speed(@nearby, @train, head) == permitted_speed(@limits, @train, head)
+  }
+
+pub fn Lookout.new(limits: [Limit], train: Train) -> Lookout {
+  Lookout { limits, train, nearby: [], from: 0, to: 0 }
+}
+
+pub fn Lookout.permitted_at(edit self, head: Int) -> Permitted {
+  claim result.since <= head
+  claim every earlier in result.since..=head {
+    result.speed == permitted_speed(@limits, @train, earlier)
+  }
+
+  if not (@from <= head < @to) {
+    (@from, @to) = (head - lookout_meters, head + 1)
+    @nearby = holding_between(@limits, @train, @from, @to)
+  }
+
+  found = permitted_at(@nearby, @train, head)
+  Permitted { ..found, since: max(found.since, @from) }
+}
+
+fn holding_between(limits: [Limit], train: Train, from: Int, to: Int) -> List<Limit> {
+  claim every head in from..to {
+    permitted_speed(result, train, head) == permitted_speed(limits, train, head)
+  }
+
+  limits.filter(limit => limit.from < to and limit.to + train.length > from)
+}
