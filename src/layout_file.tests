@@ -50,6 +50,17 @@ test "a spreadsheet's export is read" {
   expect parse(exported) == parse(smallest)
 }
 
+test "a cell in quotes may have spaces around it, as any other may" {
+  space = each("", " ", "\t  ")
+  layout = parse("{smallest}train,{space}\"Class 66, \"\"loaded\"\"\"{space}, 420, 80, 0.3, 10")
+  expect layout.trains[1].name == "Class 66, \"loaded\""
+}
+
+test "a quote that isn't around a whole cell is refused" {
+  rows = each("title, \"open", "title, \"a\" b", "title, a \"b\"", "limit, 0, 5, \"4\" \"0\"")
+  expect refusal(rows).starts_with("3: ")
+}
+
 test warnings {
   "signal, C, 3000\nsignal, B, 2000"    => "nothing>A A>B B>C"
   "signal, C, 3000, A\nsignal, B, 2000" => "nothing>A A>B A>C"
