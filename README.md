@@ -44,7 +44,7 @@ n/p jump  ←→ scroll  +/- zoom  enter approach  r route  t train  ? help  q q
 | `?`, `q` | Help, quit |
 
 ## The layout file
-It has comma-separated rows, in any order. Blank lines and lines that begin with `#` are skipped. Positions are whole meters, within 10,000 km of 0, and trains run toward higher ones.
+It's UTF-8 text, and has comma-separated rows in any order. Blank lines and lines that begin with `#` are skipped. A name that has a comma goes in double quotes. Positions are whole meters, within 10,000 km of 0, and trains run toward higher ones.
 
 ```csv
 title, Branch line

@@ -26,6 +26,8 @@ table Kind | fewest: Int | most: Int | form: Str {
 
 data Row { line: Int, kind: Kind, values: List<Text> } where kind.fewest <= values.size <= kind.most
 
+const spaced_quotes = csv.Leniency { trim_around_quotes: true }
+
 pub fn parse(text: Str) -> Layout {
   // **The layout is the file's.** No row is lost, changed or made up.
   claim if succeeds {
@@ -68,7 +70,7 @@ fn split_row(line: Int, text: Str) -> Row? {
   }
 
   if text.trim().starts_with("#") { return none }
-  parsed = csv.rows(text.trim(), ',') catch e {
+  parsed = csv.rows(csv.repair(text.trim(), ',', spaced_quotes), ',') catch e {
     fail Problem { line, message: "{e.kind.message()}" }
   }
 

@@ -56,6 +56,13 @@ test "a cell in quotes may have spaces around it, as any other may" {
   expect layout.trains[1].name == "Class 66, \"loaded\""
 }
 
+test "a file means the same with every cell in quotes" (seed: u64) {
+  draft = drafts.draft(seed)
+  rows = draft.file.lines().filter(line => not line.starts_with("#"))
+  quoted = rows.map(row => row.split(',').map(cell => " \"{cell}\" ").join(","))
+  expect parse(quoted.join("\n")) == draft.layout
+}
+
 test "a quote that isn't around a whole cell is refused" {
   rows = each("title, \"open", "title, \"a\" b", "title, a \"b\"", "limit, 0, 5, \"4\" \"0\"")
   expect refusal(rows).starts_with("3: ")

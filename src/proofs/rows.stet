@@ -3,16 +3,21 @@ part of layout_file
 
 spec fn is_comment(line: Str) -> Bool { line.trim().starts_with("#") and not line.trim().has('\r') }
 
+// The line without the spaces at its ends and around its quoted cells.
+spec fn unspaced(line: Str) -> Text {
+  csv.repair(line.trim(), ',', csv.Leniency { trim_around_quotes: true })
+}
+
 spec fn is_skipped(line: Str) -> Bool {
   is_comment(line)
-    or (csv.rows(line.trim(), ',') returns parsed
+    or (csv.rows(unspaced(line), ',') returns parsed
       and (parsed.is_empty() or every cell in parsed[0] { cell.trim() == "" }))
 }
 
 // A row's kind and values are its line's cells, trimmed, and any cells after those are blank.
 spec fn spells(line: Str, row: Row) -> Bool {
   not is_comment(line)
-    and csv.rows(line.trim(), ',') returns parsed
+    and csv.rows(unspaced(line), ',') returns parsed
     and parsed.first() is some(cells)
     and row.values.size < cells.size
     and cells[0].trim().lower_ascii() == row.kind.name
