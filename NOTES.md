@@ -6,10 +6,12 @@ SPEC.md leaves these open. Each has the answer that can't turn a late warning in
 - **Is a train already slowing for a lower limit ahead when it's warned?** Taken as no. It passes the warning at the full speed permitted there, so a warning just before a low limit may be called too late although a driver would be braking by then.
 - **How fast does a train pick up speed after a limit?** There are no figures for that, so it may be at the higher speed as soon as its tail is clear.
 - **Which gradients does a margin need?** All those under the train, from its tail at the warning to the signal, and further back if it needs more room than that. A gap counts even if the curve would have met the line speed before it.
+- **Should a warning be called too late if no likely gradient in the gap could save it?** Taken as no, so it's unknown. Say that the gradients begin at 0 m, the warning is at 100 m and the signal at 600 m. The sample's Express, whose tail is at -140 m, would overrun by a kilometer on the level, and the margin is unknown. So is that of a steep fall with one meter missing after it. A steepest credible slope for gaps would settle both.
+- **Which distance is required where limits change?** The one next to the warning, so the margin says how far the warning could move, and not how far a train overruns. A warning that's passed just as the tail clears a low limit is "too late by 1 m", though at full speed the train would overrun by hundreds. Moving a warning back by its margin can take it out of a limit, and make it far too late for a faster train. A signal with no warning is given the distance that's nearest to it, which may be from a low limit there. The alternative is the furthest distance from which a train overruns, which would call some sound warnings too late.
 
 One answer isn't on the safe side by itself:
 
-- **What happens before the brakes act?** The train holds its speed for its delay, even downhill. Any allowance for speed gained there, for rotating mass or for poor adhesion belongs in the braking figures.
+- **What happens before the brakes act?** The train holds its speed for its delay, even downhill. Any allowance for speed gained there, for rotating mass or for poor adhesion belongs in the braking figures. If gravity acted during the delay, the sample's A15 would be 509 m short and not 410 m, and A17's margin would fall from 795 m to 650 m.
 
 ## Rules that must always hold
 1. A signal is shown as clear only if every train, at the speed it's permitted at the first warning, stops by the signal.
@@ -23,18 +25,19 @@ One answer isn't on the safe side by itself:
 9. Every train, gradient, limit, signal and distant in the file reaches the layout once and unchanged, or the file is refused.
 
 ## Other rules
-- Where limits change, a curve can cross the permitted speed more than once. The crossing next to the warning counts, so a margin is how far that warning could move toward the signal, or has to move back. A train that's warned inside a limit may therefore be given a distance that starts from a higher speed, after the limit.
+- Where limits change, a curve can cross the permitted speed more than once. The crossing next to the warning counts, so a margin is how far that warning could move toward the signal, or the least that it has to move back. A train that's warned inside a limit may therefore be given a distance that starts from a higher speed, after the limit.
 - A limit holds with the head exactly at its start, and no longer with the tail exactly at its end. Where limits overlap, the lowest holds. Where there's none, a train runs at its top speed.
 - A margin of 0 m is clear. Of trains that need the same room, the first in the file is named. Trains that can't stop all count as needing the same.
-- If one train's need is unknown, so is the signal's margin. If the gradients that are given already show that the warning is too late, it's counted as too late, with the least that it's short by.
-- If a train would roll past the signal even from a stand somewhere on the approach, the verdict is "can't stop", whatever else is missing. That takes the gradients from its tail there to the signal, so a steep fall with a gap after it is unknown.
+- If one train's need is unknown, so is the signal's margin. But if a train overruns, and has gradients from its tail at the warning to the signal, the warning is counted as too late, with the least that it's short by.
+- If a train would roll past the signal even from a stand somewhere on the approach, the verdict is "can't stop", whatever else is missing. If the warning is too late, the approach goes back to where one would be in time. That takes the gradients from its tail there to the signal, so a steep fall with a gap after it is unknown.
 - A post at the same position as a signal doesn't warn of it. If the nearest posts before it share a position, the last in the file is named.
 - A signal with nothing before it has no warning, and is counted as unknown.
 - The order is: can't stop, too late, unknown, no warning, clear. A margin that isn't known is placed by the most that it could be. Ties keep their order along the line, and jumping goes round at either end.
 - Jumping keeps the whole route in view if it's there, and otherwise zooms to the new approach. The whole route is what the approaches and distants cover.
 - Choosing a train changes the curves that are drawn, and never a verdict.
-- Where a column covers several stretches, it shows the lowest limit, any gap or else the steepest fall, and the worst signal. A clear signal's curve is left out if it's narrower than a column and a half, unless it's selected.
+- Where a column covers several stretches, it shows the lowest limit, any gap or else the steepest fall, and the worst signal. The graph's line of permitted speed is sampled, so it can miss a short limit. A clear signal's curve is left out if it's narrower than a column and a half, unless it's selected.
 - Below 70 columns, the table of trains is left out.
 - The selected signal's verdict and its reason wrap onto more rows if they have to, so its names are given in full there. The tables and the legend cut long names short.
 - A file with any mistake is refused, with its line and exit code 1. That includes overlapping gradients, a name used twice, a number that would have to be rounded, and a line break other than LF or CR LF, even in a comment or in quotes.
+- A file that isn't UTF-8 is refused without a line. A comment can't be in quotes, which a spreadsheet puts around a cell that has a comma.
 - There's one direction of travel. The other needs a file of its own.

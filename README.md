@@ -86,9 +86,9 @@ These proofs stop at the library's functions that split text into lines and cell
 - A signal's margin comes from the train that needs the most room, and that's the one named. Of trains that need the same, it's the first in the file.
 - The slope that's used is the average under the train's whole length.
 - The speed that's used is the lowest of the train's top speed and every limit that its head has reached and its tail hasn't cleared.
-- A train stops from its required distance, and not from a meter less.
+- A train stops from its required distance, and not from a meter less. It may not stop from further back, if it's permitted a higher speed there.
 - A signal has no numeric margin if a gradient is missing under any train between its warning and the signal. A train's need is only called unknown because of a missing gradient.
-- A gap never hides what the other gradients show. If they reach from the signal back to a place on the approach where a train can't be held, the verdict is "can't stop". If they cover a train's whole approach and it overruns, the verdict is that or "too late".
+- Two dangers are reported even if a gradient is missing elsewhere. If the gradients reach from the signal back to a place on the approach where a train can't be held, the verdict is "can't stop". If they cover a train's whole approach, from its tail at the warning, and it overruns, the verdict is that or "too late". Otherwise "unknown" can stand for a warning that's far too late.
 
 **The order.**
 
@@ -101,8 +101,10 @@ The proofs are about calls that return, so they don't rule out a panic.
 
 ## What's only tested
 - That a valid file is accepted, on random files, and that a mistake is refused with its line, on examples.
+- That an unusual line break can't hide a row in a comment, on random files.
 - That braking over changing slopes matches a train that's driven forward in time, on random lines.
 - Everything on the screen, and which key does what. On random layouts and after random keys, the verdicts, trains, distances, colors and signals' marks are compared with the review, and each dot of the speed graph with a separate model. Curves are drawn from a few points each, but the numbers are exact.
+- That the verdict and its reason are shown in full, with names of up to 60 columns, on screens from 40 by 20.
 - The limits and slopes that each column stands for are tested on random layouts. Their labels, the heights, the axis and the help are tested on examples.
 
 ## What's checked at run time
@@ -110,7 +112,7 @@ The proofs are about calls that return, so they don't rule out a panic.
 - That a layout's signals and distants are in order along the line.
 
 ## Speed
-Loading takes time in proportion to the length of the approaches and the number of trains. With ten trains, 500 km takes under a second, and 20,000 km about 40 seconds.
+Loading takes time in proportion to the length of the approaches and the number of trains. Each approach also goes through the list of limits a few times, which only shows when there are tens of thousands. With ten trains, 500 km takes under a second, or two with a limit every 10 m, and 20,000 km about 30 seconds.
 
 ## The code
 | In src/ | What it has |
