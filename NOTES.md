@@ -1,16 +1,6 @@
 # Notes
 
 ## Open questions
-SPEC.md leaves these open. Each has the answer that can't turn a late warning into a clear one.
-
-- **Is a train already slowing for a lower limit ahead when it's warned?** Taken as no. It passes the warning at the full speed permitted there, so a warning just before a low limit may be called too late although a driver would be braking by then.
-- **How fast does a train pick up speed after a limit?** There are no figures for that, so it may be at the higher speed as soon as its tail is clear.
-- **Which gradients does a margin need?** All those under the train, from its tail at the warning to the signal, and further back if it needs more room than that. A gap counts even if the curve would have met the line speed before it.
-- **Should a warning be called too late if no likely gradient in the gap could save it?** Taken as no, so it's unknown. Say that the gradients begin at 0 m, the warning is at 100 m and the signal at 600 m. The sample's Express, whose tail is at -140 m, would overrun by a kilometer on the level, and the margin is unknown. So is that of a steep fall with one meter missing after it. A steepest credible slope for gaps would settle both.
-- **Which distance is required where limits change?** The one next to the warning, so the margin says how far the warning could move, and not how far a train overruns. A warning that's passed just as the tail clears a low limit is "too late by 1 m", though at full speed the train would overrun by hundreds. Moving a warning back by its margin can take it out of a limit, and make it far too late for a faster train. A signal with no warning is given the distance that's nearest to it, which may be from a low limit there. The alternative is the furthest distance from which a train overruns, which would call some sound warnings too late.
-
-One answer isn't on the safe side by itself:
-
 - **What happens before the brakes act?** The train holds its speed for its delay, even downhill. Any allowance for speed gained there, for rotating mass or for poor adhesion belongs in the braking figures. If gravity acted during the delay, the sample's A15 would be 509 m short and not 410 m, and A17's margin would fall from 795 m to 650 m.
 
 ## Rules that must always hold
@@ -25,6 +15,9 @@ One answer isn't on the safe side by itself:
 9. Every train, gradient, limit, signal and distant in the file reaches the layout once and unchanged, or the file is refused.
 
 ## Other rules
+- A train is warned at the full speed that it's permitted there, even just before a lower limit, and may be at full speed as soon as its tail clears one.
+- A margin needs all the gradients under the train, from its tail at the warning to the signal, and further back if it needs more room than that. No slope is ever assumed for a gap, however credible, so "unknown" can stand for a warning that's far too late.
+- A margin is how far the warning could move, and not the overrun. A warning that's passed just as the tail clears a low limit is "too late by 1 m", though the train would overrun by hundreds. Moving a warning back by its margin can take it out of a limit, and make it too late for a faster train. A signal with no warning is given the distance that's nearest to it, which may be from a low limit there.
 - Where limits change, a curve can cross the permitted speed more than once. The crossing next to the warning counts, so a margin is how far that warning could move toward the signal, or the least that it has to move back. A train that's warned inside a limit may therefore be given a distance that starts from a higher speed, after the limit.
 - A limit holds with the head exactly at its start, and no longer with the tail exactly at its end. Where limits overlap, the lowest holds. Where there's none, a train runs at its top speed.
 - A margin of 0 m is clear. Of trains that need the same room, the first in the file is named. Trains that can't stop all count as needing the same.
