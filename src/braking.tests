@@ -92,7 +92,7 @@ test "the ends of every range are in reach of the arithmetic" {
 
 // The model drives a train forward through time, in floats, and shares nothing with the code.
 
-fn model_speed(limits: [Limit], train: Train, head: Int) -> F64 {
+fn model_speed(limits: [Limit], train: Train, head: Int) -> Int {
   var speed = train.top_speed
   for limit in limits {
     for point in head - train.length..=head {
@@ -100,7 +100,7 @@ fn model_speed(limits: [Limit], train: Train, head: Int) -> F64 {
     }
   }
 
-  F64(speed) / 3.6
+  speed
 }
 
 fn model_height(sections: [Gradient], at: F64) -> F64 {
@@ -113,15 +113,57 @@ fn model_height(sections: [Gradient], at: F64) -> F64 {
   height
 }
 
+// The average under the train.
+fn model_slope(sections: [Gradient], train: Train, head: F64) -> F64 {
+  length = F64(train.length)
+  (model_height(sections, head) - model_height(sections, head - length)) / length
+}
+
+// Where a train's head is, and its speed in m/s.
+data Motion { at: F64, speed: F64 }
+
+// A train that's warned at `head`, once it has accelerated for its whole delay by this fall.
+fn after_delay(train: Train, head: Int, km_per_hour: Int, fall: F64) -> Motion {
+  (time, gain) = (F64(train.delay.units) / 10.0, 9.81 * fall)
+
+  // This is exact if it's a whole number of meters.
+  held = F64(km_per_hour * train.delay.units) / 36.0
+  Motion {
+    at: F64(head) + held + gain * time * time / 2.0,
+    speed: F64(km_per_hour) / 3.6 + gain * time,
+  }
+}
+
 // Where a train comes to a stand if it's warned at `head`.
 fn model_stop(sections: [Gradient], limits: [Limit], train: Train, head: Int) -> F64 {
-  tick = 0.05
-  length = F64(train.length)
-  var speed = model_speed(limits, train, head)
-  var at = F64(head) + speed * F64(train.delay.units) / 10.0
+  speed = model_speed(limits, train, head)
+  var fall = 0.0, meter = F64(head)
   loop {
-    halfway = at + speed * tick / 2.0
-    slope = (model_height(sections, halfway) - model_height(sections, halfway - length)) / length
+    fall = max(fall, -model_slope(sections, train, meter))
+    braking = after_delay(train, head, speed, fall)
+    if meter >= braking.at { return brake_to_a_stand(sections, train, braking) }
+    meter += 1.0
+  }
+}
+
+// A train that isn't following the rule, and just rolls down each fall as it comes.
+fn after_rolling(sections: [Gradient], train: Train, head: Int, km_per_hour: Int) -> Motion {
+  tick = 0.02
+  var at = F64(head), speed = F64(km_per_hour) / 3.6
+  for _ in 0..train.delay.units * 5 {
+    gain = 9.81 * max(-model_slope(sections, train, at + speed * tick / 2.0), 0.0)
+    at += speed * tick + gain * tick * tick / 2.0
+    speed += gain * tick
+  }
+
+  Motion { at, speed }
+}
+
+fn brake_to_a_stand(sections: [Gradient], train: Train, start: Motion) -> F64 {
+  tick = 0.05
+  var at = start.at, speed = start.speed
+  loop {
+    slope = model_slope(sections, train, at + speed * tick / 2.0)
     deceleration = F64(train.braking.units) / 1000.0 + 9.81 * slope
     if speed <= deceleration * tick { return at + speed * speed / (2.0 * deceleration) }
     at += speed * tick - deceleration * tick * tick / 2.0
@@ -164,4 +206,15 @@ test "a train that's driven forward stops from the required distance, and not fr
 
   overrun = model_stop(sections, limits, train, 5000 - spacing) - 5000.0
   expect if need.meters <= spacing { overrun <= centimeter } else { overrun > -centimeter }
+
+  // Whatever the rule says, there's room for a train that holds its speed, or that gravity drives.
+  for head in [5000 - need.meters, 5000 - max(need.meters, spacing)] {
+    speed = model_speed(limits, train, head)
+    for start in [
+      after_delay(train, head, speed, 0.0),
+      after_rolling(sections, train, head, speed),
+    ] {
+      expect brake_to_a_stand(sections, train, start) <= 5000.0 + centimeter
+    }
+  }
 }
