@@ -1,10 +1,10 @@
 # Notes
 
 ## Open questions
-- **What happens before the brakes act?** The train holds its speed for its delay, even downhill. Any allowance for speed gained there, for rotating mass or for poor adhesion belongs in the braking figures. If gravity acted during the delay, the sample's A15 would be 509 m short and not 410 m, and A17's margin would fall from 795 m to 650 m.
+There are none.
 
 ## Rules that must always hold
-1. A signal is shown as clear only if every train, at the speed it's permitted at the first warning, stops by the signal.
+1. A signal is shown as clear only if every train, at the speed it's permitted at the first warning, stops by the signal, counting the speed that it gains on a fall before its brakes act.
 2. Each signal is judged by the train that needs the most room, and that train is named.
 3. The slope that helps or hinders the brakes is the average under the train's whole length.
 4. A speed limit holds until the train's tail has cleared it.
@@ -15,10 +15,13 @@
 9. Every train, gradient, limit, signal and distant in the file reaches the layout once and unchanged, or the file is refused.
 
 ## Other rules
+- The fall that a train gains speed by is found by taking its head at each whole meter from the warning on, keeping the steepest so far, and stopping after the first meter that's at or past where the brakes would act with that fall. It gains that speed even past its limit or its top speed. A rise earns nothing during the delay, since the train may be under power.
+- Any allowance for rotating mass or poor adhesion belongs in the braking figures.
+- "From km/h" is the speed at the warning, and a drawn curve doesn't rise above it, even if the train does.
 - A train is warned at the full speed that it's permitted there, even just before a lower limit, and may be at full speed as soon as its tail clears one.
 - A margin needs all the gradients under the train, from its tail at the warning to the signal, and further back if it needs more room than that. No slope is ever assumed for a gap, however credible, so "unknown" can stand for a warning that's far too late.
 - A margin is how far the warning could move, and not the overrun. A warning that's passed just as the tail clears a low limit is "too late by 1 m", though the train would overrun by hundreds. Moving a warning back by its margin can take it out of a limit, and make it too late for a faster train. A signal with no warning is given the distance that's nearest to it, which may be from a low limit there.
-- Where limits change, a curve can cross the permitted speed more than once. The crossing next to the warning counts, so a margin is how far that warning could move toward the signal, or the least that it has to move back. A train that's warned inside a limit may therefore be given a distance that starts from a higher speed, after the limit.
+- Where limits or falls change, a warning can be in time at one place and too late further back. The change next to the warning counts, so a margin is how far that warning could move toward the signal, or the least that it has to move back. A train that's warned inside a limit may therefore be given a distance that starts from a higher speed, after the limit.
 - A limit holds with the head exactly at its start, and no longer with the tail exactly at its end. Where limits overlap, the lowest holds. Where there's none, a train runs at its top speed.
 - A margin of 0 m is clear. Of trains that need the same room, the first in the file is named. Trains that can't stop all count as needing the same.
 - If one train's need is unknown, so is the signal's margin. But if a train overruns, and has gradients from its tail at the warning to the signal, the warning is counted as too late, with the least that it's short by.

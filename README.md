@@ -9,27 +9,27 @@ It needs a UTF-8 terminal whose font has braille, and is best at 80 by 24 or mor
 ```text
 Aldermoor to Kestrel Bay                         2 too late  2 unknown  12 clear
   km/h ⠒⠒ permitted for Stone train  ⠒⢄ stopping  ⣿⣿ too late  ⠒⢄ other trains
-   160                            ┊
-                                  ┊          ⠤⠤⠤⠤⠤⣤⣤⣤⡤⣄⣀⣀
-                               ⠒⠒⠒⠒⠒⠒⠒⠒⠒⠦⠤⠤⠤⢤⣀⣀⣀⣀⡀   ⠉⠉⠙⠚⠛⠿⠶⢶⣦⣤⣀⣀
-    80 ⠉⠉⠙⠒⠒⠒⠒⠦⠤⠤⠤⣄⣀⣀⣀⠉⢸⣿⣿⣿⣿⣿⣿⣿⣿⣿⣿⡟⠒⠒⠒⠒⠒⠦⠤⠤⠤⠤⠤⠤⣄⣀⣀⣀⣀⣀⡀⠒⠒⠒⠦⠤⠤⢤⣀⣈⣉⠙⠛⠳⠶⣤⣄⣀⠉⠉⠉⠉⠉⠉⠉⠉⠉
-                     ⠈⠉⢸⣿⣿⣿⣿⣿⣿⣿⣿⣿⣿⡇                  ⠉⠉⠉⠉⠉⠙⠒⠒⠒⠒⠦⠤⠤⠤⣄⣀⣀⡀⣛⣶⣄
-     0                 ⢸⣿⣿⣿⣿⣿⣿⣿⣿⣿⣿⡇                                   ⠉⠉⠓⠲⢤
-Signal                           A13                                     A15
-       ────────────────███████████●━━━━━━━━━━━━━━━━━━━━━━━━━━━━━━━━━━━━━━━●─────
-Margin                         warning                                 -410 m
+   160                             ┊
+                                   ┊         ⠤⠤⠤⠤⠤⢤⣤⣤⣤⢤⣀⣀⡀
+                               ⠒⠒⠒⠒⠒⠒⠒⠒⠒⠒⠦⠤⠤⠤⢤⣀⣀⣀⣀   ⠈⠉⠉⠓⠛⠻⠷⠶⣦⣤⣄⣀⡀
+    80 ⠉⠉⠉⠉⠓⠒⠒⠒⠲⠤⠤⠤⢤⣀⣀⢸⣿⣿⣿⣿⣿⣿⣿⣿⣿⣿⣿⣿⡟⠒⠒⠒⠒⠒⠦⠤⠤⠤⠤⠤⢤⣀⣀⣀⣀⣀⣀⠓⠒⠒⠲⠤⠤⠤⣄⣀⣉⡉⠛⠻⠶⢦⣤⣀⠉⠉⠉⠉⠉⠉⠉⠉⠉
+                      ⢸⣿⣿⣿⣿⣿⣿⣿⣿⣿⣿⣿⣿⡇                 ⠈⠉⠉⠉⠉⠉⠓⠒⠒⠒⠲⠤⠤⠤⣄⣀⣀⡀⣟⣶⣄
+     0                ⢸⣿⣿⣿⣿⣿⣿⣿⣿⣿⣿⣿⣿⡇                                  ⠉⠉⠙⠒⢦
+Signal                            A13                                    A15
+       ───────────────█████████████●━━━━━━━━━━━━━━━━━━━━━━━━━━━━━━━━━━━━━━●─────
+Margin                          warning                                -509 m
  Limit ├──────────────────────────────────120───────────────────────────────────
-       ⣿⣿⣿⣿⣿⣿⣿⣿⣷⣶⣶⣶⣶⣶⣶⣶⣶⣶⣶⣶⣶⣶⣶⣶⣶⣦⣤⣤⣤⣤⣤⣤⣤⣤⣀⣀⣀⣀⣀⣀⣀⣀⡀
+       ⣿⣿⣿⣿⣿⣿⣿⣿⣷⣶⣶⣶⣶⣶⣶⣶⣶⣶⣶⣶⣶⣶⣶⣶⣶⣶⣤⣤⣤⣤⣤⣤⣤⣤⣄⣀⣀⣀⣀⣀⣀⣀⣀
 Height ⣿⣿⣿⣿⣿⣿⣿⣿⣿⣿⣿⣿⣿⣿⣿⣿⣿⣿⣿⣿⣿⣿⣿⣿⣿⣿⣿⣿⣿⣿⣿⣿⣿⣿⣿⣿⣿⣿⣿⣿⣿⣿⣿⣿⣿⣿⣿⣿⣿⣿⣿⣷⣶⣶⣶⣶⣶⣶⣶⣶⣤⣤⣤⣤⣤⣤⣤⣤⣄⣀⣀⣀⣀
-     ‰ ├──────────-9───────────├──────────────────────-18───────────────────────
-    km     ╵11.5       ╵12          ╵12.5        ╵13         ╵13.5        ╵14
- A15 at 14.000 km: TOO LATE by 410 m for Stone train
- A13 warns 1,600 m before it. Stone train needs the most room, 2,010 m.
+     ‰ ├───────────-9───────────├──────────────────────-18──────────────────────
+    km       ╵11.5       ╵12         ╵12.5        ╵13         ╵13.5       ╵14
+ A15 at 14.000 km: TOO LATE by 509 m for Stone train
+ A13 warns 1,600 m before it. Stone train needs the most room, 2,109 m.
   # Signal          Margin    Train              From km/h     Needs      Margin
-  1 A15             -410 m┃ ▸ Stone train               80   2,010 m      -410 m
-  2 K27              -70 m    Intermodal               100   1,704 m      -104 m
-  3 K25            unknown    Express                  120   1,162 m      +438 m
-  4 K23            unknown    Local                    120     958 m      +642 m
+  1 A15             -509 m┃ ▸ Stone train               80   2,109 m      -509 m
+  2 K27              -77 m    Intermodal               100   1,772 m      -172 m
+  3 K25            unknown    Express                  120   1,197 m      +403 m
+  4 K23            unknown    Local                    120     978 m      +622 m
 n/p jump  ←→ scroll  +/- zoom  enter approach  r route  t train  ? help  q quit
 ```
 
@@ -70,7 +70,7 @@ signal, B5, 3200, B1
 A signal's first warning is the nearest signal or distant before it, unless it names another, as on a four-aspect line. A distant only warns, and isn't judged.
 
 ## How a signal is judged
-A train is warned at the highest speed that it's permitted, holds that speed for its delay, and then brakes. Its deceleration is its braking figure plus 9.81 m/s² times the average slope under it. Its *required distance* is how near the signal that warning can be. The *margin* is the distance from the first warning to the signal, less the largest required distance. NOTES.md has the assumptions, which a reviewer should read.
+A train is warned at the highest speed that it's permitted. Throughout its delay, it accelerates at 9.81 m/s² times the steepest fall that it meets before its brakes act, averaged under its length. If it meets no fall, it holds its speed. Then it brakes, and its deceleration is its braking figure plus 9.81 m/s² times the average slope under it. Its *required distance* is how near the signal that warning can be. The *margin* is the distance from the first warning to the signal, less the largest required distance. NOTES.md has the assumptions, which a reviewer should read.
 
 ## What's proved
 **Reading the file.** If a file is accepted:
@@ -80,13 +80,13 @@ A train is warned at the highest speed that it's permitted, holds that speed for
 
 These proofs stop at the library's functions that split text into lines and cells, and read a number from a cell.
 
-**The verdicts.** These hold for every layout, and for the way of braking that's described above. src/physics.stet defines that, and on a steady slope it's proved equal to the textbook's v t + v² / 2 (b + g i).
+**The verdicts.** These hold for every layout, and for the way of braking that's described above. src/physics.stet defines that, and on a steady slope it's proved equal to the textbook's v t + a t² / 2 + (v + a t)² / 2 (b + g i), where a is -g i on a fall and 0 on a rise.
 
 - A signal that has a warning is clear exactly when every train stops by it from there, over gradients that are all given, and none would roll past it from a stand on the way. If its warning is too late, the train that's named doesn't stop.
 - A signal's margin comes from the train that needs the most room, and that's the one named. Of trains that need the same, it's the first in the file.
 - The slope that's used is the average under the train's whole length.
-- The speed that's used is the lowest of the train's top speed and every limit that its head has reached and its tail hasn't cleared.
-- A train stops from its required distance, and not from a meter less. It may not stop from further back, if it's permitted a higher speed there.
+- The speed at the warning is the lowest of the train's top speed and every limit that its head has reached and its tail hasn't cleared.
+- A train stops from its required distance, and not from a meter less. It may not stop from further back, if it's permitted a higher speed there, or meets a steeper fall.
 - A signal has no numeric margin if a gradient is missing under any train between its warning and the signal. A train's need is only called unknown because of a missing gradient.
 - Two dangers are reported even if a gradient is missing elsewhere. If the gradients reach from the signal back to a place on the approach where a train can't be held, the verdict is "can't stop". If they cover a train's whole approach, from its tail at the warning, and it overruns, the verdict is that or "too late". Otherwise "unknown" can stand for a warning that's far too late.
 
@@ -102,7 +102,7 @@ The proofs are about calls that return, so they don't rule out a panic.
 ## What's only tested
 - That a valid file is accepted, on random files, and that a mistake is refused with its line, on examples.
 - That an unusual line break can't hide a row in a comment, on random files.
-- That braking over changing slopes matches a train that's driven forward in time, on random lines.
+- That braking over changing slopes matches a train that's driven forward in time, on random lines, and leaves room for one that gains speed by each fall only while it's on it.
 - Everything on the screen, and which key does what. On random layouts and after random keys, the verdicts, trains, distances, colors and signals' marks are compared with the review, and each dot of the speed graph with a separate model. Curves are drawn from a few points each, but the numbers are exact.
 - That the verdict and its reason are shown in full, with names of up to 60 columns, on screens from 40 by 20.
 - The limits and slopes that each column stands for are tested on random layouts. Their labels, the heights, the axis and the help are tested on examples.
@@ -112,13 +112,15 @@ The proofs are about calls that return, so they don't rule out a panic.
 - That a layout's signals and distants are in order along the line.
 
 ## Speed
-Loading takes time in proportion to the length of the approaches and the number of trains. Each approach also goes through the list of limits a few times, which only shows when there are tens of thousands. With ten trains, 500 km takes under a second, or two with a limit every 10 m, and 20,000 km about 30 seconds.
+Loading takes time in proportion to the length of the approaches and the number of trains. Each approach also goes through the list of limits a few times, which only shows when there are tens of thousands. With ten trains, 500 km of rising and falling line takes about a second, or two with a limit every 10 m, and 20,000 km about 30 seconds.
 
 ## The code
 | In src/ | What it has |
 |-|-|
 | measures, gradients, speed_limits | The line and the trains |
 | physics, curve, braking | What stopping means, one curve, and the room that one train needs |
+| series | The list in which a curve finds its steepest fall |
+| proofs/smaller_numbers | Why a curve's arithmetic gives the answer that physics defines |
 | judgment, review | The verdict on a signal, and the order of all of them |
 | layout_file | Reading the file |
 | proofs/rows, proofs/jumping | What it means to read a file faithfully, and to visit every signal |

@@ -46,8 +46,8 @@ spec fn is_reached(track: Track, train: Train, signal: Int, distance: Int) -> Bo
     and not shows_runaway(track, train, signal, distance)
 }
 
-// Where limits change, the curve can cross the permitted speed several times. The crossing that
-// counts is the one next to the warning, so the margin is how far that could move, or has to.
+// Where limits or falls change, the curve can cross the train's speed several times. The crossing
+// that counts is the one next to the warning, so the margin is how far that could move, or has to.
 pub spec fn is_need(need: Need, track: Track, train: Train, approach: Approach) -> Bool {
   Approach { signal, spacing } = approach
   furthest = max(need.meters, spacing)

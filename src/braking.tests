@@ -90,6 +90,15 @@ test "the ends of every range are in reach of the arithmetic" {
   expect need_at_5000(sections, [], train, 0) == stops_in(168_615)
 }
 
+test "the arithmetic also reaches the most speed that a train can gain" {
+  train = Train { name: "Largest", length: 10_000, top_speed: 1000, braking: 10, delay: 600 }
+  sections = [
+    Gradient { from: -10_000_000, to: -1_000_000, slope: -1000 },
+    Gradient { from: -1_000_000, to: 5000, slope: 1000 },
+  ]
+  expect need_at_5000(sections, [], train, 2_000_000) == stops_in(2_891_381)
+}
+
 // The model drives a train forward through time, in floats, and shares nothing with the code.
 
 fn model_speed(limits: [Limit], train: Train, head: Int) -> Int {

@@ -26,7 +26,7 @@ fn judged(
 
 test "the fastest train decides on the level, and the weakest brakes on a steep fall" {
   expect judged(0, 0, 18_000) == ("Express", :meters(455))
-  expect judged(-20, 0, 18_000) == ("Freight", :meters(-606))
+  expect judged(-20, 0, 18_000) == ("Freight", :meters(-1064))
 }
 
 test "a warning at just the required distance is in time" {

@@ -26,14 +26,24 @@ fn selected_after(keys: Str) -> Text {
 test "it opens on the smallest margin, with the train that needs the most room first" {
   lines = screen_after("").lines().map(line => line.words().list().join(" "))
   expect lines[0] == "Aldermoor to Kestrel Bay 2 too late 2 unknown 12 clear"
-  expect lines.has("A15 at 14.000 km: TOO LATE by 410 m for Stone train")
-  expect lines.has("1 A15 -410 m┃ ▸ Stone train 80 2,010 m -410 m")
-  expect lines.has("2 K27 -70 m Intermodal 100 1,704 m -104 m")
+  expect lines.has("A15 at 14.000 km: TOO LATE by 509 m for Stone train")
+  expect lines.has("1 A15 -509 m┃ ▸ Stone train 80 2,109 m -509 m")
+  expect lines.has("2 K27 -77 m Intermodal 100 1,772 m -172 m")
 }
 
 test "n visits every signal in order of margin, and then starts again" {
   visited = List.filled_by(17, presses => selected_after("n".repeat(presses)))
-  expect visited.join(" ") == "A15 K27 K25 K23 A7 A1 K31 A5 A9 A3 A11 K21 A13 K19 A17 K29 A15"
+  expect visited.join(" ") == "A15 K27 K25 K23 A7 A1 K31 A5 A9 A13 A3 A17 A11 K21 K19 K29 A15"
+}
+
+test "the sample's margins count the speed that's gained on its falls" {
+  (jumps, verdict) = each(
+    (1, "K27 at 26.350 km: TOO LATE by 77 m for Express"),
+    (9, "A13 at 12.400 km: clear by 607 m"),
+    (10, "A3 at 3.100 km: clear by 630 m"),
+    (11, "A17 at 16.100 km: clear by 650 m"),
+  )
+  expect screen_after("n".repeat(jumps)).contains(verdict)
 }
 
 test selected_after {
@@ -44,7 +54,7 @@ test selected_after {
   "]"      => "A17"
   "[["     => "A11"
   "n]]]]]" => "K31"
-  "[[[n"   => "A3"
+  "[[[n"   => "A13"
 }
 
 test "the arrows jump as n and p do, and go round at either end too" {
@@ -70,17 +80,17 @@ test axis_after {
   "\r"             => "11.5 12 12.5 13 13.5 14"
   "\rr"            => "0 5 10 15 20 25"
   "\rn"            => "24 24.5 25 25.5 26"
-  "\rll"           => "12.5 13 13.5 14 14.5"
+  "\rll"           => "12 12.5 13 13.5 14 14.5"
   "\rlh"           => "11.5 12 12.5 13 13.5 14"
-  "\r\x1b[C\x1b[C" => "12.5 13 13.5 14 14.5"
+  "\r\x1b[C\x1b[C" => "12 12.5 13 13.5 14 14.5"
   "++"             => "8 10 12 14 16 18 20"
   "++---"          => "0 5 10 15 20 25"
 }
 
 test "an approach shows its warning, and how much of the braking comes before that" {
   screen = screen_after("\r")
-  expect lane(screen, "Signal") == "A13 A15" and lane(screen, "Margin") == "warning -410 m"
-  expect screen.contains("─{"█".repeat(11)}●{"━".repeat(39)}●─")
+  expect lane(screen, "Signal") == "A13 A15" and lane(screen, "Margin") == "warning -509 m"
+  expect screen.contains("─{"█".repeat(13)}●{"━".repeat(38)}●─")
   expect not screen_after("p\r").contains("█")
 }
 
@@ -107,8 +117,8 @@ test "the graph says whose permitted speed it shows, and marks the warning" {
 test "t goes through the trains and back, and never changes a verdict" {
   screen = screen_after("\rtt")
   expect lane(screen, "km/h").contains("permitted for Local") and screen.contains("▸ Local")
-  expect screen.contains("TOO LATE by 410 m for Stone train")
-  expect lane(screen, "Margin") == "warning -410 m"
+  expect screen.contains("TOO LATE by 509 m for Stone train")
+  expect lane(screen, "Margin") == "warning -509 m"
 
   // The local train is warned in time, so nothing is filled in at the foot of the graph.
   expect not lane(screen, "0").contains("⣿") and lane(screen_after("\r"), "0").contains("⣿")
@@ -190,8 +200,8 @@ fn sample_with_long_names() -> Text {
 
 test "long names don't push the verdict, its train or its distance off the screen" {
   screen = flowed(screen_after("", layout: sample_with_long_names()))
-  expect screen.contains("TOO LATE by 410 m for {long_named}")
-  expect screen.contains("{long_named} needs the most room, 2,010 m.")
+  expect screen.contains("TOO LATE by 509 m for {long_named}")
+  expect screen.contains("{long_named} needs the most room, 2,109 m.")
 
   steep = sample_with_long_names().replace("14900, -18", "14900, -35")
   expect flowed(screen_after("", layout: steep)).contains("{long_named} CAN'T STOP")
