@@ -13,6 +13,7 @@ There are none.
 7. Jumping visits every signal once, smallest margin first.
 8. A signal's first warning is the post that its row names, or else the nearest one before it.
 9. Every train, gradient, limit, signal and distant in the file reaches the layout once and unchanged, or the file is refused.
+10. No train is given less room than it would need if it held its speed during its delay.
 
 ## Other rules
 - The fall that a train gains speed by is found by taking its head at each whole meter from the warning on, keeping the steepest so far, and stopping after the first meter that's at or past where the brakes would act with that fall. It gains that speed even past its limit or its top speed. A rise earns nothing during the delay, since the train may be under power.

@@ -84,6 +84,7 @@ These proofs stop at the library's functions that split text into lines and cell
 
 - A signal that has a warning is clear exactly when every train stops by it from there, over gradients that are all given, and none would roll past it from a stand on the way. If its warning is too late, the train that's named doesn't stop.
 - A signal's margin comes from the train that needs the most room, and that's the one named. Of trains that need the same, it's the first in the file.
+- No train is given less room than it would need if it held its speed during its delay. Such a train would stop from the required distance, and from everywhere between that and a warning that's in time.
 - The slope that's used is the average under the train's whole length.
 - The speed at the warning is the lowest of the train's top speed and every limit that its head has reached and its tail hasn't cleared.
 - A train stops from its required distance, and not from a meter less. It may not stop from further back, if it's permitted a higher speed there, or meets a steeper fall.
@@ -120,7 +121,7 @@ Loading takes time in proportion to the length of the approaches and the number 
 | measures, gradients, speed_limits | The line and the trains |
 | physics, curve, braking | What stopping means, one curve, and the room that one train needs |
 | series | The list in which a curve finds its steepest fall |
-| proofs/smaller_numbers | Why a curve's arithmetic gives the answer that physics defines |
+| proofs/smaller_numbers, proofs/held_speed | Why a curve's arithmetic gives the answer that physics defines, and why gaining speed never saves room |
 | judgment, review | The verdict on a signal, and the order of all of them |
 | layout_file | Reading the file |
 | proofs/rows, proofs/jumping | What it means to read a file faithfully, and to visit every signal |

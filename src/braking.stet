@@ -25,6 +25,12 @@ pub spec fn is_in_time(track: Track, train: Train, signal: Int, distance: Int) -
   physics.stops(track.gradients, train, signal, distance, speed)
 }
 
+// The same, if it gained no speed before its brakes acted.
+spec fn is_in_time_at_a_held_speed(track: Track, train: Train, signal: Int, distance: Int) -> Bool {
+  speed = speed_limits.permitted_speed(track.limits, train, signal - distance)
+  physics.stops_with_pull(track.gradients, train, signal, distance, speed, 0)
+}
+
 // Whether a warning would be too late everywhere from where it is to just short of this distance.
 spec fn is_late_until(track: Track, train: Train, approach: Approach, distance: Int) -> Bool {
   every nearer in approach.spacing..distance {
@@ -70,6 +76,27 @@ pub spec fn is_need(need: Need, track: Track, train: Train, approach: Approach) 
 pub proof fn has_one_need(a: Need, b: Need, track: Track, train: Train, approach: Approach) {
   require is_need(a, track, train, approach), is_need(b, track, train, approach)
   claim a == b
+}
+
+// **Never less room than at a held speed.** A train that held its speed would stop from its
+// required distance, and from everywhere between that and an earlier warning. If its need isn't
+// known, that holds for the bound, as far back as the curve goes.
+pub proof fn is_enough_at_a_held_speed(
+  need: Need,
+  track: Track,
+  train: Train,
+  approach: Approach,
+  distance: Int,
+) {
+  require is_need(need, track, train, approach)
+  require need.meters <= distance <= max(need.meters, approach.spacing)
+  require need.outcome is :stops or is_reached(track, train, approach.signal, distance)
+  claim is_in_time_at_a_held_speed(track, train, approach.signal, distance)
+
+  prove is_reached(track, train, approach.signal, distance)
+
+  speed = speed_limits.permitted_speed(track.limits, train, approach.signal - distance)
+  physics.would_stop_at_a_held_speed(track.gradients, train, approach.signal, distance, speed)
 }
 
 pub fn room_needed(track: Track, train: Train, approach: Approach) -> Need {

@@ -1,5 +1,7 @@
 // The definitions that the claims about braking are written in. None of this is built into the
 // program. curve.stet explains the units.
+part proofs/held_speed
+
 import ./gradients { Gradients }
 import ./measures { Train }
 

@@ -28,7 +28,9 @@ proof fn stops_in_smaller_numbers(
   steps = distance * whole - physics.steps_in_delay(train, speed, run.pull)
   prove steps == meter * whole - gone
   prove steps > 0
-  measured_from_a_meter(gradients, train, signal, meter, gone)
+  physics.in_a_meter(gradients, train, signal, meter - 1, whole - gone)
+  prove physics.squared_speed(gradients, train, signal, meter)
+    == physics.squared_speed(gradients, train, signal, meter - 1) + further + nearer
   exact = physics.fine_squared_speed(gradients, train, signal, steps)
   prove exact == 400 * unit * (available - bend) + gone * gone * (further - nearer)
   rounding_down_loses_nothing(400 * unit, reached * reached, exact, available)
@@ -38,32 +40,4 @@ proof fn stops_in_smaller_numbers(
 proof fn rounding_down_loses_nothing(divisor: Int, whole: Int, exact: Int, quotient: Int) {
   require divisor > 0, divisor * quotient <= exact < divisor * (quotient + 1)
   claim (divisor * whole <= exact) == (whole <= quotient)
-}
-
-// The curve at a place that's `gone` steps nearer the signal than a whole meter.
-proof fn measured_from_a_meter(
-  gradients: Gradients,
-  train: Train,
-  signal: Int,
-  meter: Int,
-  gone: Int,
-) {
-  require meter > 0, 0 <= gone < physics.steps_per_meter(train)
-
-  spec whole = physics.steps_per_meter(train)
-  spec further = physics.deceleration(gradients, train, signal - meter)
-  spec nearer = physics.deceleration(gradients, train, signal - meter + 1)
-  claim physics.fine_squared_speed(gradients, train, signal, meter * whole - gone)
-    == whole * whole * physics.squared_speed(gradients, train, signal, meter)
-      - 2 * whole * gone * further
-      + gone * gone * (further - nearer)
-
-  steps = meter * whole - gone
-  if gone == 0 {
-    prove steps / whole == meter and steps % whole == 0
-  } else {
-    prove steps / whole == meter - 1 and steps % whole == whole - gone
-    prove physics.squared_speed(gradients, train, signal, meter)
-      == physics.squared_speed(gradients, train, signal, meter - 1) + further + nearer
-  }
 }
