@@ -69,6 +69,29 @@ test "a mistake in the file as a whole is reported without a line" {
   expect main() == 1 and Log.lines == ["braking: line.csv: there's no train row"]
 }
 
+// A layout that's too late by 61 m, with some bytes as one of its lines.
+fn falling_line_with(number: Int, line: [u8]) -> List<u8> {
+  rows = [
+    "train, Stone, 420, 80, 0.3, 10",
+    "distant, D, 0",
+    "signal, S, 1500",
+    "gradient, -3000, 3000, -10",
+  ]
+  concat([rows[..number - 1].join("\n"), "\n", line, "\n", rows[number - 1..].join("\n")])
+}
+
+test "a comment that a spreadsheet has put in quotes is skipped" {
+  run_as_written()
+  Fs.files["line.csv"] = falling_line_with(2, `"# Survey 12, sheet 3",,,`)
+  Stdin.after(2s, "q")
+  expect main() == 0 and Stdout.out.contains("TOO LATE by 61 m for Stone")
+}
+
+test "a comment whose quote isn't closed is refused" {
+  Fs.files["line.csv"] = falling_line_with(2, `"# Survey 12`)
+  expect main() == 1 and Log.lines.size == 1 and Log.lines[0].starts_with("braking: line.csv:2: ")
+}
+
 test "a missing file is reported" {
   Env.arguments = ["other.csv"]
   expect main() == 1 and Log.lines.any(line => line.contains("no such file"))
