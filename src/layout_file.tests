@@ -58,9 +58,48 @@ test "a cell in quotes may have spaces around it, as any other may" {
 
 test "a file means the same with every cell in quotes" (seed: u64) {
   draft = drafts.draft(seed)
-  rows = draft.file.lines().filter(line => not line.starts_with("#"))
-  quoted = rows.map(row => row.split(',').map(cell => " \"{cell}\" ").join(","))
+  quoted = draft.file.lines().map(row => row.split(',').map(cell => " \"{cell}\" ").join(","))
   expect parse(quoted.join("\n")) == draft.layout
+}
+
+table Remark | text: Str {
+  word       | "Survey 12"
+  comma      | ", "
+  quote      | "\""
+  hash       | "#"
+  row        | "limit, 0, 5, 40"
+  accented   | "m/s²"
+}
+
+test "a comment changes nothing, whatever it says and however a spreadsheet saves it" (
+  seed: u64,
+  place: u8,
+  is_indented: Bool,
+  first: List<Remark>,
+  others: List<Remark>,
+) {
+  draft = drafts.draft(seed)
+  comment = "{if is_indented { " " } else { "" }}#{first.map(part => part.text).join("")}"
+  var writer = csv.Writer.for_programs(',', line_ending: :lf)
+  writer.write_row([comment] + others.map(part => Text(part.text)) + ["", ""])
+  var lines = draft.file.lines().map(line => "{line}\n")
+  lines.insert(place % (lines.size + 1), writer.take_text())
+  expect parse(lines.join("")) == draft.layout
+}
+
+test "a comment's open quote is refused, and can't take in the rows after it" {
+  comment = each(`"# Survey`, `"# Survey ""12""`, `"# Survey, 12", "sheet 3`, `"# Survey", 3" pipe`)
+  expect refusal("{comment}\nlimit, 0, 5, 40\n{each("", `# end",,,`)}").starts_with("3: ")
+}
+
+test "a row can't hide in a quoted comment, behind a line break or the closing quote" {
+  between = each("\r", "\u{2028}", "\"\r\"", "\" \"")
+  expect refusal("\"# Slow here{between}limit, 0, 5, 40\"").starts_with("3: ")
+}
+
+test "only the first cell makes a comment" {
+  expect warnings(`"signal", "#2", 2000`) == "nothing>A A>#2"
+  expect refusal(`"", "# limit", 0, 5, 40`).starts_with("3: ")
 }
 
 test "a quote that isn't around a whole cell is refused" {

@@ -1,7 +1,18 @@
 // What it means for a layout to be what a file's rows say. None of this is built into the program.
 part of layout_file
 
-spec fn is_comment(line: Str) -> Bool { line.trim().starts_with("#") and not line.trim().has('\r') }
+spec fn is_comment(line: Str) -> Bool {
+  (line.trim().starts_with("#") or is_quoted_comment(line)) and not line.trim().has('\r')
+}
+
+// The line has to be well-formed by itself, so none of its quotes is left open.
+spec fn is_quoted_comment(line: Str) -> Bool {
+  line.trim().starts_with("\"")
+    and csv.rows(unspaced(line), ',') returns parsed
+    and parsed.first() is some(cells)
+    and cells.first() is some(first)
+    and first.trim().starts_with("#")
+}
 
 // The line without the spaces at its ends and around its quoted cells.
 spec fn unspaced(line: Str) -> Text {
