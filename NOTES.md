@@ -14,6 +14,7 @@ There are none.
 8. A signal's first warning is the post that its row names, or else the nearest one before it.
 9. Every train, gradient, limit, signal and distant in the file reaches the layout once and unchanged, or the file is refused.
 10. No train is given less room than it would need if it held its speed during its delay.
+11. No train, gradient, limit, signal or distant is ever lost to a comment.
 
 ## Other rules
 - The fall that a train gains speed by is found by taking its head at each whole meter from the warning on, keeping the steepest so far, and stopping after the first meter that's at or past where the brakes would act with that fall. It gains that speed even past its limit or its top speed. A rise earns nothing during the delay, since the train may be under power.
@@ -36,5 +37,6 @@ There are none.
 - Below 70 columns, the table of trains is left out.
 - The selected signal's verdict and its reason wrap onto more rows if they have to, so its names are given in full there. The tables and the legend cut long names short.
 - A file with any mistake is refused, with its line and exit code 1. That includes overlapping gradients, a name used twice, a number that would have to be rounded, and a line break other than LF or CR LF, even in a comment or in quotes.
-- A file that isn't UTF-8 is refused without a line. A comment can't be in quotes, which a spreadsheet puts around a cell that has a comma.
+- A file that isn't UTF-8 is refused without a line.
+- A comment that begins with a quote is split into cells like any row, so a quote that isn't closed on its line, or isn't around a whole cell, refuses the file. One that begins with `#` may have any quotes.
 - There's one direction of travel. The other needs a file of its own.

@@ -44,7 +44,7 @@ n/p jump  ←→ scroll  +/- zoom  enter approach  r route  t train  ? help  q q
 | `?`, `q` | Help, quit |
 
 ## The layout file
-It's UTF-8 text, and has comma-separated rows in any order. Blank lines and lines that begin with `#` are skipped. A name that has a comma goes in double quotes. Positions are whole meters, within 10,000 km of 0, and trains run toward higher ones.
+It's UTF-8 text, and has comma-separated rows in any order. Blank lines and comments are skipped. A comment is a line that begins with `#`, or whose first cell is in quotes and begins with `#`, as a spreadsheet saves it. A name that has a comma goes in double quotes. Positions are whole meters, within 10,000 km of 0, and trains run toward higher ones.
 
 ```csv
 title, Branch line
@@ -102,7 +102,7 @@ The proofs are about calls that return, so they don't rule out a panic.
 
 ## What's only tested
 - That a valid file is accepted, on random files, and that a mistake is refused with its line, on examples.
-- That an unusual line break can't hide a row in a comment, on random files.
+- That an unusual line break can't hide a row in a comment, and that a spreadsheet's comment changes nothing, on random files.
 - That braking over changing slopes matches a train that's driven forward in time, on random lines, and leaves room for one that gains speed by each fall only while it's on it.
 - Everything on the screen, and which key does what. On random layouts and after random keys, the verdicts, trains, distances, colors and signals' marks are compared with the review, and each dot of the speed graph with a separate model. Curves are drawn from a few points each, but the numbers are exact.
 - That the verdict and its reason are shown in full, with names of up to 60 columns, on screens from 40 by 20.

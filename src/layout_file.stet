@@ -85,6 +85,11 @@ fn split_row(line: Int, text: Str) -> Row? {
   }
 
   word = try cells.first()
+
+  // A spreadsheet puts quotes around a comment that has a comma. It's only skipped once the whole
+  // line has been split, since a quote that's left open would make the next rows part of it.
+  if text.trim().starts_with("\"") and word.starts_with("#") { return none }
+
   kind = Kind.from_name(word.lower_ascii()) else fail Problem {
     line,
     message: "a row begins with one of {Kind.all.map(each => each.name).join(", ")}, not \"{word}\"",
