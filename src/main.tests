@@ -92,6 +92,13 @@ test "a comment whose quote isn't closed is refused" {
   expect main() == 1 and Log.lines.size == 1 and Log.lines[0].starts_with("braking: line.csv:2: ")
 }
 
+const not_utf8 = "this isn't UTF-8, so save the file as UTF-8"
+
+test "a file that was saved as Windows-1252 is refused with the line that shows it" {
+  Fs.files["line.csv"] = falling_line_with(3, concat(["# braking in m/s", [0xb2]]))
+  expect main() == 1 and Log.lines == ["braking: line.csv:3: {not_utf8}"]
+}
+
 test "a missing file is reported" {
   Env.arguments = ["other.csv"]
   expect main() == 1 and Log.lines.any(line => line.contains("no such file"))
