@@ -99,6 +99,38 @@ test "a file that was saved as Windows-1252 is refused with the line that shows 
   expect main() == 1 and Log.lines == ["braking: line.csv:3: {not_utf8}"]
 }
 
+table GoodText | text: Str {
+  ascii        | "# a"
+  wide         | "²第"
+  stand_in     | "\u{fffd}"
+  lf           | "\n"
+  crlf         | "\r\n"
+}
+
+// A stray end, a start that's cut short, an overlong LF, half of a pair and UTF-16's mark.
+const bad_bytes: List<List<u8>> = [
+  [0xb2],
+  [0xe7, 0xac],
+  [0xc0, 0x8a],
+  [0xed, 0xa0, 0x80],
+  [0xff, 0xfe],
+]
+
+test "whatever isn't UTF-8, and wherever it is, its first line is given" (
+  before: List<GoodText>,
+  kind: u8,
+  after: List<GoodText>,
+  is_repeated: Bool,
+) {
+  run_as_written()
+  (start, end) = (before.map(part => part.text).join(""), after.map(part => part.text).join(""))
+  bad = bad_bytes[kind % bad_bytes.size]
+  Fs.files["line.csv"] = concat([start, bad, end])
+  if is_repeated { Fs.files["line.csv"] = concat([start, bad, end, "\n", bad]) }
+  line = 1 + before.count(part => part is :lf | :crlf)
+  expect main() == 1 and Log.lines == ["braking: line.csv:{line}: {not_utf8}"]
+}
+
 test "a missing file is reported" {
   Env.arguments = ["other.csv"]
   expect main() == 1 and Log.lines.any(line => line.contains("no such file"))
