@@ -37,6 +37,6 @@ There are none.
 - Below 70 columns, the table of trains is left out.
 - The selected signal's verdict and its reason wrap onto more rows if they have to, so its names are given in full there. The tables and the legend cut long names short.
 - A file with any mistake is refused, with its line and exit code 1. That includes overlapping gradients, a name used twice, a number that would have to be rounded, and a line break other than LF or CR LF, even in a comment or in quotes.
-- A file that isn't UTF-8 is refused without a line.
+- A file that isn't UTF-8 is refused with the line of its first bad byte, ahead of any other mistake, and the message says to save it as UTF-8.
 - A comment that begins with a quote is split into cells like any row, so a quote that isn't closed on its line, or isn't around a whole cell, refuses the file. One that begins with `#` may have any quotes.
 - There's one direction of travel. The other needs a file of its own.

@@ -102,6 +102,7 @@ The proofs are about calls that return, so they don't rule out a panic.
 
 ## What's only tested
 - That a valid file is accepted, on random files, and that a mistake is refused with its line, on examples.
+- That a file that isn't UTF-8 is refused with the right line, on random files.
 - That an unusual line break can't hide a row in a comment, and that a spreadsheet's comment changes nothing, on random files.
 - That braking over changing slopes matches a train that's driven forward in time, on random lines, and leaves room for one that gains speed by each fall only while it's on it.
 - Everything on the screen, and which key does what. On random layouts and after random keys, the verdicts, trains, distances, colors and signals' marks are compared with the review, and each dot of the speed graph with a separate model. Curves are drawn from a few points each, but the numbers are exact.

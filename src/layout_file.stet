@@ -28,6 +28,17 @@ data Row { line: Int, kind: Kind, values: List<Text> } where kind.fewest <= valu
 
 const spaced_quotes = csv.Leniency { trim_around_quotes: true }
 
+pub fn decode(file: [u8]) -> Str {
+  claim if succeeds { result.bytes == file }
+
+  if file.utf8() is some(text) { return text }
+
+  // LF is never part of another character, so each line is valid or not by itself.
+  index = file.split('\n').list().find_where(line => line.utf8() is none)
+    else panic("one of the lines has the bad byte")
+  fail Problem { line: index + 1, message: "this isn't UTF-8, so save the file as UTF-8" }
+}
+
 pub fn parse(text: Str) -> Layout {
   // **The layout is the file's.** No row is lost, changed or made up.
   claim if succeeds {

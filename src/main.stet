@@ -41,8 +41,8 @@ fn run_on_screen(reviewed: Review) -> ui.Ending {
 
 fn main() -> u8 {
   options = cli.read<Options>("braking") catch e { return cli.report(e) }
-  text = io.read_text(options.layout.path()) catch e { return io.report(1, "braking: {e}") }
-  layout = layout_file.parse(text) catch problem {
+  file = io.read(options.layout.path()) catch e { return io.report(1, "braking: {e}") }
+  layout = layout_file.parse(layout_file.decode(file)) catch problem {
     place = if problem.line is some(line) { ":{line}" } else { "" }
     message = "{options.layout.text()}{place}: {problem.message}"
     return io.report(1, "braking: {system.unquoted_line(message)}")
