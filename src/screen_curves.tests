@@ -3,6 +3,7 @@
 import extra/tui { Style }
 import ./drafts
 import ./gradients { Gradient }
+import ./layout_file
 import ./measures { Train }
 import ./screens { Keys, Screen, color_of, first_column, speed_allowed, words }
 
@@ -35,6 +36,24 @@ test "every curve runs from its required distance to its signal, at the speeds t
       }
     }
   }
+}
+
+test "the permitted speed dips to a short limit, with the whole of a long route in view" {
+  layout = layout_file.parse("""
+    train, Local, 70, 120, 0.8, 2
+    gradient, -500, 60000, 0
+    limit, 30200, 30230, 20
+    distant, D1, 0
+    signal, S1, 1000
+    distant, D2, 59000
+    signal, S2, 60000
+    """)
+  screen = screens.open(layout, [], (80, 24))
+  expect screen.reviewed.judgments.map(judged => judged.margin) == [:meters(238), :meters(238)]
+
+  graph = Graph.of(screen)
+  column = (30_200 - screen.shown.from) * graph.dots.size / screen.shown.span()
+  expect graph.dots[column].find_last_where(dot => dot == Style { color: :blue }) == graph.row(20.0)
 }
 
 // Each dot that's set has its style. They're by column, and then by row from the top.
