@@ -137,8 +137,10 @@ fn permitted_line(screen: Screen, graph: Graph) -> List<Stroke> {
   expect words(screen.rows[screen.row_of("km/h")]).contains("permitted for {train.name} ")
 
   speeds = List.filled_by(graph.dots.size, column => {
-    head = middle(screen, graph, column).floor().to_int() else panic("NaN")
-    speed = F64(speed_allowed(layout.track.limits, train, head))
+    first = screen.shown.from + column * screen.shown.span() / graph.dots.size
+    end = screen.shown.from + ((column + 1) * screen.shown.span()).ceil_div(graph.dots.size)
+    allowed = List.filled_by(end - first, i => speed_allowed(layout.track.limits, train, first + i))
+    speed = F64(allowed.min() else panic("a dot touches a meter"))
     Speeds { low: speed, high: speed }
   })
 
