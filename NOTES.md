@@ -33,7 +33,7 @@ There are none.
 - The order is: can't stop, too late, unknown, no warning, clear. A margin that isn't known is placed by the most that it could be. Ties keep their order along the line, and jumping goes round at either end.
 - Jumping keeps the whole route in view if it's there, and otherwise zooms to the new approach. The whole route is what the approaches and distants cover.
 - Choosing a train changes the curves that are drawn, and never a verdict.
-- Where a column covers several stretches, it shows the lowest limit, any gap or else the steepest fall, and the worst signal. The graph's line of permitted speed is sampled, so it can miss a short limit. A clear signal's curve is left out if it's narrower than a column and a half, unless it's selected.
+- Where a column covers several stretches, it shows the lowest limit, any gap or else the steepest fall, and the worst signal. Each dot of the graph's line of permitted speed has the lowest that its train is permitted in that stretch. A curve is drawn in front of that line. A clear signal's curve is left out if it's narrower than a column and a half, unless it's selected.
 - Below 70 columns, the table of trains is left out.
 - The selected signal's verdict and its reason wrap onto more rows if they have to, so its names are given in full there. The tables and the legend cut long names short.
 - A file with any mistake is refused, with its line and exit code 1. That includes overlapping gradients, a name used twice, a number that would have to be rounded, and a line break other than LF or CR LF, even in a comment or in quotes.

@@ -106,6 +106,7 @@ The proofs are about calls that return, so they don't rule out a panic.
 - That an unusual line break can't hide a row in a comment, and that a spreadsheet's comment changes nothing, on random files.
 - That braking over changing slopes matches a train that's driven forward in time, on random lines, and leaves room for one that gains speed by each fall only while it's on it.
 - Everything on the screen, and which key does what. On random layouts and after random keys, the verdicts, trains, distances, colors and signals' marks are compared with the review, and each dot of the speed graph with a separate model. Curves are drawn from a few points each, but the numbers are exact.
+- That the line of permitted speed reaches down to every limit, however short, at random zooms.
 - That the verdict and its reason are shown in full, with names of up to 60 columns, on screens from 40 by 20.
 - The limits and slopes that each column stands for are tested on random layouts. Their labels, the heights, the axis and the help are tested on examples.
 

@@ -2,10 +2,11 @@
 import extra/tui { Run, Style }
 import ./app { App }
 import ./judgment { Signal }
+import ./measures { Train }
 import ./outline { Outline, Outlines }
 import ./plot { Plot }
 import ./review { Review }
-import ./speed_limits { permitted_at }
+import ./speed_limits { Limit }
 import ./viewport { Scale }
 import ./wording
 
@@ -28,10 +29,7 @@ pub fn plot(scale: Scale, rows: Size, reviewed: Review, outlines: Outlines, stat
   selected = state.signal(reviewed)
   train = layout.trains[state.train_at(reviewed, selected)]
   dots = Scale { ..scale, columns: scale.columns * 2 }
-  permitted = List.filled_by(dots.columns, column => {
-    head = dots.middle(column).floor().to_int() else panic("the route is finite")
-    F64(permitted_at(layout.track.limits, train, head).speed)
-  })
+  permitted = lowest_permitted(layout.track.limits, train, dots)
 
   var highest = permitted.max() else panic("a scale has columns")
   for curves in outlines {
@@ -65,6 +63,17 @@ pub fn plot(scale: Scale, rows: Size, reviewed: Review, outlines: Outlines, stat
   }
 
   graph
+}
+
+// The lowest speed that the train is permitted with its head anywhere in each column.
+fn lowest_permitted(limits: [Limit], train: Train, scale: Scale) -> List<F64> {
+  var lowest = List.filled(scale.columns, F64(train.top_speed))
+  for limit in limits {
+    (first, end) = scale.columns_of(limit.from, limit.to + train.length)
+    for column in first..end { lowest[column] = min(lowest[column], F64(limit.speed)) }
+  }
+
+  lowest
 }
 
 fn draw_curve(edit graph: Plot, signal: Signal, curve: Outline, style: Style) {
