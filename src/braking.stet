@@ -93,8 +93,6 @@ pub proof fn is_enough_at_a_held_speed(
   require need.outcome is :stops or is_reached(track, train, approach.signal, distance)
   claim is_in_time_at_a_held_speed(track, train, approach.signal, distance)
 
-  prove is_reached(track, train, approach.signal, distance)
-
   speed = speed_limits.permitted_speed(track.limits, train, approach.signal - distance)
   physics.would_stop_at_a_held_speed(track.gradients, train, approach.signal, distance, speed)
 }

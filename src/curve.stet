@@ -123,10 +123,11 @@ fn Curve.delay_run(self, speed: Speed) -> DelayRun {
   spec last = physics.last_meter_of_delay(@gradients, @train, warning, speed, @reach())
   var run = DelayRun(@train, speed, 0)
   loop {
-    invariant run.is_for(@train, speed)
     invariant 0 <= run.pull <= physics.steepest_pull(@gradients, @train, warning, last)
 
     meters = min(if run.steps > 0 { run.meters + 1 } else { run.meters }, @reach())
+
+    // This is why it never takes in a fall that's beyond the end of the delay.
     prove meters <= last
     pull = @steepest_pull(meters)
     if pull <= run.pull { return run }

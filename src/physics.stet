@@ -196,30 +196,21 @@ pub proof fn agrees_with_the_textbook(
   (length, whole) = (train.length, steps_per_meter(train))
   prove every head in signal - distance - 1..=signal {
     rise(gradients, head - length, head) == length * slope
-  } by {
-    steady_rise(gradients, head - length, head, slope)
   }
 
-  prove pull_at(gradients, train, signal - distance) == -981 * length * slope
   prove pull_in_delay(gradients, train, signal, distance, speed) == length * gain
   steps = distance * whole - steps_in_delay(train, speed, length * gain)
   prove steps == length * left
-  prove (steps > 0) == (left > 0)
   if steps > 0 {
-    prove steps <= distance * whole
-    prove 0 <= steps / whole <= distance
     steady_curve(gradients, train, signal, steps / whole, slope)
     prove deceleration(gradients, train, signal - steps / whole) == length * steady
     prove deceleration(gradients, train, signal - steps / whole - 1) == length * steady
     available = fine_squared_speed(gradients, train, signal, steps)
-    prove available == 2 * whole * steps * length * steady
     factor = 40_000_000_000 * length * length * length
     prove available == factor * (9 * left * steady)
     scaled = speed_after_delay(train, speed, length * gain)
     prove 400 * scale(train) * scaled * scaled == factor * (reached * reached)
     factor_cancels(factor, reached * reached, 9 * left * steady)
-    prove (400 * scale(train) * scaled * scaled <= available)
-      == (reached * reached <= 9 * left * steady)
     prove stops_with_pull(gradients, train, signal, distance, speed, length * gain)
       == (reached * reached <= 9 * left * steady)
   }

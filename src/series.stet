@@ -29,12 +29,7 @@ pub fn Series.new(first: Int) -> Series {
 pub fn Series.push(edit self, value: Int) {
   claim @values == old @values + [value]
 
-  while @lows.last() is some(low) and @values[low] >= value {
-    invariant are_lows_of(@values, @lows)
-    invariant every index in start_of(@lows, @lows.size)..@values.size { value <= @values[index] }
-
-    _ = @lows.pop()
-  }
+  while @lows.last() is some(low) and @values[low] >= value { _ = @lows.pop() }
 
   @lows.push(@values.size)
   @values.push(value)

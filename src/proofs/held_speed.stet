@@ -18,22 +18,13 @@ pub proof fn would_stop_at_a_held_speed(
   warning = signal - distance
   last = last_meter_of_delay(gradients, train, warning, speed, distance)
   pull = pull_in_delay(gradients, train, signal, distance, speed)
-  prove stops_with_pull(gradients, train, signal, distance, speed, pull)
   near = distance * whole - steps_in_delay(train, speed, pull)
   far = distance * whole - steps_in_delay(train, speed, 0)
   (held, reached) = (speed_after_delay(train, speed, 0), speed_after_delay(train, speed, pull))
-  prove far - near == 9 * pull * time * time
-  prove 0 < near <= far
-  if time == 0 {
-    prove near == far and held == reached
-  } else {
-    prove steps_in_delay(train, speed, 0) > 0
-    prove far < distance * whole
-    prove steps_in_delay(train, speed, pull) <= last * whole
+  if time > 0 {
+    // Wherever it is during its delay, the fall takes no more than `pull` from the brakes.
     prove every meter in distance - last..=distance {
       deceleration(gradients, train, signal - meter) >= -pull
-    } by {
-      prove pull_at(gradients, train, signal - meter) <= pull
     }
 
     curve_drops_slowly(gradients, train, signal, pull, distance - last, distance, near, far)
@@ -42,8 +33,6 @@ pub proof fn would_stop_at_a_held_speed(
     prove 400 * scale(train) * held * held
       <= 400 * scale(train) * reached * reached - 2 * whole * pull * (far - near)
   }
-
-  prove 400 * scale(train) * held * held <= fine_squared_speed(gradients, train, signal, far)
 }
 
 proof fn gain_makes_up_for_it(unit: Int, held: Int, pull: Int, time: Int) {
@@ -52,8 +41,6 @@ proof fn gain_makes_up_for_it(unit: Int, held: Int, pull: Int, time: Int) {
   spec reached = held + 9 * pull * time
   claim 400 * unit * held * held + 3600 * unit * pull * (9 * pull * time * time)
     <= 400 * unit * reached * reached
-
-  prove unit * held * pull * time >= 0
 }
 
 // Going back from `near` to `far` steps, which are between two whole meters, the curve's square
@@ -79,10 +66,8 @@ proof fn curve_drops_slowly(
     <= fine_squared_speed(gradients, train, signal, far)
 
   if near == far { return }
-  prove first < end
   next = (first + 1) * whole
   if near < next {
-    prove first >= 0
     drops_slowly_in_a_meter(gradients, train, signal, pull, first, near, min(far, next))
   }
 
@@ -113,8 +98,6 @@ proof fn drops_slowly_in_a_meter(
   (a, b) = (near - meter * whole, far - meter * whole)
   in_a_meter(gradients, train, signal, meter, a)
   in_a_meter(gradients, train, signal, meter, b)
-  mul_nonnegative(2 * whole - a - b, nearer + pull)
-  mul_nonnegative(a + b, further + pull)
   mul_nonnegative(b - a, (2 * whole - a - b) * (nearer + pull) + (a + b) * (further + pull))
 }
 
@@ -136,7 +119,5 @@ pub proof fn in_a_meter(gradients: Gradients, train: Train, signal: Int, meter: 
     prove steps / whole == meter and steps % whole == rest
   } else {
     prove steps / whole == meter + 1 and steps % whole == 0
-    prove squared_speed(gradients, train, signal, meter + 1)
-      == squared_speed(gradients, train, signal, meter) + nearer + further
   }
 }

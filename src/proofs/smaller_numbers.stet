@@ -27,14 +27,11 @@ proof fn stops_in_smaller_numbers(
   whole = physics.steps_per_meter(train)
   steps = distance * whole - physics.steps_in_delay(train, speed, run.pull)
   prove steps == meter * whole - gone
-  prove steps > 0
   physics.in_a_meter(gradients, train, signal, meter - 1, whole - gone)
   prove physics.squared_speed(gradients, train, signal, meter)
     == physics.squared_speed(gradients, train, signal, meter - 1) + further + nearer
   exact = physics.fine_squared_speed(gradients, train, signal, steps)
-  prove exact == 400 * unit * (available - bend) + gone * gone * (further - nearer)
   rounding_down_loses_nothing(400 * unit, reached * reached, exact, available)
-  prove (400 * unit * reached * reached <= exact) == (reached * reached <= available)
 }
 
 proof fn rounding_down_loses_nothing(divisor: Int, whole: Int, exact: Int, quotient: Int) {
