@@ -1,7 +1,7 @@
 # Notes
 
 ## Open questions
-There are none.
+- **Should a dip in the permitted speed show through a stopping curve?** Taken as no. A character has one color, and curves are in front, so that a late warning is never hidden. On a long route, a curve can therefore cover the dip of a limit that's beside its signal. The Limit row still marks it, and zooming in parts them.
 
 ## Rules that must always hold
 1. A signal is shown as clear only if every train, at the speed it's permitted at the first warning, stops by the signal, counting the speed that it gains on a fall before its brakes act.
@@ -33,7 +33,7 @@ There are none.
 - The order is: can't stop, too late, unknown, no warning, clear. A margin that isn't known is placed by the most that it could be. Ties keep their order along the line, and jumping goes round at either end.
 - Jumping keeps the whole route in view if it's there, and otherwise zooms to the new approach. The whole route is what the approaches and distants cover.
 - Choosing a train changes the curves that are drawn, and never a verdict.
-- Where a column covers several stretches, it shows the lowest limit, any gap or else the steepest fall, and the worst signal. Each dot of the graph's line of permitted speed has the lowest that its train is permitted in that stretch. A curve is drawn in front of that line. A clear signal's curve is left out if it's narrower than a column and a half, unless it's selected.
+- Where a column covers several stretches, it shows the lowest limit, any gap or else the steepest fall, and the worst signal. Each dot of the graph's line of permitted speed has the lowest that its train is permitted in that stretch. A clear signal's curve is left out if it's narrower than a column and a half, unless it's selected.
 - Below 70 columns, the table of trains is left out.
 - The selected signal's verdict and its reason wrap onto more rows if they have to, so its names are given in full there. The tables and the legend cut long names short.
 - A file with any mistake is refused, with its line and exit code 1. That includes overlapping gradients, a name used twice, a number that would have to be rounded, and a line break other than LF or CR LF, even in a comment or in quotes.
