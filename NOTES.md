@@ -1,7 +1,8 @@
 # Notes
 
 ## Open questions
-- **Should a dip in the permitted speed show through a stopping curve?** Taken as no. A character has one color, and curves are in front, so that a late warning is never hidden. On a long route, a curve can therefore cover the dip of a limit that's beside its signal. The Limit row still marks it, and zooming in parts them.
+- **Is `r` zooming, while a post is held?** Taken as yes, since the help calls it a zoom, so the post stays held. `h` and `l` are taken as scrolling and not as steps, so they put it down.
+- **Does the key that declines to quit also act?** Taken as yes, so `q` and then `s` saves.
 
 ## Rules that must always hold
 1. A signal is shown as clear only if every train, at the speed it's permitted at the first warning, stops by the signal, counting the speed that it gains on a fall before its brakes act.
@@ -15,6 +16,11 @@
 9. Every train, gradient, limit, signal and distant in the file reaches the layout once and unchanged, or the file is refused.
 10. No train is given less room than it would need if it held its speed during its delay.
 11. No train, gradient, limit, signal or distant is ever lost to a comment.
+12. After any moves, every verdict, distance and rank is what saving and reopening would show.
+13. Saving changes only the moved posts' positions, and never leaves a half-written file.
+14. `f` never makes a verdict worse, and never passes over a nearer place that would do.
+15. No move changes a signal's first warning.
+16. The program writes no file but the layout, bar a temporary one for that save. It leaves a layout that has changed since it was read or last saved as it is.
 
 ## Other rules
 - The fall that a train gains speed by is found by taking its head at each whole meter from the warning on, keeping the steepest so far, and stopping after the first meter that's at or past where the brakes would act with that fall. It gains that speed even past its limit or its top speed. A rise earns nothing during the delay, since the train may be under power.
@@ -34,9 +40,20 @@
 - Jumping keeps the whole route in view if it's there, and otherwise zooms to the new approach. The whole route is what the approaches and distants cover.
 - Choosing a train changes the curves that are drawn, and never a verdict.
 - Where a column covers several stretches, it shows the lowest limit, any gap or else the steepest fall, and the worst signal. Each dot of the graph's line of permitted speed has the lowest that its train is permitted in that stretch. A clear signal's curve is left out if it's narrower than a column and a half, unless it's selected.
+- A stopping curve is in front of the line of permitted speed, and may cover a dip in it.
 - Below 70 columns, the table of trains is left out.
 - The selected signal's verdict and its reason wrap onto more rows if they have to, so its names are given in full there. The tables and the legend cut long names short.
 - A file with any mistake is refused, with its line and exit code 1. That includes overlapping gradients, a name used twice, a number that would have to be rounded, and a line break other than LF or CR LF, even in a comment or in quotes.
 - A file that isn't UTF-8 is refused with the line of its first bad byte, ahead of any other mistake, and the message says to save it as UTF-8.
 - A comment that begins with a quote is split into cells like any row, so a quote that isn't closed on its line, or isn't around a whole cell, refuses the file. One that begins with `#` may have any quotes.
+- Posts that share a position move together, and each counts as unsaved. A step stops 1 m short of the next post, or at the end of the range of positions.
+- While a post is held, `+`, `-`, `r`, `t` and the help leave it held, and it stays in view. Any other command puts it down first, so `u` then undoes that very move. A key that's no command leaves it held.
+- The held post's mark is in front of any signal in its column. The signals that it is or warns are listed by their rank now, worst first.
+- The whole route follows the moves, and stays in view if it's there.
+- For `f`, verdicts go from better to worse as clear, unknown or no warning, too late, can't stop. It compares verdicts and not margins, so a signal that's too late may become later still. Of two places equally near, it takes the one further back.
+- A move that ends where it began isn't undone, since it doesn't count. Undoing goes back past a save, to the layout as opened.
+- A moved position is saved as a plain number, within any quotes and spaces that it had. A post that's back where it was when the file was opened gets its old spelling back, such as `+0100`.
+- A file has changed if its bytes have, whatever its date. One that has been removed isn't made again.
+- There are unsaved moves only if a post isn't where the file has it. `q` warns of them from the help too.
+- A message stays until the next key.
 - There's one direction of travel. The other needs a file of its own.
