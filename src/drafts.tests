@@ -43,6 +43,16 @@ pub fn draft(seed: u64) -> Draft {
   Draft { file, layout }
 }
 
+// A draft's file, as its author would edit it to move the posts at one position.
+pub fn with_posts_moved(file: Str, from: Int, to: Int) -> Text {
+  file.split('\n')
+    .map(row => {
+      is_post = row.starts_with("signal") or row.starts_with("distant")
+      if is_post { row.replace(", {from},", ", {to},") } else { Text(row) }
+    })
+    .join("\n")
+}
+
 fn any_trains(edit rng: Rng) -> List<Train> {
   var trains = List<Train>()
   for number in 0..=rng.below(4) {

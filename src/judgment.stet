@@ -21,6 +21,33 @@ pub fn Signal.approach(self) -> Approach {
   }
 }
 
+// Whether the signal or its first warning is at this position.
+pub fn Signal.depends_on(self, at: Position) -> Bool { @post.at == at or @warning?.at == at }
+
+pub spec fn is_moved_post(before: Post, after: Post, from: Int, to: Int) -> Bool {
+  after.name == before.name and after.at == if before.at == from { to } else { before.at }
+}
+
+pub spec fn is_moved_signal(before: Signal, after: Signal, from: Int, to: Int) -> Bool {
+  is_moved_post(before.post, after.post, from, to)
+    and if before.warning is some(first) {
+      after.warning is some(now) and is_moved_post(first, now, from, to)
+    } else {
+      after.warning is none
+    }
+}
+
+// This post, once every post at one position has moved to another.
+pub fn Post.moved(self, from: Position, to: Position) -> Post {
+  Post { name: @name, at: if @at == from { to } else { @at } }
+}
+
+pub fn Signal.moved(self, from: Position, to: Position) -> Signal {
+  claim is_moved_signal(self, result, from, to)
+
+  Signal { post: @post.moved(from, to), warning: @warning.map(first => first.moved(from, to)) }
+}
+
 pub type Margin =
   // How much earlier the warning is than it has to be. It's negative if it's too late.
   | meters(Int)

@@ -1,6 +1,7 @@
 // A whole layout, with a verdict on each signal and the order to look at them in.
 import ./braking { Track }
 import ./judgment { Judgment, Margin, Post, Signal, Trains }
+import ./measures { Position, max_position }
 
 pub data Layout {
   title: Text,
@@ -13,6 +14,50 @@ pub data Layout {
     // Both lists are in order along the line.
     and (every i in 1..signals.size { signals[i - 1].post.at <= signals[i].post.at })
     and every i in 1..distants.size { distants[i - 1].at <= distants[i].at }
+
+// The positions that some posts can be moved to, with both ends included.
+pub data Leeway { first: Position, last: Position } where first <= last
+
+pub spec fn Layout.has_post_at(self, at: Int) -> Bool {
+  (any signal in @signals { signal.post.at == at }) or any distant in @distants { distant.at == at }
+}
+
+// How far the posts at a position can move. They never reach another post, so they all keep their
+// order, and each signal keeps its first warning.
+pub fn Layout.leeway(self, at: Position) -> Leeway {
+  claim result.first <= at <= result.last
+  claim every place in result.first..=result.last { place == at or not @has_post_at(place) }
+  claim result.first == -max_position or @has_post_at(result.first - 1)
+  claim result.last == max_position or @has_post_at(result.last + 1)
+
+  var first = -max_position, last = max_position
+  for other in @positions() {
+    if other < at { first = max(first, other + 1) }
+    if other > at { last = min(last, other - 1) }
+  }
+
+  Leeway { first, last }
+}
+
+// Of the signals, and then of the distants. A post keeps its index here, however it's moved.
+pub fn Layout.positions(self) -> List<Position> {
+  @signals.map(signal => signal.post.at) + @distants.map(distant => distant.at)
+}
+
+// Whether the posts at one position are now at another, and all else is as it was.
+pub spec fn is_moved(before: Layout, after: Layout, from: Int, to: Int) -> Bool {
+  after.title == before.title
+    and identical(after.track, before.track)
+    and identical(after.trains, before.trains)
+    and after.signals.size == before.signals.size
+    and after.distants.size == before.distants.size
+    and (every i, signal in before.signals {
+      judgment.is_moved_signal(signal, after.signals[i], from, to)
+    })
+    and every i, distant in before.distants {
+      judgment.is_moved_post(distant, after.distants[i], from, to)
+    }
+}
 
 pub type Verdict = runaway | too_late | unknown | clear
 
@@ -104,9 +149,35 @@ pub fn Review.new(take layout: Layout) -> Review {
   claim result.layout == layout
 
   judgments = layout.signals.map(signal => judgment.judge(layout.track, layout.trains, signal))
+  Review { order: by_urgency(judgments), layout, judgments }
+}
+
+fn by_urgency(judgments: [Judgment]) -> List<Int> {
   var order = List.filled_by(judgments.size, i => i)
   order.sort_by(i => urgency(judgments[i].margin))
-  Review { layout, judgments, order }
+  order
+}
+
+// The review with the posts at one position moved to another, within their leeway. Only the signals
+// that they are or warn are judged again.
+pub fn Review.moved(self, from: Position, to: Position) -> Review {
+  claim is_moved(@layout, result.layout, from, to)
+
+  layout = Layout {
+    ..@layout,
+    signals: @layout.signals.map(signal => signal.moved(from, to)),
+    distants: @layout.distants.map(distant => distant.moved(from, to)),
+  }
+
+  judgments = List.filled_by(layout.signals.size, i => {
+    if @layout.signals[i].depends_on(from) {
+      judgment.judge(layout.track, layout.trains, layout.signals[i])
+    } else {
+      @judgments[i]
+    }
+  })
+
+  Review { order: by_urgency(judgments), layout, judgments }
 }
 
 pub fn Review.count(self, wanted: Verdict) -> Int {

@@ -1,4 +1,7 @@
+import random
+import ./drafts
 import ./gradients { Gradient, Gradients }
+import ./layout_file
 import ./measures { Train }
 
 fn signal(name: Str, at: Int, spacing: Int?) -> Signal {
@@ -41,4 +44,32 @@ test "runaways come first, then late warnings, unknown margins and clear signals
 
 test "each signal is counted under one verdict" {
   expect Verdict.all.map(each => mixed_review().count(each)) == [1, 4, 2, 2]
+}
+
+test "posts can move to within a meter of their neighbors, or to the end of the range" {
+  layout = layout_file.parse("""
+    train, Local, 60, 72, 0.5, 3
+    distant, R, 0
+    signal, A, 100
+    distant, Q, 100
+    signal, B, 101
+    signal, C, 102
+    """)
+  expect layout.leeway(0) == Leeway { first: -10_000_000, last: 99 }
+  expect layout.leeway(100) == Leeway { first: 1, last: 100 }
+  expect layout.leeway(101) == Leeway { first: 101, last: 101 }
+  expect layout.leeway(102) == Leeway { first: 102, last: 10_000_000 }
+}
+
+test "after any moves, the review is that of a file with the posts there" (seed: u64) {
+  draft = drafts.draft(seed)
+  var rng = random.new(seed), reviewed = Review.new(draft.layout), file = copy draft.file
+  for _ in 0..4 {
+    from = rng.choice(reviewed.layout.positions()) else panic("a layout has a signal")
+    leeway = reviewed.layout.leeway(from)
+    to = (from + rng.below(1201) - 600).clamp(leeway.first, leeway.last)
+    reviewed = reviewed.moved(from, to)
+    file = drafts.with_posts_moved(file, from, to)
+    expect reviewed == Review.new(layout_file.parse(file))
+  }
 }
