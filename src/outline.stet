@@ -34,7 +34,7 @@ pub fn trace_all(reviewed: Review) -> Outlines {
   outlines
 }
 
-fn trace_signal(layout: Layout, signal: Signal, needs: [Need]) -> List<Outline> {
+pub fn trace_signal(layout: Layout, signal: Signal, needs: [Need]) -> List<Outline> {
   proved require needs.size == layout.trains.size
   proved require every i, train in layout.trains {
     braking.is_need(needs[i], layout.track, train, signal.approach())
@@ -51,7 +51,7 @@ fn trace_signal(layout: Layout, signal: Signal, needs: [Need]) -> List<Outline> 
 }
 
 // If a need isn't known, the last meter of its bound may have no gradient.
-spec fn span_all(outlines: [Outline], needs: [Need]) -> Bool {
+pub spec fn span_all(outlines: [Outline], needs: [Need]) -> Bool {
   outlines.size == needs.size and every i, need in needs {
     length = outlines[i].length()
     length == need.meters or (need.outcome is not :stops and length == need.meters - 1)
