@@ -35,6 +35,5 @@ pub fn show_dialog(edit is_open: Bool) {
     }
 
     if ui.is_pressed(:escape) or ui.is_pressed(:char('?')) { is_open = false }
-    if ui.is_pressed(:char('q')) { ui.quit() }
   })
 }

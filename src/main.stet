@@ -7,10 +7,8 @@ import screen_io { ScreenIo }
 import system
 import terminal
 import extra/term_ui as ui
-import ./app { App }
+import ./editor { Editor }
 import ./layout_file
-import ./outline
-import ./review { Review }
 import ./view
 
 // Draws braking curves back from each signal of a railway line, to show where a warning is too
@@ -24,13 +22,11 @@ Options is cli.Cli { layout as "LAYOUT" }
 // How long the program has to finish after a signal such as SIGTERM.
 const time_to_stop = 5s
 
-// The review stays out of the view's state, which is copied for every key.
-fn run_on_screen(reviewed: Review) -> ui.Ending {
-  outlines = outline.trace_all(reviewed)
-  var state = App.new(reviewed)
+fn run_on_screen(take editor: Editor) -> ui.Ending {
+  var state = editor
   (ending, received) = terminal.full_screen(time_to_stop, screen => with ScreenIo = screen.io() {
     ui.run(edit state, (edit draft, edit provider) => with ui.View = edit provider {
-      view.show(edit draft, reviewed, outlines)
+      view.show(edit draft)
     })
   })
 
@@ -48,7 +44,7 @@ fn main() -> u8 {
     return io.report(1, "braking: {system.unquoted_line(message)}")
   }
 
-  ending = run_on_screen(Review.new(layout)) catch e {
+  ending = run_on_screen(Editor.new(layout)) catch e {
     return io.report(1, "braking: can't use the terminal: {e}")
   }
 

@@ -1,10 +1,9 @@
 // Opens a layout and presses keys, for the tests that check the screen against the review.
 import extra/term_ui as ui
 import extra/tui { Color, Style }
-import ./app { App }
+import ./editor { Editor }
 import ./judgment { Judgment, Margin, Signal }
 import ./measures { Train }
-import ./outline
 import ./review { Layout, Review }
 import ./speed_limits { Limit }
 import ./view
@@ -45,12 +44,9 @@ pub const first_column = 7
 
 pub fn open(take layout: Layout, keys: [Key], size: (Int, Int)) -> Screen {
   reviewed = Review.new(layout)
-  outlines = outline.trace_all(reviewed)
-  var state = App.new(reviewed), session = ui.Session.new(size)
+  var editor = Editor.new(layout), session = ui.Session.new(size)
   for key in keys { session.send_keys(key.typed) }
-  frame = session.render((edit provider) => with ui.View = edit provider {
-    view.show(edit state, reviewed, outlines)
-  })
+  frame = session.render((edit provider) => with ui.View = edit provider { view.show(edit editor) })
 
   var rows = List<List<Cell>>()
   for runs in frame.runs() {
@@ -64,7 +60,7 @@ pub fn open(take layout: Layout, keys: [Key], size: (Int, Int)) -> Screen {
   Screen {
     selected: selected_after(reviewed.order, keys),
     chosen: if turn > 0 { turn - 1 } else { none },
-    shown: state.viewport.shown,
+    shown: editor.app.viewport.shown,
     rows,
     reviewed,
   }

@@ -1,10 +1,11 @@
-// What the screen shows, and what each key does.
+// What the screen shows.
 import extra/term_ui as ui
 import extra/tui { Run, Style }
 import ./app { App }
 import ./diagram
+import ./editor { Editor }
 import ./help
-import ./outline { Outlines }
+import ./keys
 import ./review { Review, Verdict }
 import ./train_table
 import ./wording
@@ -14,52 +15,27 @@ const min_table_rows = 3
 // On a narrower screen, the two tables wouldn't have room for any names.
 const columns_for_both_tables = 70
 
-pub fn show(edit state: App, reviewed: Review, outlines: Outlines) {
+pub fn show(edit editor: Editor) {
+  // Left to itself, the list of signals would take the arrows, and stop at either end.
+  ui.intercept_keys(event => keys.handle(edit editor, event))
+
+  plan = editor.plan
+  reviewed = plan.reviewed
   ui.with_size((columns, rows) => {
     table_rows = max((rows + 1) / 5, min_table_rows)
     title_bar(reviewed)
-    ui.canvas((edit frame) => diagram.draw(edit frame, state, reviewed, outlines))
-    verdict_banner(reviewed, state.signal(reviewed))
+    ui.canvas((edit frame) => diagram.draw(edit frame, editor.app, reviewed, plan.outlines))
+    verdict_banner(reviewed, editor.app.signal(reviewed))
     ui.row(height: :fixed(table_rows), gap: 1, () => {
       has_room = columns >= columns_for_both_tables
-      ranking(edit state, reviewed, if has_room { :percent(35) } else { :fill })
-      if has_room { train_table.show(state, reviewed, table_rows) }
+      ranking(edit editor.app, reviewed, if has_room { :percent(35) } else { :fill })
+      if has_room { train_table.show(editor.app, reviewed, table_rows) }
     })
 
-    handle_keys(edit state, reviewed)
     help.show_summary()
   })
 
-  if state.is_help_open { help.show_dialog(edit state.is_help_open) }
-}
-
-fn handle_keys(edit state: App, reviewed: Review) {
-  // Left to itself, the list of signals would take these keys, and stop at either end.
-  ui.intercept_keys(event => {
-    if state.is_help_open { return false }
-    match event {
-      :key(:down, _) => state.jump(reviewed, 1)
-      :key(:up, _) => state.jump(reviewed, -1)
-      else => return false
-    }
-
-    true
-  })
-
-  if ui.is_pressed(:char('n')) { state.jump(reviewed, 1) }
-  if ui.is_pressed(:char('p')) { state.jump(reviewed, -1) }
-  if ui.is_pressed(:char('w')) { state.select(reviewed, 0) }
-  if ui.is_pressed(:char(']')) { state.step(reviewed, 1) }
-  if ui.is_pressed(:char('[')) { state.step(reviewed, -1) }
-  if ui.is_pressed(:enter) { state.show_approach(reviewed) }
-  if ui.is_pressed(:char('r')) { state.show_route() }
-  if ui.is_pressed(:char('+')) or ui.is_pressed(:char('=')) { state.zoom_in(reviewed) }
-  if ui.is_pressed(:char('-')) { state.zoom_out(reviewed) }
-  if ui.is_pressed(:left) or ui.is_pressed(:char('h')) { state.viewport.scroll(-1) }
-  if ui.is_pressed(:right) or ui.is_pressed(:char('l')) { state.viewport.scroll(1) }
-  if ui.is_pressed(:char('t')) { state.next_train(reviewed) }
-  if ui.is_pressed(:char('?')) { state.is_help_open = true }
-  if ui.is_pressed(:char('q')) { ui.quit() }
+  if editor.app.is_help_open { help.show_dialog(edit editor.app.is_help_open) }
 }
 
 fn title_bar(reviewed: Review) {

@@ -5,13 +5,9 @@ const down = "\x1b[B"
 const up = "\x1b[A"
 
 fn screen_after(keys: Str, size: (Int, Int) = (80, 24), layout: Str = sample) -> Text {
-  reviewed = Review.new(layout_file.parse(layout))
-  outlines = outline.trace_all(reviewed)
-  var state = App.new(reviewed), session = ui.Session.new(size)
+  var editor = Editor.new(layout_file.parse(layout)), session = ui.Session.new(size)
   session.send_keys(keys)
-  frame = session.render((edit provider) => with ui.View = edit provider {
-    show(edit state, reviewed, outlines)
-  })
+  frame = session.render((edit provider) => with ui.View = edit provider { show(edit editor) })
 
   frame.text()
 }
