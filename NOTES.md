@@ -41,7 +41,7 @@
 - Choosing a train changes the curves that are drawn, and never a verdict.
 - Where a column covers several stretches, it shows the lowest limit, any gap or else the steepest fall, and the worst signal. Each dot of the graph's line of permitted speed has the lowest that its train is permitted in that stretch. A clear signal's curve is left out if it's narrower than a column and a half, unless it's selected.
 - A stopping curve is in front of the line of permitted speed, and may cover a dip in it.
-- Below 70 columns, the table of trains is left out.
+- Below 70 columns, the table of trains is left out. Below 24 rows, the foot has only its first row of keys.
 - The selected signal's verdict and its reason wrap onto more rows if they have to, so its names are given in full there. The tables and the legend cut long names short.
 - A file with any mistake is refused, with its line and exit code 1. That includes overlapping gradients, a name used twice, a number that would have to be rounded, and a line break other than LF or CR LF, even in a comment or in quotes.
 - A file that isn't UTF-8 is refused with the line of its first bad byte, ahead of any other mistake, and the message says to save it as UTF-8.

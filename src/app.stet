@@ -53,12 +53,12 @@ pub fn App.show_approach(edit self, reviewed: Review) {
 
 pub fn App.show_route(edit self) { @viewport.show(@viewport.route) }
 
-pub fn App.zoom_in(edit self, reviewed: Review) { @viewport.zoom_in(@position(reviewed)) }
+// Keeps a signal selected after a move, which may have changed its rank and the whole route.
+pub fn App.follow(edit self, reviewed: Review, signal: Size) {
+  claim @signal(reviewed) == signal
 
-pub fn App.zoom_out(edit self, reviewed: Review) { @viewport.zoom_out(@position(reviewed)) }
-
-fn App.position(self, reviewed: Review) -> Int {
-  reviewed.layout.signals[@signal(reviewed)].post.at
+  @rank = reviewed.order.find(signal) else panic("every signal has a rank")
+  @viewport.set_route(whole_route(reviewed))
 }
 
 // Takes in the warning, every curve and the train at the start of each, with some room to spare.

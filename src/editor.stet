@@ -1,12 +1,81 @@
-// The layout as the user has it now, and where they're looking.
+// The layout as the user has it now, the post that they're moving, and where they're looking.
 import ./app { App }
+import ./judgment { Post }
+import ./measures { Position }
 import ./plan { Plan }
 import ./review { Layout }
 
+// `post` is as it was picked up, and `at` is where it is now. Any others there move with it.
+pub data Hold { post: Post, at: Position }
+
+// What the screen says about the latest key.
+pub type Notice = no_warning
+
 // This is copied for every key, so whatever is large is frozen.
-pub type Editor { pub app: App, pub readonly plan: Frozen<Plan> }
+pub type Editor {
+  pub app: App,
+  pub notice: Notice? = none,
+  pub readonly plan: Frozen<Plan>,
+  pub readonly held: Hold? = none,
+}
 
 pub fn Editor.new(take layout: Layout) -> Editor {
   plan = Frozen.of(Plan.new(layout))
   Editor { app: App.new(plan.reviewed), plan }
+}
+
+// The selected signal's index along the line.
+pub fn Editor.selected(self) -> Size { @app.signal(@plan.reviewed) }
+
+// What zooming keeps in its place on the screen.
+pub fn Editor.anchor(self) -> Position {
+  @held?.at else @plan.reviewed.layout.signals[@selected()].post.at
+}
+
+pub fn Editor.pick_up_signal(edit self) {
+  @pick_up(@plan.reviewed.layout.signals[@selected()].post)
+}
+
+pub fn Editor.pick_up_warning(edit self) {
+  if @plan.reviewed.layout.signals[@selected()].warning is some(first) {
+    @pick_up(first)
+  } else {
+    @notice = :no_warning
+  }
+}
+
+fn Editor.pick_up(edit self, post: Post) {
+  require @held is none
+
+  @held = Hold { post, at: post.at }
+  @app.viewport.bring_into_view(post.at)
+}
+
+// Moves the held post by this many meters, or as far as it can go.
+pub fn Editor.step(edit self, meters: Int) {
+  at = @held?.at else return
+  leeway = @plan.reviewed.layout.leeway(at)
+  @carry_to((at + meters).clamp(leeway.first, leeway.last))
+}
+
+pub fn Editor.put_down(edit self) { @held = none }
+
+pub fn Editor.put_back(edit self) {
+  @carry_to(@held?.post.at else return)
+  @held = none
+}
+
+fn Editor.carry_to(edit self, to: Position) {
+  hold = @held else panic("a post is held")
+  @move_posts(hold.at, to)
+  @held = Hold { ..hold, at: to }
+  @app.viewport.bring_into_view(to)
+}
+
+fn Editor.move_posts(edit self, from: Position, to: Position) {
+  if from == to { return }
+
+  selected = @selected()
+  @plan = Frozen.of(@plan.moved(from, to))
+  @app.follow(@plan.reviewed, selected)
 }

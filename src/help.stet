@@ -1,18 +1,31 @@
-// The line of keys at the foot of the screen, and the dialog that explains them.
+// The keys at the foot of the screen, and the dialog that explains them.
 import extra/term_ui as ui
 import extra/tui { Style }
 
-const summary = "n/p jump  ←→ scroll  +/- zoom  enter approach  r route  t train  ? help  q quit"
+const summary = [
+  "n/p jump  ←→ scroll  +/- zoom  enter approach  r route  t train  ? help  q quit",
+  "m move the signal  M move its warning",
+]
+
+const summary_while_holding = [
+  "←→ 10 m  ,. 1 m  <> 100 m  enter put down  esc put back",
+  "+/- zoom  r route  t train  ? help  q quit",
+]
+
+// On a shorter screen, the diagram can't spare a second row for the keys.
+const rows_for_whole_summary = 24
 
 const entries = [
   ("n p  ↓ ↑", "next or previous signal, by smallest margin"),
   ("w", "the worst signal"),
   ("] [", "next or previous signal along the line"),
-  ("enter", "zoom to the selected signal's approach"),
-  ("r", "zoom to the whole route"),
+  ("enter  r", "zoom to the selected signal's approach, or to the whole route"),
   ("+ -", "zoom in or out"),
   ("← →  h l", "scroll"),
   ("t", "each train's curves in turn"),
+  ("m M", "pick up the selected signal, or its first warning, and then:"),
+  ("  ← → , . < >", "move it back or on by 10 m, by 1 m or by 100 m"),
+  ("  enter  esc", "put it down, or put it back where it was"),
   ("q", "quit"),
   ("", ""),
   ("● ◇", "a signal, a distant signal"),
@@ -23,13 +36,17 @@ const entries = [
   ("40→160", "the need ends where the tail clears a limit of 40"),
 ]
 
-pub fn show_summary() { ui.label(summary, style: Style { dim: true }) }
+pub fn show_summary(is_holding: Bool, screen_rows: Int) {
+  [first, second] = if is_holding { summary_while_holding } else { summary }
+  ui.label(first, style: Style { dim: true })
+  if screen_rows >= rows_for_whole_summary { ui.label(second, style: Style { dim: true }) }
+}
 
 pub fn show_dialog(edit is_open: Bool) {
-  ui.dialog("help", "Keys and marks (esc to close)", width: :fixed(66), () => {
+  ui.dialog("help", "Keys and marks (esc to close)", width: :fixed(80), () => {
     for (mark, meaning) in entries {
       ui.row(() => {
-        ui.label(mark, style: Style { bold: true }, width: :fixed(11))
+        ui.label(mark, style: Style { bold: true }, width: :fixed(15))
         ui.label(meaning)
       })
     }

@@ -15,6 +15,11 @@ type Command =
   | next_train
   | help
   | quit
+  | pick_up_signal
+  | pick_up_warning
+  | step(meters: Int)
+  | put_down
+  | put_back
 
 table command_for(key: Key) -> Command? {
   :char('n') or :down      => :jump(1)
@@ -29,22 +34,47 @@ table command_for(key: Key) -> Command? {
   :char('h') or :left      => :scroll(-1)
   :char('l') or :right     => :scroll(1)
   :char('t')               => :next_train
+  :char('m')               => :pick_up_signal
+  :char('M')               => :pick_up_warning
   :char('?')               => :help
   :char('q')               => :quit
   else                     => none
 }
 
+table command_while_holding(key: Key) -> Command? {
+  :char('<') => :step(-100)
+  :left      => :step(-10)
+  :char(',') => :step(-1)
+  :char('.') => :step(1)
+  :right     => :step(10)
+  :char('>') => :step(100)
+  :enter     => :put_down
+  :escape    => :put_back
+  else       => command_for(key)
+}
+
+// Any other command puts the post down first.
+fn keeps_hold(command: Command) -> Bool {
+  command is :step(_) | :put_back | :route | :zoom_in | :zoom_out | :next_train | :help
+}
+
 // Returns false if the event is left to the help or to the list of signals.
 pub fn handle(edit editor: Editor, event: Event) -> Bool {
+  editor.notice = none
   :key(key, :plain) = event else return false
-  command = command_for(key) else return false
-  if editor.app.is_help_open and command is not :quit { return false }
+  if editor.app.is_help_open and key is not :char('q') { return false }
 
-  obey(edit editor, command)
+  // The list of signals has these commands.
+  if key is :home | :end | :page_up | :page_down { editor.put_down() }
+
+  found = if editor.held is none { command_for(key) } else { command_while_holding(key) }
+  obey(edit editor, found else return false)
   true
 }
 
 fn obey(edit editor: Editor, command: Command) {
+  if not keeps_hold(command) { editor.put_down() }
+
   plan = editor.plan
   match command {
     :jump(steps) => editor.app.jump(plan.reviewed, steps)
@@ -52,11 +82,16 @@ fn obey(edit editor: Editor, command: Command) {
     :along(steps) => editor.app.step(plan.reviewed, steps)
     :approach => editor.app.show_approach(plan.reviewed)
     :route => editor.app.show_route()
-    :zoom_in => editor.app.zoom_in(plan.reviewed)
-    :zoom_out => editor.app.zoom_out(plan.reviewed)
+    :zoom_in => editor.app.viewport.zoom_in(editor.anchor())
+    :zoom_out => editor.app.viewport.zoom_out(editor.anchor())
     :scroll(eighths) => editor.app.viewport.scroll(eighths)
     :next_train => editor.app.next_train(plan.reviewed)
     :help => editor.app.is_help_open = true
     :quit => ui.quit()
+    :pick_up_signal => editor.pick_up_signal()
+    :pick_up_warning => editor.pick_up_warning()
+    :step(meters) => editor.step(meters)
+    :put_down => editor.put_down()
+    :put_back => editor.put_back()
   }
 }

@@ -23,9 +23,11 @@ Options is cli.Cli { layout as "LAYOUT" }
 const time_to_stop = 5s
 
 fn run_on_screen(take editor: Editor) -> ui.Ending {
+  // Keys that are typed ahead arrive together, and Esc before another mustn't be read as Alt.
+  options = ui.Options { uses_alt: false }
   var state = editor
   (ending, received) = terminal.full_screen(time_to_stop, screen => with ScreenIo = screen.io() {
-    ui.run(edit state, (edit draft, edit provider) => with ui.View = edit provider {
+    ui.run(edit state, options, (edit draft, edit provider) => with ui.View = edit provider {
       view.show(edit draft)
     })
   })

@@ -164,7 +164,7 @@ pub fn Review.moved(self, from: Position, to: Position) -> Review {
   claim is_moved(@layout, result.layout, from, to)
 
   layout = Layout {
-    ..@layout,
+    ..copy @layout,
     signals: @layout.signals.map(signal => signal.moved(from, to)),
     distants: @layout.distants.map(distant => distant.moved(from, to)),
   }

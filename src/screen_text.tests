@@ -50,9 +50,10 @@ test "however long the names are, the verdict and all that qualifies it are on t
     expect shows(screen, "this train only") == (screen.chosen is not none)
   }
 
-  // The table of trains has the rows between its heading and the line of keys.
+  // The table of trains has the rows between its heading and the keys.
   if screen.rows.find_where(row => words(row).contains("From km/h")) is some(heading) {
-    (room, trains) = (rows - heading - 2, screen.reviewed.layout.trains.size)
+    key_rows = if rows >= 24 { 2 } else { 1 }
+    (room, trains) = (rows - heading - 1 - key_rows, screen.reviewed.layout.trains.size)
     if room < trains { expect shows(screen, "{room} of {trains}") }
   }
 }
@@ -132,7 +133,7 @@ fn nearest_gap(screen: Screen) -> Text {
 fn check_tables(screen: Screen) {
   top = screen.row_of("km") + 3
   split = (screen.rows[top].find_where(cell => cell.mark == 'T') else panic("no trains")) - 2
-  body = screen.rows[top + 1..screen.rows.size - 1]
+  body = screen.rows[top + 1..screen.rows.size - 2]
   check_ranking(screen, body.map(row => row[..split].filter(cell => cell.mark is not '┃' | '│')))
   check_trains(screen, body.map(row => copy row[split..]))
 }

@@ -1,7 +1,6 @@
 // What the screen shows.
 import extra/term_ui as ui
 import extra/tui { Run, Style }
-import ./app { App }
 import ./diagram
 import ./editor { Editor }
 import ./help
@@ -11,6 +10,7 @@ import ./train_table
 import ./wording
 
 const min_table_rows = 3
+const notice_style = Style { color: :cyan, bold: true }
 
 // On a narrower screen, the two tables wouldn't have room for any names.
 const columns_for_both_tables = 70
@@ -28,11 +28,15 @@ pub fn show(edit editor: Editor) {
     verdict_banner(reviewed, editor.app.signal(reviewed))
     ui.row(height: :fixed(table_rows), gap: 1, () => {
       has_room = columns >= columns_for_both_tables
-      ranking(edit editor.app, reviewed, if has_room { :percent(35) } else { :fill })
+      ranking(edit editor, reviewed, if has_room { :percent(35) } else { :fill })
       if has_room { train_table.show(editor.app, reviewed, table_rows) }
     })
 
-    help.show_summary()
+    if editor.notice is some(notice) {
+      ui.text(wording.notice(notice, reviewed, editor.selected()), style: notice_style)
+    }
+
+    help.show_summary(editor.held is not none, rows)
   })
 
   if editor.app.is_help_open { help.show_dialog(edit editor.app.is_help_open) }
@@ -58,7 +62,7 @@ fn verdict_banner(reviewed: Review, signal: Size) {
   ui.column(padding: (1, 0), () => ui.text(wording.explanation(reviewed, signal)))
 }
 
-fn ranking(edit state: App, reviewed: Review, width: ui.Length) {
+fn ranking(edit editor: Editor, reviewed: Review, width: ui.Length) {
   columns = [
     ui.TableColumn { title: "#", width: :fixed("{reviewed.order.size}".size + 1), align: :right },
     ui.TableColumn { title: "Signal" },
@@ -69,7 +73,7 @@ fn ranking(edit state: App, reviewed: Review, width: ui.Length) {
     "ranking",
     columns,
     reviewed.order.size,
-    state.rank,
+    editor.app.rank,
     width: width,
     (row, column) => {
       signal = reviewed.order[row]
@@ -81,5 +85,9 @@ fn ranking(edit state: App, reviewed: Review, width: ui.Length) {
       }
     },
   )
-  if rank != state.rank { state.select(reviewed, rank) }
+  if rank != editor.app.rank {
+    editor.notice = none
+    editor.put_down()
+    editor.app.select(reviewed, rank)
+  }
 }

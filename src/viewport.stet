@@ -25,6 +25,24 @@ pub fn Viewport.show(edit self, wanted: Stretch) {
   @shown = Stretch { from, to: from + span }
 }
 
+// The whole route stays in view if it's there now.
+pub fn Viewport.set_route(edit self, route: Stretch) {
+  wanted = if @is_whole_route() { route } else { @shown }
+  self = Viewport.new(route)
+  @show(wanted)
+}
+
+// Scrolls to a position that's out of sight, and a little past it.
+pub fn Viewport.bring_into_view(edit self, position: Int) {
+  claim if @route.from <= position < @route.to { @shown.from <= position < @shown.to }
+
+  if @shown.from <= position < @shown.to { return }
+
+  (span, border) = (@shown.span(), @shown.span() / 8)
+  from = if position < @shown.from { position - border } else { position + 1 + border - span }
+  @show(Stretch { from, to: from + span })
+}
+
 pub fn Viewport.scroll(edit self, eighths: Int) {
   meters = @shown.span().ceil_div(8) * eighths
   @show(Stretch { from: @shown.from + meters, to: @shown.to + meters })

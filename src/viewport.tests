@@ -34,3 +34,20 @@ test "even one meter takes a column" {
   expect scale.columns_of(30, 31) == (10, 11)
   expect scale.columns_of(-5000, 100) == (0, 11)
 }
+
+test "a new route is shown whole if the old one was, and otherwise the zoom is kept" {
+  var view = Viewport.new(route)
+  view.set_route(Stretch { from: -2000, to: 9000 })
+  expect view.is_whole_route() and view.shown.from == -2000
+  view.show(Stretch { from: 8200, to: 9000 })
+  view.set_route(route)
+  expect view.shown == Stretch { from: 7200, to: 8000 }
+}
+
+test "a position is brought into view only if it's out of sight" {
+  (position, from) = each((0, 0), (799, 0), (-1, -101), (800, 101), (7999, 7200))
+  var view = Viewport.new(route)
+  view.show(Stretch { from: 0, to: 800 })
+  view.bring_into_view(position)
+  expect view.shown == Stretch { from, to: from + 800 }
+}

@@ -1,6 +1,7 @@
 // How distances and verdicts are put in words, and the color of each verdict.
 import extra/tui { Color, Style }
 import ./braking { Need }
+import ./editor { Notice }
 import ./judgment { Margin }
 import ./measures { Thousandths }
 import ./review { Review, Verdict }
@@ -81,4 +82,11 @@ pub fn explanation(reviewed: Review, index: Size) -> Text {
   gap = reviewed.layout.track.gradients.gap_before(signal.post.at)
   stretch = if gap.from is some(from) { "from {kilometers(from)} to" } else { "before" }
   "{given} No gradient {stretch} {kilometers(gap.to)}."
+}
+
+pub fn notice(value: Notice, reviewed: Review, selected: Size) -> Text {
+  name = reviewed.layout.signals[selected].post.name
+  match value {
+    :no_warning => "{name} has no warning to move."
+  }
 }

@@ -1,0 +1,99 @@
+import ./sittings { escape, left, level, right, sample, sit }
+
+fn a13_after(keys: Str) -> Int { sit(sample, keys).position("A13") }
+
+test a13_after {
+  "M{left}"           => 12_390
+  "M{right}"          => 12_410
+  "M,"                => 12_399
+  "M."                => 12_401
+  "M<"                => 12_300
+  "M>"                => 12_500
+  "m<"                => 12_400
+  "[m<"               => 12_300
+  "M<\r<{escape}"     => 12_300
+  "M<<{escape}<"      => 12_400
+  "M<M<{escape}"      => 12_300
+  "<,{left}"          => 12_400
+  "M?<{escape}<"      => 12_300
+  "M{">".repeat(20)}" => 13_999
+  "M{"<".repeat(25)}" => 10_301
+}
+
+test "the verdict follows each step, and Esc puts everything back" {
+  var user = sit(sample, "M<{left},")
+  expect user.position("A13") == 12_289 and user.shows("A15 at 14.000 km: TOO LATE by 398 m")
+  user.press(escape)
+  expect user.shows("TOO LATE by 509 m") and user.screen == sit(sample).screen
+  user.press("q")
+  expect user.session.has_quit()
+}
+
+test "the same signal stays selected as the order and the counts change" {
+  user = sit(sample, "M<<<<<,,,,,,,,,")
+  expect user.shows("A15 at 14.000 km: clear by 0 m") and user.shows("4 A15 0 m")
+  expect user.shows("1 too late 2 unknown 13 clear")
+}
+
+test "posts that share a position move together, and stop short of the next" {
+  posts = "distant, D1, 0\nsignal, S1, 1000\ndistant, D2, 1000\nsignal, S2, 1250"
+  var user = sit(level + posts, "M<")
+  expect user.position("D2") == 900 and user.position("S1") == 900
+  expect user.shows("S1 +138 m") and user.shows("TOO LATE by 412 m")
+  user.press(">>>>")
+  expect user.position("D2") == 1249 and user.position("S1") == 1249
+  expect user.shows("S1 +487 m") and user.shows("TOO LATE by 761 m")
+}
+
+test "a step stops at the end of the range of positions" {
+  user = sit("{level}distant, D, -9999950\nsignal, S, 9999950", "M<<m>>")
+  expect user.position("D") == -10_000_000 and user.position("S") == 10_000_000
+}
+
+test "M says so if the signal has no warning, until the next key" {
+  var user = sit("{level}signal, S, 0", each("M", "mM"))
+  expect user.shows("S has no warning to move.") and user.editor.held is none
+  user.press("x")
+  expect not user.shows("to move.")
+}
+
+test "zooming, t, the help and a key that means nothing all leave the post held" {
+  keys = each("+", "=", "+-", "+r", "t", "??", "?{escape}", "x")
+  expect a13_after("M<{keys}<") == 12_200 and a13_after("M<{keys}{escape}") == 12_400
+}
+
+test "zooming, t and the help work while a post is held" {
+  expect sit(sample, "M+").editor.app.viewport.shown.span() < 25_000
+  expect sit(sample, each("M+--", "M+r")).screen == sit(sample, "M").screen
+  expect sit(sample, "Mt").shows("this train only") and sit(sample, "M?").shows("Keys and marks")
+}
+
+test "any other command puts the post down, and then acts as usual" {
+  click = "\x1b[<0;8;20M\x1b[<0;8;20m"
+  key = each("n", "p", "w", "]", "[", "h", "l", "\x1b[A", "\x1b[B", "\x1b[H", "\x1b[F", click)
+  user = sit(sample, "\rM<{key}")
+  expect user.editor.held is none and user.position("A13") == 12_300
+  expect user.screen == sit(sample, "\rM<\r{key}").screen
+}
+
+test "the held post stays in view, even past the ends of the route" {
+  (name, pick_up, step) = each(("D", "M", "<"), ("S", "m", ">"))
+  var user = sit("{level}distant, D, 0\nsignal, S, 900", each("", "\r+++++++", "++++hhh"))
+  for keys in [pick_up, step.repeat(15), "+++", step, "--", step.repeat(9), "r", step] {
+    user.press(keys)
+    shown = user.editor.app.viewport.shown
+    expect shown.from <= user.position(name) < shown.to
+  }
+}
+
+test "the foot has the keys that apply" {
+  expect sit(sample).shows("m move the signal M move its warning")
+  expect sit(sample, "m").shows("←→ 10 m ,. 1 m <> 100 m") and not sit(sample, "m").shows("scroll")
+  expect sit(sample, "m").shows("enter put down esc put back")
+}
+
+test "nothing of the foot or the help is cut short at 80 by 24" {
+  user = sit(sample, each("", "m", "?", "m?"))
+  expect not user.screen.contains("…")
+  expect sit(sample, "?").shows("n p ↓ ↑") and sit(sample, "?").shows("clears a limit of 40")
+}

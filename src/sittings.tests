@@ -1,0 +1,44 @@
+// A user at the screen, for the tests that type some keys, look, and type some more.
+import extra/term_ui as ui
+import ./editor { Editor }
+import ./layout_file
+import ./view
+
+pub const sample: Str = embed "../layouts/kestrel-bay.csv"
+
+// Local needs 762 m from full speed.
+pub const level = "train, Local, 70, 120, 0.8, 2\ngradient, -3000, 5000, 0\n"
+
+pub const left = "\x1b[D"
+pub const right = "\x1b[C"
+pub const escape = "\x1b"
+
+pub data Sitting { editor: Editor, session: ui.Session, screen: Text = "" }
+
+// Opens a file, and types some keys.
+pub fn sit(file: Str, keys: Str = "", size: (Int, Int) = (80, 24)) -> Sitting {
+  var sitting = Sitting {
+    editor: Editor.new(layout_file.parse(file)),
+    session: ui.Session.new(size),
+  }
+
+  sitting.press(keys)
+  sitting
+}
+
+pub fn Sitting.press(edit self, keys: Str) {
+  @session.send_keys(keys, uses_alt: false)
+  frame =
+    @session.render((edit provider) => with ui.View = edit provider { view.show(edit @editor) })
+
+  @screen = frame.text()
+}
+
+// Whether the screen has these words, however they're spaced or wrapped.
+pub fn Sitting.shows(self, text: Str) -> Bool { @screen.words().list().join(" ").contains(text) }
+
+pub fn Sitting.position(self, name: Str) -> Int {
+  layout = @editor.plan.reviewed.layout
+  posts = layout.signals.map(signal => signal.post) + layout.distants
+  posts.first_where(post => post.name == name)?.at else panic("there's no {name}")
+}
