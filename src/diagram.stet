@@ -1,11 +1,9 @@
 // Stacks the lanes of the diagram along one scale, with their captions at the left.
 import extra/tui { Frame, Style }
-import ./app { App }
 import ./bands
+import ./editor { Editor }
 import ./height_graph
 import ./lanes
-import ./outline { Outlines }
-import ./review { Review }
 import ./speed_graph
 import ./viewport { Scale }
 
@@ -14,9 +12,11 @@ const caption_columns = 7
 // The signals, the limits, the slopes and the axis. The graphs share the rows that are left.
 const text_rows = 6
 
-pub fn draw(edit frame: Frame, state: App, reviewed: Review, outlines: Outlines) {
+pub fn draw(edit frame: Frame, editor: Editor) {
   if frame.columns <= caption_columns { return }
 
+  state = editor.app
+  reviewed = editor.plan.reviewed
   scale = Scale { shown: state.viewport.shown, columns: frame.columns - caption_columns }
   var body = Frame.new((scale.columns, frame.rows))
   axis_row = frame.rows - 1
@@ -30,7 +30,7 @@ pub fn draw(edit frame: Frame, state: App, reviewed: Review, outlines: Outlines)
 
   // The legend has the top row.
   if signals_row > 1 {
-    graph = speed_graph.plot(scale, signals_row - 1, reviewed, outlines, state)
+    graph = speed_graph.plot(scale, signals_row - 1, reviewed, editor.plan.outlines, state)
     if reviewed.layout.signals[selected].warning is some(first) {
       for row in 1..signals_row { body.put(scale.column(first.at), row, "┊", Style {}) }
     }
@@ -45,7 +45,7 @@ pub fn draw(edit frame: Frame, state: App, reviewed: Review, outlines: Outlines)
 
   caption(edit frame, signals_row, "Signal")
   caption(edit frame, signals_row + 2, "Margin")
-  lanes.draw_signals(edit body, signals_row, scale, reviewed, selected)
+  lanes.draw_signals(edit body, signals_row, scale, reviewed, selected, editor.held)
 
   caption(edit frame, limits_row, "Limit")
   bands.draw_limits(edit body, limits_row, scale, track.limits)

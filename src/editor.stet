@@ -1,12 +1,13 @@
 // The layout as the user has it now, the post that they're moving, and where they're looking.
 import ./app { App }
-import ./judgment { Post }
+import ./judgment { Margin, Post }
 import ./measures { Position }
 import ./plan { Plan }
 import ./review { Layout }
 
 // `post` is as it was picked up, and `at` is where it is now. Any others there move with it.
-pub data Hold { post: Post, at: Position }
+// `margins` has each signal that they are or warn, by its index, with the margin that it had then.
+pub data Hold { post: Post, at: Position, margins: Map<Int, Margin> }
 
 // What the screen says about the latest key.
 pub type Notice = no_warning
@@ -47,7 +48,12 @@ pub fn Editor.pick_up_warning(edit self) {
 fn Editor.pick_up(edit self, post: Post) {
   require @held is none
 
-  @held = Hold { post, at: post.at }
+  var margins = Map<Int, Margin>()
+  for index, signal in @plan.reviewed.layout.signals {
+    if signal.depends_on(post.at) { margins[index] = @plan.reviewed.judgments[index].margin }
+  }
+
+  @held = Hold { post, at: post.at, margins }
   @app.viewport.bring_into_view(post.at)
 }
 

@@ -28,7 +28,7 @@ const entries = [
   ("  enter  esc", "put it down, or put it back where it was"),
   ("q", "quit"),
   ("", ""),
-  ("● ◇", "a signal, a distant signal"),
+  ("● ◇ ◆", "a signal, a distant signal, the post that you're holding"),
   ("┊", "the selected signal's first warning"),
   ("━━ ██", "the room it needs, after and before that warning"),
   ("???", "no gradient is given here"),

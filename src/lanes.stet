@@ -1,15 +1,24 @@
 // The diagram's rows of text. Each is drawn on a frame that's as wide as the scale.
 import extra/tui { Frame, Style }
+import ./editor { Hold }
 import ./measures { Thousandths }
 import ./review { Review }
 import ./viewport { Scale }
 import ./wording
 
 const faint = Style { dim: true }
+const held_style = Style { color: wording.held_color, bold: true, reverse: true }
 const min_tick_columns = 10
 
 // Takes three rows: the names, the track with its signals, and the margins.
-pub fn draw_signals(edit frame: Frame, top: Int, scale: Scale, reviewed: Review, selected: Size) {
+pub fn draw_signals(
+  edit frame: Frame,
+  top: Int,
+  scale: Scale,
+  reviewed: Review,
+  selected: Size,
+  held: Hold?,
+) {
   layout = reviewed.layout
   track = top + 1
   frame.put(0, track, "─".repeat(scale.columns), faint)
@@ -22,8 +31,17 @@ pub fn draw_signals(edit frame: Frame, top: Int, scale: Scale, reviewed: Review,
     frame.put(scale.column(layout.signals[index].post.at), track, "●", style)
   }
 
-  // Where labels would collide, the selection's and then the worst have the room.
+  // Where labels would collide, the held post's, the selection's and then the worst have the room.
   var names = Labels.new(scale, top), margins = Labels.new(scale, top + 2)
+  if held is some(hold) {
+    frame.put(scale.column(hold.at), track, wording.held_mark, held_style)
+
+    // The selected signal's label is first anyway, and stands out.
+    if hold.at != layout.signals[selected].post.at {
+      _ = names.put(edit frame, hold.at, hold.post.name, held_style)
+    }
+  }
+
   for place, index in [selected] + reviewed.order {
     signal = layout.signals[index]
     margin = reviewed.judgments[index].margin

@@ -4,13 +4,14 @@ import extra/tui { Run, Style }
 import ./diagram
 import ./editor { Editor }
 import ./help
+import ./hold_panel
 import ./keys
 import ./review { Review, Verdict }
 import ./train_table
 import ./wording
 
 const min_table_rows = 3
-const notice_style = Style { color: :cyan, bold: true }
+const notice_style = Style { bold: true, reverse: true }
 
 // On a narrower screen, the two tables wouldn't have room for any names.
 const columns_for_both_tables = 70
@@ -19,12 +20,13 @@ pub fn show(edit editor: Editor) {
   // Left to itself, the list of signals would take the arrows, and stop at either end.
   ui.intercept_keys(event => keys.handle(edit editor, event))
 
-  plan = editor.plan
+  plan = copy editor.plan
   reviewed = plan.reviewed
   ui.with_size((columns, rows) => {
     table_rows = max((rows + 1) / 5, min_table_rows)
     title_bar(reviewed)
-    ui.canvas((edit frame) => diagram.draw(edit frame, editor.app, reviewed, plan.outlines))
+    ui.canvas((edit frame) => diagram.draw(edit frame, editor))
+    if editor.held is some(hold) { hold_panel.show(hold, reviewed, columns) }
     verdict_banner(reviewed, editor.app.signal(reviewed))
     ui.row(height: :fixed(table_rows), gap: 1, () => {
       has_room = columns >= columns_for_both_tables

@@ -6,6 +6,9 @@ import ./judgment { Margin }
 import ./measures { Thousandths }
 import ./review { Review, Verdict }
 
+pub const held_color: Color = :cyan
+pub const held_mark = "◆"
+
 pub table color(verdict: Verdict) -> Color {
   :runaway  => :magenta
   :too_late => :red
