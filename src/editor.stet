@@ -9,8 +9,11 @@ import ./review { Layout }
 // `margins` has each signal that they are or warn, by its index, with the margin that it had then.
 pub data Hold { post: Post, at: Position, margins: Map<Int, Margin> }
 
+// The posts at one position went to another, while this signal was selected.
+data Move { from: Position, to: Position, signal: Size }
+
 // What the screen says about the latest key.
-pub type Notice = no_warning
+pub type Notice = no_warning | nothing_to_undo
 
 // This is copied for every key, so whatever is large is frozen.
 pub type Editor {
@@ -18,6 +21,7 @@ pub type Editor {
   pub notice: Notice? = none,
   pub readonly plan: Frozen<Plan>,
   pub readonly held: Hold? = none,
+  moves: List<Move> = [],
 }
 
 pub fn Editor.new(take layout: Layout) -> Editor {
@@ -64,11 +68,29 @@ pub fn Editor.step(edit self, meters: Int) {
   @carry_to((at + meters).clamp(leeway.first, leeway.last))
 }
 
-pub fn Editor.put_down(edit self) { @held = none }
+pub fn Editor.put_down(edit self) {
+  hold = @held.take() else return
+  if hold.at != hold.post.at {
+    @moves.push(Move { from: hold.post.at, to: hold.at, signal: @selected() })
+  }
+}
 
 pub fn Editor.put_back(edit self) {
   @carry_to(@held?.post.at else return)
   @held = none
+}
+
+pub fn Editor.undo(edit self) {
+  require @held is none
+
+  move = @moves.pop() else {
+    @notice = :nothing_to_undo
+    return
+  }
+
+  @move_posts(move.to, move.from)
+  rank = @plan.reviewed.order.find(move.signal) else panic("every signal has a rank")
+  @app.select(@plan.reviewed, rank)
 }
 
 fn Editor.carry_to(edit self, to: Position) {

@@ -97,3 +97,24 @@ test "nothing of the foot or the help is cut short at 80 by 24" {
   expect not user.screen.contains("…")
   expect sit(sample, "?").shows("n p ↓ ↑") and sit(sample, "?").shows("clears a limit of 40")
 }
+
+test "u goes back a whole move at a time, and selects the signal that it was for" {
+  var user = sit(sample, "M<<<<<<\rwM<,\rnn")
+  expect user.position("A13") == 11_800 and user.position("K25") == 24_599
+  user.press("u")
+  expect user.position("A13") == 11_800 and user.position("K25") == 24_700
+  expect user.shows("K27 at 26.350 km: TOO LATE by 77 m")
+  user.press("u")
+  expect user.screen == sit(sample).screen
+  user.press("u")
+  expect user.shows("There's no move to undo.")
+}
+
+test "a move that ends where it began doesn't count" {
+  expect a13_after("M<\r{each("M\r", "M<>\r", "M<{escape}", "nm", "nm.,")}u") == 12_400
+}
+
+test "u puts a held post down first, and so undoes that move" {
+  user = sit(sample, "M<\rM<u")
+  expect user.position("A13") == 12_300 and user.editor.held is none
+}

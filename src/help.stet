@@ -4,12 +4,12 @@ import extra/tui { Style }
 
 const summary = [
   "n/p jump  ←→ scroll  +/- zoom  enter approach  r route  t train  ? help  q quit",
-  "m move the signal  M move its warning",
+  "m move the signal  M move its warning  u undo",
 ]
 
 const summary_while_holding = [
   "←→ 10 m  ,. 1 m  <> 100 m  enter put down  esc put back",
-  "+/- zoom  r route  t train  ? help  q quit",
+  "+/- zoom  r route  t train  u undo  ? help  q quit",
 ]
 
 // On a shorter screen, the diagram can't spare a second row for the keys.
@@ -26,6 +26,7 @@ const entries = [
   ("m M", "pick up the selected signal, or its first warning, and then:"),
   ("  ← → , . < >", "move it back or on by 10 m, by 1 m or by 100 m"),
   ("  enter  esc", "put it down, or put it back where it was"),
+  ("u", "undo the latest move"),
   ("q", "quit"),
   ("", ""),
   ("● ◇ ◆", "a signal, a distant signal, the post that you're holding"),

@@ -20,6 +20,7 @@ type Command =
   | step(meters: Int)
   | put_down
   | put_back
+  | undo
 
 table command_for(key: Key) -> Command? {
   :char('n') or :down      => :jump(1)
@@ -36,6 +37,7 @@ table command_for(key: Key) -> Command? {
   :char('t')               => :next_train
   :char('m')               => :pick_up_signal
   :char('M')               => :pick_up_warning
+  :char('u')               => :undo
   :char('?')               => :help
   :char('q')               => :quit
   else                     => none
@@ -93,5 +95,6 @@ fn obey(edit editor: Editor, command: Command) {
     :step(meters) => editor.step(meters)
     :put_down => editor.put_down()
     :put_back => editor.put_back()
+    :undo => editor.undo()
   }
 }

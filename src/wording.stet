@@ -91,5 +91,6 @@ pub fn notice(value: Notice, reviewed: Review, selected: Size) -> Text {
   name = reviewed.layout.signals[selected].post.name
   match value {
     :no_warning => "{name} has no warning to move."
+    :nothing_to_undo => "There's no move to undo."
   }
 }
