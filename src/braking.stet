@@ -142,3 +142,25 @@ pub fn room_needed(track: Track, train: Train, approach: Approach) -> Need {
 
   Need { outcome: :stops, meters }
 }
+
+// Whether the train's own verdict is clear. This is much quicker than finding the room that it
+// needs, since it only tries a warning where there is one.
+pub fn is_clear(track: Track, train: Train, approach: Approach) -> Bool {
+  claim result
+    == (is_reached(track, train, approach.signal, approach.spacing)
+      and is_in_time(track, train, approach.signal, approach.spacing))
+
+  Approach { signal, spacing } = approach
+
+  // On a long approach, this saves walking all the way to a gap.
+  if track.gradients.gap_before(signal).to > signal - spacing - train.length { return false }
+
+  var curve = Curve.new(track.gradients, train, signal) else return false
+  while curve.reach() < spacing {
+    invariant curve.reach() <= spacing and not shows_runaway(track, train, signal, curve.reach())
+
+    if not curve.extend() or curve.ends_in_runaway() { return false }
+  }
+
+  curve.stops_from(speed_limits.permitted_at(track.limits, train, signal - spacing).speed)
+}
