@@ -4,6 +4,7 @@ import ./judgment { Margin, Post }
 import ./measures { Position }
 import ./plan { Plan }
 import ./review { Layout }
+import ./search
 
 // `post` is as it was picked up, and `at` is where it is now. Any others there move with it.
 // `margins` has each signal that they are or warn, by its index, with the margin that it had then.
@@ -13,7 +14,7 @@ pub data Hold { post: Post, at: Position, margins: Map<Int, Margin> }
 data Move { from: Position, to: Position, signal: Size }
 
 // What the screen says about the latest key.
-pub type Notice = no_warning | nothing_to_undo
+pub type Notice = no_warning | already_clear | no_place | nothing_to_undo
 
 // This is copied for every key, so whatever is large is frozen.
 pub type Editor {
@@ -66,6 +67,18 @@ pub fn Editor.step(edit self, meters: Int) {
   at = @held?.at else return
   leeway = @plan.reviewed.layout.leeway(at)
   @carry_to((at + meters).clamp(leeway.first, leeway.last))
+}
+
+// Takes the held post to the nearest place where the selected signal is clear.
+pub fn Editor.find_place(edit self) {
+  at = @held?.at else return
+  if review.verdict(@plan.reviewed.judgments[@selected()].margin) is :clear {
+    @notice = :already_clear
+  } else if search.nearest_place(@plan.reviewed, @selected(), at) is some(place) {
+    @carry_to(place)
+  } else {
+    @notice = :no_place
+  }
 }
 
 pub fn Editor.put_down(edit self) {

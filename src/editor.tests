@@ -89,7 +89,7 @@ test "the held post stays in view, even past the ends of the route" {
 test "the foot has the keys that apply" {
   expect sit(sample).shows("m move the signal M move its warning")
   expect sit(sample, "m").shows("←→ 10 m ,. 1 m <> 100 m") and not sit(sample, "m").shows("scroll")
-  expect sit(sample, "m").shows("enter put down esc put back")
+  expect sit(sample, "m").shows("f find a place enter put down esc put back")
 }
 
 test "nothing of the foot or the help is cut short at 80 by 24" {
@@ -118,3 +118,48 @@ test "u puts a held post down first, and so undoes that move" {
   user = sit(sample, "M<\rM<u")
   expect user.position("A13") == 12_300 and user.editor.held is none
 }
+
+test "f clears the sample's late signals by their warnings, and u takes that back" {
+  var user = sit(sample, "Mf\r")
+  expect user.position("A13") == 11_891 and user.shows("A15 at 14.000 km: clear by 0 m")
+  expect user.shows("4 A15 0 m") and user.shows("1 too late 2 unknown 13 clear")
+  expect sit(sample, "Mf\r[").shows("A13 at 11.891 km: clear by 178 m")
+  user.press("wMf")
+  expect user.shows("K25 at 24.623 km, 77 m back K25 unknown → unknown K27 -77 m → 0 m K29")
+  expect user.shows("→ +1,139 m")
+  user.press("\ru")
+  expect user.position("K25") == 24_700 and user.shows("K27 at 26.350 km: TOO LATE")
+  user.press("u")
+  expect user.screen == sit(sample).screen
+}
+
+test "f moves a signal past nearer places that would make the next too late" {
+  user = sit(sample, "mf")
+  expect user.shows("A15 at 15.500 km: clear by 915 m") and user.shows("A17 +650 m → +124 m")
+  expect sit(sample, "nmf").shows("K27 at 26.439 km: clear by 0 m")
+}
+
+test "f may go on into a limit, if that's nearer than going back" {
+  posts = "distant, D, 0\nsignal, S, 662"
+  expect sit("{level}limit, 100, 700, 40\n{posts}").shows("TOO LATE by 100 m")
+  back = sit("{level}limit, 100, 700, 40\n{posts}", "Mf")
+  expect back.position("D") == -100 and back.shows("clear by 0 m")
+  on = sit("{level}limit, 99, 700, 40\n{posts}", "Mf")
+  expect on.position("D") == 99 and on.shows("clear by 463 m")
+}
+
+test "f says why nothing moved, and the post stays held" {
+  var user = sit("{level}distant, D, 0\nsignal, S1, 800\nsignal, S2, 1500", "Mf")
+  expect user.shows("No place within reach clears S2") and user.shows("S1 at 0.800 km, not moved")
+  user.press("{escape}mf")
+  expect user.shows("S2 at 1.562 km, 62 m on") and not user.shows("No place")
+  user.press(">f")
+  expect user.shows("S2 is already clear.") and user.shows("S2 at 1.662 km, 162 m on")
+}
+
+test "f compares with the verdicts just before it, and not with those at picking up" {
+  user = sit("{level}distant, D, 0\nsignal, S1, 800\nsignal, S2, 1500", "M{left.repeat(4)}f")
+  expect user.position("S1") == 738
+}
+
+test "f does nothing unless a post is held" { expect sit(sample, "f").screen == sit(sample).screen }

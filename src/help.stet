@@ -8,7 +8,7 @@ const summary = [
 ]
 
 const summary_while_holding = [
-  "←→ 10 m  ,. 1 m  <> 100 m  enter put down  esc put back",
+  "←→ 10 m  ,. 1 m  <> 100 m  f find a place  enter put down  esc put back",
   "+/- zoom  r route  t train  u undo  ? help  q quit",
 ]
 
@@ -25,6 +25,7 @@ const entries = [
   ("t", "each train's curves in turn"),
   ("m M", "pick up the selected signal, or its first warning, and then:"),
   ("  ← → , . < >", "move it back or on by 10 m, by 1 m or by 100 m"),
+  ("  f", "find the nearest place, within 2 km, that clears the signal"),
   ("  enter  esc", "put it down, or put it back where it was"),
   ("u", "undo the latest move"),
   ("q", "quit"),

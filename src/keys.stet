@@ -18,6 +18,7 @@ type Command =
   | pick_up_signal
   | pick_up_warning
   | step(meters: Int)
+  | find_place
   | put_down
   | put_back
   | undo
@@ -50,6 +51,7 @@ table command_while_holding(key: Key) -> Command? {
   :char('.') => :step(1)
   :right     => :step(10)
   :char('>') => :step(100)
+  :char('f') => :find_place
   :enter     => :put_down
   :escape    => :put_back
   else       => command_for(key)
@@ -57,7 +59,14 @@ table command_while_holding(key: Key) -> Command? {
 
 // Any other command puts the post down first.
 fn keeps_hold(command: Command) -> Bool {
-  command is :step(_) | :put_back | :route | :zoom_in | :zoom_out | :next_train | :help
+  command is :step(_)
+    | :find_place
+    | :put_back
+    | :route
+    | :zoom_in
+    | :zoom_out
+    | :next_train
+    | :help
 }
 
 // Returns false if the event is left to the help or to the list of signals.
@@ -93,6 +102,7 @@ fn obey(edit editor: Editor, command: Command) {
     :pick_up_signal => editor.pick_up_signal()
     :pick_up_warning => editor.pick_up_warning()
     :step(meters) => editor.step(meters)
+    :find_place => editor.find_place()
     :put_down => editor.put_down()
     :put_back => editor.put_back()
     :undo => editor.undo()

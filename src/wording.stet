@@ -91,6 +91,8 @@ pub fn notice(value: Notice, reviewed: Review, selected: Size) -> Text {
   name = reviewed.layout.signals[selected].post.name
   match value {
     :no_warning => "{name} has no warning to move."
+    :already_clear => "{name} is already clear."
+    :no_place => "No place within reach clears {name} and makes no verdict worse."
     :nothing_to_undo => "There's no move to undo."
   }
 }
