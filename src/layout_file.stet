@@ -57,6 +57,12 @@ pub fn parse(text: Str) -> Layout {
   Layout { title, track, trains, signals, distants }
 }
 
+// Each signal and distant, with the number of its line.
+pub fn posts_by_line(text: Str) -> List<(Int, Post)> {
+  rows = split_rows(text.trim_prefix("\u{feff}").lines())
+  Posts.read(rows).placed.map(((row, post)) => (row.line, post))
+}
+
 fn split_rows(lines: [Str]) -> List<Row> {
   claim if succeeds { are_rows_of(lines, result) }
 
