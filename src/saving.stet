@@ -1,0 +1,56 @@
+// The layout file, as it was last read or saved, and how moves are saved to it.
+import file_changes { Snapshot }
+import io
+import system { FsError }
+import tasks
+import ./measures { Position }
+import ./review { Layout }
+import ./rewriting
+
+// Saves of one file take turns, and the screen is frozen while this one waits.
+const patience = 10s
+
+// Each save starts from the text as `opened`, so a post that goes back gets its old spelling back.
+pub type KnownFile { opened: Text, contents: Text, positions: List<Position> }
+
+pub type Outcome =
+  | saved(posts: Int)
+  | nothing_to_save
+  | changed  // Something else has changed the file, so it's left as it is.
+  | refused(FsError)
+  | unconfirmed(FsError)  // The file has the moves, but they may not survive a power cut.
+
+// `layout` is the one that `text` gives.
+pub fn KnownFile.new(text: Str, layout: Layout) -> KnownFile {
+  KnownFile { opened: text, contents: text, positions: layout.positions() }
+}
+
+// How many posts aren't where the file has them.
+pub fn KnownFile.unsaved(self, layout: Layout) -> Int {
+  var count = 0
+  for index, at in layout.positions() {
+    if at != @positions[index] { count += 1 }
+  }
+
+  count
+}
+
+pub fn KnownFile.save(edit self, path: Path, layout: Layout) -> Outcome {
+  posts = @unsaved(layout)
+  if posts == 0 { return :nothing_to_save }
+
+  text = rewriting.with_positions(@opened, layout)
+  expected = Snapshot { bytes: copy @contents.bytes }
+  var outcome = Outcome.saved(posts)
+  tasks.limit_waits(patience, () => expected.replace_if_unchanged(path, text)) catch e {
+    if e.reason is :changed { return :changed }
+
+    // A disk can fail after the new file has taken the old one's place.
+    now = io.read(path) catch _ { return :refused(e.reason) }
+    if now != text.bytes { return :refused(e.reason) }
+    outcome = :unconfirmed(e.reason)
+  }
+
+  (@contents, @positions) = (text, layout.positions())
+  outcome
+}
