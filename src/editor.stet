@@ -4,6 +4,7 @@ import ./judgment { Margin, Post }
 import ./measures { Position }
 import ./plan { Plan }
 import ./review { Layout }
+import ./saving { KnownFile }
 import ./search
 
 // `post` is as it was picked up, and `at` is where it is now. Any others there move with it.
@@ -14,7 +15,7 @@ pub data Hold { post: Post, at: Position, margins: Map<Int, Margin> }
 data Move { from: Position, to: Position, signal: Size }
 
 // What the screen says about the latest key.
-pub type Notice = no_warning | already_clear | no_place | nothing_to_undo
+pub type Notice = no_warning | already_clear | no_place | nothing_to_undo | save(saving.Outcome)
 
 // This is copied for every key, so whatever is large is frozen.
 pub type Editor {
@@ -23,11 +24,14 @@ pub type Editor {
   pub readonly plan: Frozen<Plan>,
   pub readonly held: Hold? = none,
   moves: List<Move> = [],
+  file: Frozen<KnownFile>,
 }
 
-pub fn Editor.new(take layout: Layout) -> Editor {
+// `layout` is the one that `text` gives.
+pub fn Editor.new(text: Str, take layout: Layout) -> Editor {
+  file = Frozen.of(KnownFile.new(text, layout))
   plan = Frozen.of(Plan.new(layout))
-  Editor { app: App.new(plan.reviewed), plan }
+  Editor { app: App.new(plan.reviewed), plan, file }
 }
 
 // The selected signal's index along the line.
@@ -104,6 +108,15 @@ pub fn Editor.undo(edit self) {
   @move_posts(move.to, move.from)
   rank = @plan.reviewed.order.find(move.signal) else panic("every signal has a rank")
   @app.select(@plan.reviewed, rank)
+}
+
+// How many posts aren't where the file has them.
+pub fn Editor.unsaved(self) -> Int { @file.unsaved(@plan.reviewed.layout) }
+
+pub fn Editor.save(edit self, path: Path) {
+  var file = copy @file.value
+  @notice = :save(file.save(path, @plan.reviewed.layout))
+  @file = Frozen.of(file)
 }
 
 fn Editor.carry_to(edit self, to: Position) {

@@ -1,4 +1,14 @@
+import io
+import system { FakeDisk }
 import ./sittings { escape, left, level, right, sample, sit }
+
+fn disk() -> FakeDisk {
+  var fake = FakeDisk.new()
+  fake.files["line.csv"] = copy sample.bytes
+  fake
+}
+
+with Fs, Disk, FileInfo, FileControl = disk()
 
 fn a13_after(keys: Str) -> Int { sit(sample, keys).position("A13") }
 
@@ -43,6 +53,7 @@ test "posts that share a position move together, and stop short of the next" {
   user.press(">>>>")
   expect user.position("D2") == 1249 and user.position("S1") == 1249
   expect user.shows("S1 +487 m") and user.shows("TOO LATE by 761 m")
+  expect user.shows("2 posts unsaved")
 }
 
 test "a step stops at the end of the range of positions" {
@@ -127,7 +138,9 @@ test "f clears the sample's late signals by their warnings, and u takes that bac
   user.press("wMf")
   expect user.shows("K25 at 24.623 km, 77 m back K25 unknown → unknown K27 -77 m → 0 m K29")
   expect user.shows("→ +1,139 m")
-  user.press("\ru")
+  user.press("\r")
+  expect user.shows("2 posts unsaved")
+  user.press("u")
   expect user.position("K25") == 24_700 and user.shows("K27 at 26.350 km: TOO LATE")
   user.press("u")
   expect user.screen == sit(sample).screen
@@ -163,3 +176,38 @@ test "f compares with the verdicts just before it, and not with those at picking
 }
 
 test "f does nothing unless a post is held" { expect sit(sample, "f").screen == sit(sample).screen }
+
+test "the title counts the posts that aren't where the file has them" {
+  expect sit(sample, "M<").shows("Kestrel Bay 1 post unsaved 2 too late")
+  expect sit(sample, "M<M<").shows("1 post unsaved")
+    and sit(sample, "M<m>").shows("2 posts unsaved")
+  expect not sit(sample, each("", "M", "M<M>", "M<u")).shows("unsaved")
+}
+
+test "s puts the post down and saves, and u goes back past that" {
+  var user = sit(sample, "Mfs")
+  expect user.shows("Saved, with 1 post moved.") and not user.shows("unsaved")
+  expect user.editor.held is none
+  expect io.read_text("line.csv") == sample.replace("A13, 12400", "A13, 11891")
+  user.press("s")
+  expect user.shows("There's nothing to save.")
+  user.press("u")
+  expect user.shows("1 post unsaved") and user.position("A13") == 12_400
+  user.press("s")
+  expect io.read_text("line.csv") == sample
+}
+
+test "if the file has changed, the screen says so and keeps the moves" {
+  var user = sit(sample, "nmf")
+  io.save("line.csv", "{sample}# checked\n")
+  user.press("s")
+  expect user.shows("Not saved: the file has changed") and user.shows("1 post unsaved")
+  expect user.shows("K27 at 26.439 km") and io.read_text("line.csv") == "{sample}# checked\n"
+}
+
+test "if the file can't be written, the screen says why and keeps the moves" {
+  Fs.denied = ["line.csv"]
+  user = sit(sample, "nmfs")
+  expect user.shows("Not saved: can't write line.csv: access is denied.")
+  expect user.shows("1 post unsaved") and Fs.files["line.csv"] == sample.bytes
+}

@@ -4,12 +4,12 @@ import extra/tui { Style }
 
 const summary = [
   "n/p jump  ←→ scroll  +/- zoom  enter approach  r route  t train  ? help  q quit",
-  "m move the signal  M move its warning  u undo",
+  "m move the signal  M move its warning  u undo  s save",
 ]
 
 const summary_while_holding = [
   "←→ 10 m  ,. 1 m  <> 100 m  f find a place  enter put down  esc put back",
-  "+/- zoom  r route  t train  u undo  ? help  q quit",
+  "+/- zoom  r route  t train  u undo  s save  ? help  q quit",
 ]
 
 // On a shorter screen, the diagram can't spare a second row for the keys.
@@ -27,7 +27,7 @@ const entries = [
   ("  ← → , . < >", "move it back or on by 10 m, by 1 m or by 100 m"),
   ("  f", "find the nearest place, within 2 km, that clears the signal"),
   ("  enter  esc", "put it down, or put it back where it was"),
-  ("u", "undo the latest move"),
+  ("u  s", "undo the latest move, or save the moves to the file"),
   ("q", "quit"),
   ("", ""),
   ("● ◇ ◆", "a signal, a distant signal, the post that you're holding"),

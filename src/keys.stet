@@ -22,6 +22,7 @@ type Command =
   | put_down
   | put_back
   | undo
+  | save
 
 table command_for(key: Key) -> Command? {
   :char('n') or :down      => :jump(1)
@@ -39,6 +40,7 @@ table command_for(key: Key) -> Command? {
   :char('m')               => :pick_up_signal
   :char('M')               => :pick_up_warning
   :char('u')               => :undo
+  :char('s')               => :save
   :char('?')               => :help
   :char('q')               => :quit
   else                     => none
@@ -70,7 +72,7 @@ fn keeps_hold(command: Command) -> Bool {
 }
 
 // Returns false if the event is left to the help or to the list of signals.
-pub fn handle(edit editor: Editor, event: Event) -> Bool {
+pub fn handle(edit editor: Editor, event: Event, path: Path) -> Bool {
   editor.notice = none
   :key(key, :plain) = event else return false
   if editor.app.is_help_open and key is not :char('q') { return false }
@@ -79,11 +81,11 @@ pub fn handle(edit editor: Editor, event: Event) -> Bool {
   if key is :home | :end | :page_up | :page_down { editor.put_down() }
 
   found = if editor.held is none { command_for(key) } else { command_while_holding(key) }
-  obey(edit editor, found else return false)
+  obey(edit editor, found else return false, path)
   true
 }
 
-fn obey(edit editor: Editor, command: Command) {
+fn obey(edit editor: Editor, command: Command, path: Path) {
   if not keeps_hold(command) { editor.put_down() }
 
   plan = editor.plan
@@ -106,5 +108,6 @@ fn obey(edit editor: Editor, command: Command) {
     :put_down => editor.put_down()
     :put_back => editor.put_back()
     :undo => editor.undo()
+    :save => editor.save(path)
   }
 }

@@ -1,6 +1,7 @@
 // braking LAYOUT
 //
-// Loads a layout, judges its signals and shows them on the terminal until the user quits.
+// Loads a layout, judges its signals and shows them on the terminal, where the user can move them
+// and save that.
 import cli
 import io
 import screen_io { ScreenIo }
@@ -22,13 +23,15 @@ Options is cli.Cli { layout as "LAYOUT" }
 // How long the program has to finish after a signal such as SIGTERM.
 const time_to_stop = 5s
 
-fn run_on_screen(take editor: Editor) -> ui.Ending {
+fn open(text: Str) -> Editor { Editor.new(text, layout_file.parse(text)) }
+
+fn run_on_screen(take editor: Editor, path: Path) -> ui.Ending {
   // Keys that are typed ahead arrive together, and Esc before another mustn't be read as Alt.
   options = ui.Options { uses_alt: false }
   var state = editor
   (ending, received) = terminal.full_screen(time_to_stop, screen => with ScreenIo = screen.io() {
     ui.run(edit state, options, (edit draft, edit provider) => with ui.View = edit provider {
-      view.show(edit draft)
+      view.show(edit draft, path)
     })
   })
 
@@ -40,13 +43,13 @@ fn run_on_screen(take editor: Editor) -> ui.Ending {
 fn main() -> u8 {
   options = cli.read<Options>("braking") catch e { return cli.report(e) }
   file = io.read(options.layout.path()) catch e { return io.report(1, "braking: {e}") }
-  layout = layout_file.parse(layout_file.decode(file)) catch problem {
+  editor = open(layout_file.decode(file)) catch problem {
     place = if problem.line is some(line) { ":{line}" } else { "" }
     message = "{options.layout.text()}{place}: {problem.message}"
     return io.report(1, "braking: {system.unquoted_line(message)}")
   }
 
-  ending = run_on_screen(Editor.new(layout)) catch e {
+  ending = run_on_screen(editor, options.layout.path()) catch e {
     return io.report(1, "braking: can't use the terminal: {e}")
   }
 

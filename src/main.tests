@@ -19,7 +19,7 @@ const short_line = """
   """
 
 with Env = FakeEnv { vars: Map(), arguments: ["line.csv"] },
-  Fs, Disk = disk_with(short_line),
+  Fs, Disk, FileInfo, FileControl = disk_with(short_line),
   Log = FakeLog.new(),
   Signals = FakeSignals.new(),
   Stdin = FakeStdin { input: [], stays_open: true },
@@ -134,4 +134,40 @@ test "whatever isn't UTF-8, and wherever it is, its first line is given" (
 test "a missing file is reported" {
   Env.arguments = ["other.csv"]
   expect main() == 1 and Log.lines.any(line => line.contains("no such file"))
+}
+
+// A spreadsheet's file, with its distant at this position.
+fn exported(at: Int) -> List<u8> {
+  rows = [
+    "\u{feff}train, Local, 70, 120, 0.8, 2",
+    "gradient, -3000, 5000, 0",
+    `"# S was at 1000, once",,,`,
+    "distant, \"D 1000, up\",  {at} ,,",
+    "signal,S,1700",
+  ]
+  rows.join("\r\n").into_bytes()
+}
+
+test "a saved move is all that changes in the file, and is there when it's opened again" {
+  run_as_written()
+  Fs.files["line.csv"] = exported(1000)
+  Stdin.after(1s, "Mfsq")
+  expect main() == 0 and Fs.files["line.csv"] == exported(938)
+
+  Stdout.out = ""
+  Stdin.after(1s, "q")
+  expect main() == 0 and Stdout.out.contains("S at 1.700 km: clear by 0 m")
+}
+
+test "undoing a saved move and saving again gives the original file" {
+  run_as_written()
+  Fs.files["line.csv"] = exported(1000)
+  Stdin.after(1s, "Mfsusq")
+  expect main() == 0 and Fs.files["line.csv"] == exported(1000)
+}
+
+test "Esc isn't lost if the next key arrives with it" {
+  run_as_written()
+  Stdin.after(1s, "M<\x1bm.sq")
+  expect main() == 0 and Fs.files["line.csv"] == short_line.replace("1000, R", "1001, R").bytes
 }

@@ -1,7 +1,6 @@
 // The layout file, as it was last read or saved, and how moves are saved to it.
 import file_changes { Snapshot }
 import io
-import system { FsError }
 import tasks
 import ./measures { Position }
 import ./review { Layout }
@@ -17,8 +16,8 @@ pub type Outcome =
   | saved(posts: Int)
   | nothing_to_save
   | changed  // Something else has changed the file, so it's left as it is.
-  | refused(FsError)
-  | unconfirmed(FsError)  // The file has the moves, but they may not survive a power cut.
+  | refused(io.Error)
+  | unconfirmed(io.Error)  // The file has the moves, but they may not survive a power cut.
 
 // `layout` is the one that `text` gives.
 pub fn KnownFile.new(text: Str, layout: Layout) -> KnownFile {
@@ -46,9 +45,9 @@ pub fn KnownFile.save(edit self, path: Path, layout: Layout) -> Outcome {
     if e.reason is :changed { return :changed }
 
     // A disk can fail after the new file has taken the old one's place.
-    now = io.read(path) catch _ { return :refused(e.reason) }
-    if now != text.bytes { return :refused(e.reason) }
-    outcome = :unconfirmed(e.reason)
+    now = io.read(path) catch _ { return :refused(e) }
+    if now != text.bytes { return :refused(e) }
+    outcome = :unconfirmed(e)
   }
 
   (@contents, @positions) = (text, layout.positions())

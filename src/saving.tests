@@ -53,7 +53,8 @@ test "a file that has been removed isn't made again" {
 test "a full disk leaves the file, and the save works once there's room" {
   var file = open()
   Fs.free_bytes = 0
-  expect file.save(path, with_d_at(-62)) == :refused(:full) and io.read_text(path) == original
+  expect file.save(path, with_d_at(-62)) is :refused(io.Error { reason: :full, .. })
+  expect io.read_text(path) == original
   expect Fs.files.keys() == ["line.csv"]
   Fs.free_bytes = 10_000
   expect file.save(path, with_d_at(-62)) == :saved(1) and io.read_text(path) == edited

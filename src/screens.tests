@@ -44,9 +44,13 @@ pub const first_column = 7
 
 pub fn open(take layout: Layout, keys: [Key], size: (Int, Int)) -> Screen {
   reviewed = Review.new(layout)
-  var editor = Editor.new(layout), session = ui.Session.new(size)
+
+  // None of these keys saves, so the file's text isn't needed.
+  var editor = Editor.new("", layout), session = ui.Session.new(size)
   for key in keys { session.send_keys(key.typed) }
-  frame = session.render((edit provider) => with ui.View = edit provider { view.show(edit editor) })
+  frame = session.render((edit provider) => with ui.View = edit provider {
+    view.show(edit editor, "line.csv")
+  })
 
   var rows = List<List<Cell>>()
   for runs in frame.runs() {

@@ -18,7 +18,7 @@ pub data Sitting { editor: Editor, session: ui.Session, screen: Text = "" }
 // Opens a file, and types some keys.
 pub fn sit(file: Str, keys: Str = "", size: (Int, Int) = (80, 24)) -> Sitting {
   var sitting = Sitting {
-    editor: Editor.new(layout_file.parse(file)),
+    editor: Editor.new(file, layout_file.parse(file)),
     session: ui.Session.new(size),
   }
 
@@ -28,8 +28,9 @@ pub fn sit(file: Str, keys: Str = "", size: (Int, Int) = (80, 24)) -> Sitting {
 
 pub fn Sitting.press(edit self, keys: Str) {
   @session.send_keys(keys, uses_alt: false)
-  frame =
-    @session.render((edit provider) => with ui.View = edit provider { view.show(edit @editor) })
+  frame = @session.render((edit provider) => with ui.View = edit provider {
+    view.show(edit @editor, "line.csv")
+  })
 
   @screen = frame.text()
 }

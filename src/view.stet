@@ -16,15 +16,16 @@ const notice_style = Style { bold: true, reverse: true }
 // On a narrower screen, the two tables wouldn't have room for any names.
 const columns_for_both_tables = 70
 
-pub fn show(edit editor: Editor) {
+// `path` is the layout file's.
+pub fn show(edit editor: Editor, path: Path) {
   // Left to itself, the list of signals would take the arrows, and stop at either end.
-  ui.intercept_keys(event => keys.handle(edit editor, event))
+  ui.intercept_keys(event => keys.handle(edit editor, event, path))
 
   plan = copy editor.plan
   reviewed = plan.reviewed
   ui.with_size((columns, rows) => {
     table_rows = max((rows + 1) / 5, min_table_rows)
-    title_bar(reviewed)
+    title_bar(reviewed, editor.unsaved())
     ui.canvas((edit frame) => diagram.draw(edit frame, editor))
     if editor.held is some(hold) { hold_panel.show(hold, reviewed, columns) }
     verdict_banner(reviewed, editor.app.signal(reviewed))
@@ -44,7 +45,7 @@ pub fn show(edit editor: Editor) {
   if editor.app.is_help_open { help.show_dialog(edit editor.app.is_help_open) }
 }
 
-fn title_bar(reviewed: Review) {
+fn title_bar(reviewed: Review, unsaved: Int) {
   counts = Verdict.all.filter(verdict => reviewed.count(verdict) > 0).map(verdict => Run {
     text: "  {reviewed.count(verdict)} {wording.label(verdict)}",
     style: Style { color: wording.color(verdict) },
@@ -52,6 +53,10 @@ fn title_bar(reviewed: Review) {
 
   ui.row(() => {
     ui.label(reviewed.layout.title, style: Style { bold: true }, width: :fill)
+    if unsaved > 0 {
+      ui.label("  {wording.posts(unsaved)} unsaved", style: Style { color: wording.held_color })
+    }
+
     ui.styled_text(counts, wraps: false)
   })
 }

@@ -5,9 +5,11 @@ const down = "\x1b[B"
 const up = "\x1b[A"
 
 fn screen_after(keys: Str, size: (Int, Int) = (80, 24), layout: Str = sample) -> Text {
-  var editor = Editor.new(layout_file.parse(layout)), session = ui.Session.new(size)
+  var editor = Editor.new(layout, layout_file.parse(layout)), session = ui.Session.new(size)
   session.send_keys(keys)
-  frame = session.render((edit provider) => with ui.View = edit provider { show(edit editor) })
+  frame = session.render((edit provider) => with ui.View = edit provider {
+    show(edit editor, "line.csv")
+  })
 
   frame.text()
 }

@@ -29,6 +29,8 @@ pub fn meters(distance: Int) -> Text { "{distance.with_commas()} m" }
 
 pub fn kilometers(position: Int) -> Text { "{Thousandths.units(position)} km" }
 
+pub fn posts(count: Int) -> Text { count.with_noun("post", "posts") }
+
 pub fn margin(value: Margin) -> Text {
   match value {
     :meters(spare) => if spare > 0 { "+{meters(spare)}" } else { meters(spare) }
@@ -94,5 +96,10 @@ pub fn notice(value: Notice, reviewed: Review, selected: Size) -> Text {
     :already_clear => "{name} is already clear."
     :no_place => "No place within reach clears {name} and makes no verdict worse."
     :nothing_to_undo => "There's no move to undo."
+    :save(:saved(count)) => "Saved, with {posts(count)} moved."
+    :save(:nothing_to_save) => "There's nothing to save."
+    :save(:changed) => "Not saved: the file has changed since it was read or last saved."
+    :save(:refused(error)) => "Not saved: can't write {error.unquoted()}."
+    :save(:unconfirmed(error)) => "Written, but it may not survive a power cut: {error.unquoted()}."
   }
 }
