@@ -15,7 +15,13 @@ pub data Hold { post: Post, at: Position, margins: Map<Int, Margin> }
 data Move { from: Position, to: Position, signal: Size }
 
 // What the screen says about the latest key.
-pub type Notice = no_warning | already_clear | no_place | nothing_to_undo | save(saving.Outcome)
+pub type Notice =
+  | no_warning
+  | already_clear
+  | no_place
+  | nothing_to_undo
+  | save(saving.Outcome)
+  | unsaved(posts: Int)
 
 // This is copied for every key, so whatever is large is frozen.
 pub type Editor {

@@ -211,3 +211,24 @@ test "if the file can't be written, the screen says why and keeps the moves" {
   expect user.shows("Not saved: can't write line.csv: access is denied.")
   expect user.shows("1 post unsaved") and Fs.files["line.csv"] == sample.bytes
 }
+
+test "with unsaved moves, q puts the post down and warns, and a second q quits" {
+  var user = sit(sample, each("nmfq", "nmf\rq", "nmf?q"))
+  expect user.shows("1 post unsaved. Press q again") and not user.shows("Keys and marks")
+  expect user.editor.held is none and not user.session.has_quit()
+  user.press("q")
+  expect user.session.has_quit() and io.read_text("line.csv") == sample
+}
+
+test "after any other key, q warns again" {
+  var user = sit(sample, "Mfq{each("x", "n", "\t", "\x01", "\x1b[F", escape, "??", "m")}")
+  expect not user.shows("Press q")
+  user.press("q")
+  expect user.shows("Press q") and not user.session.has_quit()
+}
+
+test "q quits at once if every post is where the file has it" {
+  expect sit(sample, each("Mq", "M<>q", "M<\rM>q", "M<uq", "M<sq", "M<qsq")).session.has_quit()
+}
+
+test "undoing a saved move leaves it unsaved" { expect sit(sample, "M<suq").shows("Press q") }

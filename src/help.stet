@@ -28,7 +28,7 @@ const entries = [
   ("  f", "find the nearest place, within 2 km, that clears the signal"),
   ("  enter  esc", "put it down, or put it back where it was"),
   ("u  s", "undo the latest move, or save the moves to the file"),
-  ("q", "quit"),
+  ("q", "quit, or with unsaved moves, press it twice"),
   ("", ""),
   ("● ◇ ◆", "a signal, a distant signal, the post that you're holding"),
   ("┊", "the selected signal's first warning"),

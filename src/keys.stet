@@ -73,7 +73,7 @@ fn keeps_hold(command: Command) -> Bool {
 
 // Returns false if the event is left to the help or to the list of signals.
 pub fn handle(edit editor: Editor, event: Event, path: Path) -> Bool {
-  editor.notice = none
+  was_warned = editor.notice.take() is some(:unsaved(_))
   :key(key, :plain) = event else return false
   if editor.app.is_help_open and key is not :char('q') { return false }
 
@@ -81,7 +81,9 @@ pub fn handle(edit editor: Editor, event: Event, path: Path) -> Bool {
   if key is :home | :end | :page_up | :page_down { editor.put_down() }
 
   found = if editor.held is none { command_for(key) } else { command_while_holding(key) }
-  obey(edit editor, found else return false, path)
+  command = found else return false
+  if was_warned and command is :quit { ui.quit() } else { obey(edit editor, command, path) }
+
   true
 }
 
@@ -100,7 +102,7 @@ fn obey(edit editor: Editor, command: Command, path: Path) {
     :scroll(eighths) => editor.app.viewport.scroll(eighths)
     :next_train => editor.app.next_train(plan.reviewed)
     :help => editor.app.is_help_open = true
-    :quit => ui.quit()
+    :quit => quit_or_warn(edit editor)
     :pick_up_signal => editor.pick_up_signal()
     :pick_up_warning => editor.pick_up_warning()
     :step(meters) => editor.step(meters)
@@ -110,4 +112,12 @@ fn obey(edit editor: Editor, command: Command, path: Path) {
     :undo => editor.undo()
     :save => editor.save(path)
   }
+}
+
+fn quit_or_warn(edit editor: Editor) {
+  posts = editor.unsaved()
+  if posts == 0 { return ui.quit() }
+
+  editor.notice = :unsaved(posts)
+  editor.app.is_help_open = false  // It would hide the warning.
 }

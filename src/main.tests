@@ -171,3 +171,10 @@ test "Esc isn't lost if the next key arrives with it" {
   Stdin.after(1s, "M<\x1bm.sq")
   expect main() == 0 and Fs.files["line.csv"] == short_line.replace("1000, R", "1001, R").bytes
 }
+
+test "quitting with unsaved moves leaves the file, by q twice or by Ctrl-C" {
+  run_as_written()
+  (keys, code) = each(("mfqq", 0), ("mf\x03", 130))
+  Stdin.after(1s, keys)
+  expect main() == code and Fs.files["line.csv"] == short_line.bytes
+}

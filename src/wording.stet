@@ -96,6 +96,8 @@ pub fn notice(value: Notice, reviewed: Review, selected: Size) -> Text {
     :already_clear => "{name} is already clear."
     :no_place => "No place within reach clears {name} and makes no verdict worse."
     :nothing_to_undo => "There's no move to undo."
+    :unsaved(count) =>
+      "{posts(count)} unsaved. Press q again to quit without saving, or any other key to stay."
     :save(:saved(count)) => "Saved, with {posts(count)} moved."
     :save(:nothing_to_save) => "There's nothing to save."
     :save(:changed) => "Not saved: the file has changed since it was read or last saved."
