@@ -38,6 +38,10 @@ pub fn KnownFile.save(edit self, path: Path, layout: Layout) -> Outcome {
   posts = @unsaved(layout)
   if posts == 0 { return :nothing_to_save }
 
+  // Reading a named pipe again would wait for another writer.
+  found = io.stat(path) catch e { return :refused(e) }
+  if found is some(stat) and stat.kind is :pipe { return :refused(io.error(path, :not_file)) }
+
   text = rewriting.with_positions(@opened, layout)
   expected = Snapshot { bytes: copy @contents.bytes }
   var outcome = Outcome.saved(posts)

@@ -1,3 +1,4 @@
+import file_details
 import sim
 import system { FakeDisk }
 import ./layout_file
@@ -48,6 +49,13 @@ test "a file that has been removed isn't made again" {
   var file = open()
   io.remove(path)
   expect file.save(path, with_d_at(-62)) == :changed and Fs.files.is_empty()
+}
+
+test "a layout that came through a named pipe isn't saved, or waited for" {
+  var file = open()
+  io.remove(path)
+  file_details.make_pipe(path, 0o600)
+  expect file.save(path, with_d_at(-62)) is :refused(io.Error { reason: :not_file, .. })
 }
 
 test "a full disk leaves the file, and the save works once there's room" {
