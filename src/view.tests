@@ -159,7 +159,7 @@ test "any keys can be pressed, on a screen of any size" (
   rows: u8,
   choices: List<u8>,
 ) {
-  keys = "npw[]\rr+++++--hlt?"
+  keys = "npw[]\rr+++++--hlt?mmMM<>,.fu"
   typed = choices.map(choice => "{Char(keys[choice % keys.size])}").join("")
   expect screen_after(typed, (Int(columns), Int(rows) / 4), odd_layout(oddity)).lines().size
     <= rows / 4

@@ -1,0 +1,139 @@
+// On random layouts, random keys do what the rules for moving say. The model edits the file's text
+// as a person would, and opens it again after each key.
+import io
+import system { FakeDisk }
+import ./drafts
+import ./layout_file
+import ./review { Review, Verdict }
+import ./screens { short_margin }
+import ./sittings { Sitting, sit }
+
+table Key   | typed: Str | meters: Int {
+  signal    | "m"        | 0
+  warning   | "M"        | 0
+  far_back  | "<"        | -100
+  back      | "\x1b[D"   | -10
+  just_back | ","        | -1
+  just_on   | "."        | 1
+  on        | "\x1b[C"   | 10
+  far_on    | ">"        | 100
+  find      | "f"        | 0
+  enter     | "\r"       | 0
+  escape    | "\x1b"     | 0
+  undo      | "u"        | 0
+  save      | "s"        | 0
+  next      | "n"        | 0
+  zoom_in   | "+"        | 0
+  zoom_out  | "-"        | 0
+  route     | "r"        | 0
+  train     | "t"        | 0
+}
+
+type Keys = List<Key> where it.size <= 30
+
+// The file's text with every move so far, and the selected signal's index.
+data Version { file: Text, selected: Int }
+
+// `held` is where the held post is, and `earlier` ends with the version that it was picked up in.
+data Model { now: Version, saved: Text, held: Int? = none, earlier: List<Version> = [] }
+
+fn open(file: Str) -> Review { Review.new(layout_file.parse(file)) }
+
+fn Model.put_down(edit self) {
+  if @held.take() is not none and @earlier.last()?.file == @now.file { _ = @earlier.pop() }
+}
+
+fn Model.carry(edit self, from: Int, to: Int) {
+  (@now.file, @held) = (drafts.with_posts_moved(@now.file, from, to), to)
+}
+
+// `found` is where the program has the held post afterward. search.tests checks the choice of it.
+fn Model.press(edit self, key: Key, found: Int?) {
+  reviewed = open(@now.file)
+  signal = reviewed.layout.signals[@now.selected]
+  if key is :signal | :warning | :enter | :undo | :save | :next { @put_down() }
+
+  match (key, @held) {
+    (:signal | :warning, _) => {
+      @held = if key is :signal { signal.post.at } else { signal.warning?.at }
+      if @held is not none { @earlier.push(@now) }
+    }
+    (:find, some(from)) => @carry(from, found else panic("it stays held"))
+    (:escape, some(_)) | (:undo, _) => (@now, @held) = (@earlier.pop() else @now, none)
+    (:save, _) => @saved = @now.file
+    (:next, _) => {
+      rank = reviewed.order.find(@now.selected) else panic("every signal has a rank")
+      @now.selected = reviewed.order.get(rank + 1) else reviewed.order[0]
+    }
+    (_, some(from)) => {
+      var to = from
+      for _ in 0..key.meters.abs() {
+        if not reviewed.layout.positions().has(to + key.meters.sign()) { to += key.meters.sign() }
+      }
+
+      @carry(from, to)
+    }
+    else => {}
+  }
+}
+
+fn check(user: Sitting, model: Model) {
+  reviewed = open(model.now.file)
+  expect user.editor.plan.reviewed == reviewed and user.editor.selected() == model.now.selected
+  expect io.read_text("line.csv") == model.saved
+
+  saved = model.saved.lines()
+  unsaved = model.now.file.lines().count(line => not saved.has(line))
+  expect user.shows("Draft {unsaved.with_noun("post", "posts")} unsaved") == (unsaved > 0)
+  expect user.shows("unsaved") == (unsaved > 0)
+
+  track = user.screen.lines().first_where(line => line.contains("◆") and not line.contains("km"))
+  expect user.editor.held?.at == model.held and (track is none) == (model.held is none)
+  if model.held is some(at) and model.earlier.last() is some(then) {
+    check_margins(user, open(then.file), reviewed, at)
+  }
+}
+
+// The worst of the signals at the post, or warned from it, are listed. The rest are counted.
+fn check_margins(user: Sitting, then: Review, now: Review, at: Int) {
+  entries = now.order.filter_map(index => {
+    signal = now.layout.signals[index]
+    if signal.post.at != at and signal.warning?.at != at { return none }
+
+    (old_margin, margin) = (then.judgments[index].margin, now.judgments[index].margin)
+    "{signal.post.name} {short_margin(old_margin)} → {short_margin(margin)}"
+  })
+
+  listed = user.screen.count(" → ")
+  rest = if listed < entries.size { " and {entries.size - listed} more" } else { "" }
+  expect listed >= min(entries.size, 3) and user.shows(entries[..listed].join(" ") + rest)
+}
+
+fn verdicts(file: Str) -> List<Verdict> {
+  open(file).judgments.map(judged => review.verdict(judged.margin))
+}
+
+test "after each key, the screen and the file are what editing and reopening would give" (
+  seed: u64,
+  keys: Keys,
+) with Fs, Disk, FileInfo, FileControl = FakeDisk.new() {
+  set_time_limit(120s)
+  file = drafts.draft(seed).file
+  io.save("line.csv", file)
+  var user = sit(file)
+  var model = Model { now: Version { file, selected: open(file).order[0] }, saved: file }
+  for key in [Key.signal] + keys {
+    before = verdicts(model.now.file)
+    user.press(key.typed)
+    model.press(key, user.editor.held?.at)
+    check(user, model)
+
+    // The verdicts are declared from the worst to the best.
+    for i, after in verdicts(model.now.file) {
+      if key is :find { expect Int(after) >= Int(before[i]) }
+    }
+  }
+
+  user.press("{"u".repeat(keys.size + 1)}s")
+  expect io.read_text("line.csv") == file
+}
