@@ -22,10 +22,16 @@ fn main() {
     ("\r", "S6999   "),
     ("n", "S2 at -9996.000 km: clear by 455 m for Express"),
     ("p+-lhtrp", "S7001 at 4002.000 km: clear by 955 m for Express"),
+    ("wmf", "S7000 at 3999.545 km: clear by 0 m for Express"),
+    ("s", "Saved, with 1 post moved."),
   ])
 
   driver.play(
     "{express}gradient, -10000000, 10000000, 0\ndistant, R, -9999800\nsignal, End, 10000000",
-    [("", "clear by 19,998,255 m for Express"), ("", "1,545 m +19,998,255 m")],
+    [
+      ("", "clear by 19,998,255 m for Express"),
+      ("", "1,545 m +19,998,255 m"),
+      ("m>,s", "End at 9999.999 km"),
+    ],
   )
 }

@@ -1,4 +1,5 @@
-// Looks through the sample layout in the built program.
+// Looks through the sample layout in the built program, and then mends it.
+import io
 import ./driver
 
 const sample: Str = embed "../layouts/kestrel-bay.csv"
@@ -10,4 +11,14 @@ fn main() {
     ("\r", "╵25.5"),
     ("n", "No gradient from 21.200 km to 21.900 km."),
   ])
+
+  driver.play(sample, [
+    ("", "TOO LATE by 509 m"),
+    ("M<\x1b[D,", "A15 -509 m → -398 m  A13 +607 m → +501 m"),
+    ("\x1b", "TOO LATE by 509 m"),
+    ("Mf\rwMf\rq", "2 posts unsaved. Press q again"),
+    ("s", "Saved, with 2 posts moved."),
+  ])
+  mended = sample.replace("A13, 12400", "A13, 11891").replace("K25, 24700", "K25, 24623")
+  if io.read_text("line.csv") != mended { panic("the file doesn't have just those moves") }
 }

@@ -1,0 +1,39 @@
+// On 500 km with ten trains, steps have to be quick, and f may only take seconds.
+import ./driver
+
+// This is many times what loading, a hundred steps or a search takes.
+const patience = 20s
+
+// The line rises and falls, 10 m at a time, and the signals are far enough apart that f has the
+// whole 2,000 m to search either way. No place in reach has enough room for the last train.
+fn line() -> Text {
+  var layout = "distant, R, 20000\n"
+  for number in 0..10 {
+    layout.add(
+      "train, T{number}, {100 + number * 70}, 160, {if number < 9 { 0.7 } else { 0.11 }}, 3\n"
+    )
+  }
+
+  for km in 25..500 by 5 { layout.add("signal, S{km}, {km * 1000}\n") }
+  for at in 0..500_000 by 10 {
+    tenths = 2 * (at / 10 % 200 - 100).abs() - 100
+    layout.add("gradient, {at}, {at + 10}, {F64(tenths) / 10.0}\n")
+  }
+
+  layout
+}
+
+fn main() {
+  driver.play(
+    line(),
+    [
+      ("", "TOO LATE"),
+      ("mf", "No place within reach"),
+      (".".repeat(100), "100 m on"),
+      ("Mf", "not moved"),
+      ("", "No place within reach"),
+      ("s", "Saved, with 1 post moved."),
+    ],
+    patience,
+  )
+}
