@@ -97,10 +97,24 @@ pub fn by_most_room(needs: [Need]) -> List<Int> {
   order
 }
 
+// Whether the signal's margin is what its trains' needs come to.
+pub spec fn Judgment.follows_needs(self, signal: Signal) -> Bool {
+  (@margin is :runaway) == (any need in @needs { need.outcome is :runaway })
+    and (@margin is :no_warning) == (signal.warning is none and @margin is not :runaway)
+    and (@margin is :meters(_))
+      == (signal.warning is not none and every need in @needs { need.outcome is :stops })
+    and if @margin is :meters(spare) | :unknown(spare) and signal.warning is some(first) {
+      spare == signal.post.at - first.at - @needs[@train].meters
+        and every need in @needs { need.meters <= @needs[@train].meters }
+    } else {
+      true
+    }
+}
+
 pub fn judge(track: Track, trains: Trains, signal: Signal) -> Judgment {
   spec approach = signal.approach()
   spec named = result.needs[result.train]
-  claim result.needs.size == trains.size
+  claim result.needs.size == trains.size and result.follows_needs(signal)
   claim every i, train in trains { braking.is_need(result.needs[i], track, train, approach) }
 
   // **The most room.** A runaway needs more than any distance.

@@ -31,7 +31,11 @@ pub fn Layout.leeway(self, at: Position) -> Leeway {
   claim result.last == max_position or @has_post_at(result.last + 1)
 
   var first = -max_position, last = max_position
-  for other in @positions() {
+  positions = @positions()
+  for done, other in positions {
+    invariant first <= at <= last
+    invariant every seen in positions[..done] { seen == at or seen < first or seen > last }
+
     if other < at { first = max(first, other + 1) }
     if other > at { last = min(last, other - 1) }
   }
@@ -126,6 +130,9 @@ pub type Review {
     }
   }
 
+  claim every i, signal in @layout.signals { @judgments[i].follows_needs(signal) }
+  claim @order == by_urgency(@judgments)
+
   // **Each signal once.**
   claim is_permutation(@order, range_list(0, @judgments.size))
   claim every signal in @order { 0 <= signal < @judgments.size }
@@ -178,6 +185,13 @@ pub fn Review.moved(self, from: Position, to: Position) -> Review {
   })
 
   Review { order: by_urgency(judgments), layout, judgments }
+}
+
+// **What reopening would show.** A review depends on its layout alone, and not on the moves that
+// led to it.
+pub proof fn depends_only_on_the_layout(first: Review, second: Review) {
+  require first.layout == second.layout
+  claim first.judgments == second.judgments and first.order == second.order
 }
 
 pub fn Review.count(self, wanted: Verdict) -> Int {
