@@ -10,7 +10,11 @@ import terminal
 import extra/term_ui as ui
 import ./editor { Editor }
 import ./layout_file
+import ./saving { KnownFile }
 import ./view
+
+// Only a save writes anything.
+claim never uses files except [files.read, KnownFile.save]
 
 // Draws braking curves back from each signal of a railway line, to show where a warning is too
 // late.

@@ -26,6 +26,8 @@ pub fn KnownFile.new(text: Str, layout: Layout) -> KnownFile {
 
 // How many posts aren't where the file has them.
 pub fn KnownFile.unsaved(self, layout: Layout) -> Int {
+  claim if @positions == layout.positions() { result == 0 }
+
   var count = 0
   for index, at in layout.positions() {
     if at != @positions[index] { count += 1 }
@@ -35,6 +37,17 @@ pub fn KnownFile.unsaved(self, layout: Layout) -> Int {
 }
 
 pub fn KnownFile.save(edit self, path: Path, layout: Layout) -> Outcome {
+  // **It only writes the moves, and only over what it last read or saved.**
+  claim never uses files except [files.read, Snapshot.replace_if_unchanged]
+  claim before Snapshot.replace_if_unchanged(snapshot, _, data, _) {
+    snapshot.bytes is some(bytes)
+      and bytes == (old self).contents.bytes
+      and (old self).positions != layout.positions()
+      and any rewriting.with_positions(_, written) returned rewritten {
+        written == layout and data == rewritten.bytes
+      }
+  }
+
   posts = @unsaved(layout)
   if posts == 0 { return :nothing_to_save }
 
