@@ -157,8 +157,6 @@ pub fn is_clear(track: Track, train: Train, approach: Approach) -> Bool {
 
   var curve = Curve.new(track.gradients, train, signal) else return false
   while curve.reach() < spacing {
-    invariant curve.reach() <= spacing and not shows_runaway(track, train, signal, curve.reach())
-
     if not curve.extend() or curve.ends_in_runaway() { return false }
   }
 

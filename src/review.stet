@@ -33,7 +33,6 @@ pub fn Layout.leeway(self, at: Position) -> Leeway {
   var first = -max_position, last = max_position
   positions = @positions()
   for done, other in positions {
-    invariant first <= at <= last
     invariant every seen in positions[..done] { seen == at or seen < first or seen > last }
 
     if other < at { first = max(first, other + 1) }

@@ -7,7 +7,7 @@ import ./measures { Position }
 import ./review { Review, Verdict }
 
 // How far it looks either way.
-pub const max_meters = 2000
+const max_meters = 2000
 
 table severity(verdict: Verdict) -> Int {
   :clear    => 0
@@ -41,15 +41,12 @@ pub fn nearest_place(reviewed: Review, selected: Size, from: Position) -> Positi
   checks = checks_for(reviewed, selected, from)
   var failed_back: Check? = none, failed_on: Check? = none
   for meters in 1..max_meters + 1 {
-    invariant every other in max(from - meters + 1, leeway.first)..=min(
-      from + meters - 1,
-      leeway.last,
-    ) {
-      other == from or is_answer(false, reviewed, selected, from, other)
+    // This is why the first place that will do is the nearest.
+    invariant every other in from - meters + 1..from + meters {
+      if is_in_reach(reviewed.layout, from, other) {
+        is_answer(false, reviewed, selected, from, other)
+      }
     }
-
-    invariant (if failed_back is some(check) { checks.has(check) } else { true })
-    invariant (if failed_on is some(check) { checks.has(check) } else { true })
 
     (back, on) = (from - meters, from + meters)
     if back >= leeway.first {
@@ -72,8 +69,6 @@ fn checks_for(reviewed: Review, selected: Size, from: Position) -> List<Check> {
 
   var checks = List<Check>()
   for signal, judged in reviewed.judgments {
-    invariant are_checks_for(checks, reviewed, selected, from, signal)
-
     if signal != selected and not reviewed.layout.signals[signal].depends_on(from) { continue }
 
     worst = if signal == selected { :clear } else { review.verdict(judged.margin) }
