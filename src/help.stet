@@ -25,7 +25,7 @@ const entries = [
   ("t", "each train's curves in turn"),
   ("m M", "pick up the selected signal, or its first warning, and then:"),
   ("  ← → , . < >", "move it back or on by 10 m, by 1 m or by 100 m"),
-  ("  f", "find the nearest place, within 2 km, that clears the signal"),
+  ("  f", "find the nearest place that clears it and worsens no verdict"),
   ("  enter  esc", "put it down, or put it back where it was"),
   ("u  s", "undo the latest move, or save the moves to the file"),
   ("q", "quit, or with unsaved moves, press it twice"),
