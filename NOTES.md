@@ -56,4 +56,5 @@
 - A file has changed if its bytes have, whatever its date. One that has been removed isn't made again.
 - There are unsaved moves only if a post isn't where the file has it. `q` warns of them from the help too.
 - A message stays until the next key.
+- Esc is always a key by itself, however soon the next follows, so Alt and a letter are read as Esc and that letter.
 - There's one direction of travel. The other needs a file of its own.

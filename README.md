@@ -1,5 +1,5 @@
 # Braking distance line diagram
-A full-screen terminal viewer for reviewing a draft signal layout. It draws each train's stopping curve backward from each signal, over the real gradients, and shows where the first warning comes too late.
+A full-screen terminal viewer for reviewing a draft signal layout. It draws each train's stopping curve backward from each signal, over the real gradients, and shows where the first warning comes too late. You can move a signal, see what that does, and save it.
 
     stet build
     tmp/main layouts/kestrel-bay.csv
@@ -10,11 +10,10 @@ It needs a UTF-8 terminal whose font has braille, and is best at 80 by 24 or mor
 Aldermoor to Kestrel Bay                         2 too late  2 unknown  12 clear
   km/h ⠒⠒ permitted for Stone train  ⠒⢄ stopping  ⣿⣿ too late  ⠒⢄ other trains
    160                             ┊
-                                   ┊         ⠤⠤⠤⠤⠤⢤⣤⣤⣤⢤⣀⣀⡀
-                               ⠒⠒⠒⠒⠒⠒⠒⠒⠒⠒⠦⠤⠤⠤⢤⣀⣀⣀⣀   ⠈⠉⠉⠓⠛⠻⠷⠶⣦⣤⣄⣀⡀
-    80 ⠉⠉⠉⠉⠓⠒⠒⠒⠲⠤⠤⠤⢤⣀⣀⢸⣿⣿⣿⣿⣿⣿⣿⣿⣿⣿⣿⣿⡟⠒⠒⠒⠒⠒⠦⠤⠤⠤⠤⠤⢤⣀⣀⣀⣀⣀⣀⠓⠒⠒⠲⠤⠤⠤⣄⣀⣉⡉⠛⠻⠶⢦⣤⣀⠉⠉⠉⠉⠉⠉⠉⠉⠉
-                      ⢸⣿⣿⣿⣿⣿⣿⣿⣿⣿⣿⣿⣿⡇                 ⠈⠉⠉⠉⠉⠉⠓⠒⠒⠒⠲⠤⠤⠤⣄⣀⣀⡀⣟⣶⣄
-     0                ⢸⣿⣿⣿⣿⣿⣿⣿⣿⣿⣿⣿⣿⡇                                  ⠉⠉⠙⠒⢦
+                               ⣀⣀⣀⣀⣀⣀⣀⣀⣀     ⠒⠒⠒⠒⠒⠒⠶⠶⠶⢶⣦⣤⣤⣀⣀⣀
+    80 ⠤⠤⠤⠤⠤⣄⣀⣀⣀⣀⣀⠤⠤⠤⠤⢠⣤⣤⣤⣤⣤⣤⣤⣤⣤⣤⣤⣤⡤⢤⣀⣀⣀⣀⣀⣀⣀⡀⠒⠒⠒⠒⠲⠤⠤⠤⠤⢤⣀⣀⣈⣉⡉⠙⠛⠛⠶⠶⢦⣤⣄⣀⠤⠤⠤⠤⠤⠤⠤⠤⠤⠤⠤
+                 ⠈⠉⠉⠉⠙⢸⣿⣿⣿⣿⣿⣿⣿⣿⣿⣿⣿⣿⡇        ⠉⠉⠉⠉⠉⠉⠉⠙⠒⠒⠒⠒⠒⠒⠦⠤⠤⠤⠤⢤⣀⣀⣀⣀⡀⣟⣳⡶⣤⣀
+     0                ⢸⣿⣿⣿⣿⣿⣿⣿⣿⣿⣿⣿⣿⡇                                ⠉⠉⠉⠓⠒⠲⢤
 Signal                            A13                                    A15
        ───────────────█████████████●━━━━━━━━━━━━━━━━━━━━━━━━━━━━━━━━━━━━━━●─────
 Margin                          warning                                -509 m
@@ -31,6 +30,7 @@ Height ⣿⣿⣿⣿⣿⣿⣿⣿⣿⣿⣿⣿⣿⣿⣿⣿⣿⣿⣿⣿⣿⣿⣿⣿�
   3 K25            unknown    Express                  120   1,197 m      +403 m
   4 K23            unknown    Local                    120     978 m      +622 m
 n/p jump  ←→ scroll  +/- zoom  enter approach  r route  t train  ? help  q quit
+m move the signal  M move its warning  u undo  s save
 ```
 
 | Key | What it does |
@@ -41,7 +41,27 @@ n/p jump  ←→ scroll  +/- zoom  enter approach  r route  t train  ? help  q q
 | `+` `-` | Zoom in or out |
 | ← →, or `h` `l` | Scroll |
 | `t` | Show each train's curves in turn |
-| `?`, `q` | Help, quit |
+| `m`, `M` | Pick up the selected signal, or its first warning |
+| `u` | Undo the latest move, even past a save |
+| `s` | Save the moves to the layout file |
+| `?`, `q` | Help, quit. With unsaved moves, `q` warns, and a second `q` quits. Ctrl-C quits at once |
+
+## Moving a post
+The post that you hold is marked ◆. The verdicts, curves and order follow each step. Under the diagram are its position, and the margin then and now of each signal that it is or warns:
+
+```text
+ ◆ A13 at 12.289 km, 111 m back
+ A15 -509 m → -398 m  A13 +607 m → +501 m
+```
+
+| Key | What it does while a post is held |
+|-|-|
+| ← →, `,` `.`, `<` `>` | Move it back or on by 10 m, 1 m or 100 m |
+| `f` | Take it to the nearest place, within 2,000 m, where the selected signal is clear and no signal's verdict is worse |
+| Enter, Esc | Put it down, or back where it was picked up |
+| `+` `-` `r` `t` `?` | As usual. Any other command puts it down first |
+
+Posts that share a position move together, and none passes another. The title counts the posts that aren't where the file has them. Saving changes only their positions, and leaves every other byte. If the file has changed or can't be written, it's left as it is, and your moves are kept. Another program's change in the very instant of a save can still be lost. A save replaces the file with a new one, so its folder has to be writable, and any other hard link keeps the old contents.
 
 ## The layout file
 It's UTF-8 text, and has comma-separated rows in any order. Blank lines and comments are skipped. A comment is a line that begins with `#`, or whose first cell is in quotes and begins with `#`, as a spreadsheet saves it. A name that has a comma goes in double quotes. Positions are whole meters, within 10,000 km of 0, and trains run toward higher ones.
@@ -96,7 +116,18 @@ These proofs stop at the library's functions that split text into lines and cell
 - The signals are ranked: can't stop, too late, unknown, no warning, clear. Within those, the smallest margin or bound is first, and ties keep their order along the line.
 - Jumping either way from any signal visits each one once in a round. Forward from the worst, it follows that ranking.
 
-**The curves.** The curve that's prepared for each train at each signal is exactly as long as its required distance, if that's known, and never goes over a missing gradient. The proof stops there, before its height is worked out or it's drawn.
+**Moves.**
+
+- A move changes the position of the posts at one place, and nothing else in the layout. The room that they're given to move in stops just short of the next post, or at the end of the range.
+- After any moves, every verdict, distance and rank is that of a fresh review of the moved layout. So all of the above still holds.
+- A place that's found for `f` is within 2,000 m and short of the next post. The selected signal is clear there, and no signal's verdict is worse.
+- No nearer place would do, nor one as near and further back. If none is found, no other place in reach would do.
+
+That the keys ask for the right move or search, and act on the answer, is only tested.
+
+**Saving.** Nothing but a save writes to any file. It only writes if a post isn't where the file has it, and only by the library's call that replaces a whole file if it still holds what was last read or saved. The proof stops at that call. Keeping track of what the file has is only tested.
+
+**The curves.** Before and after any moves, the curve that's prepared for each train at each signal is exactly as long as its required distance, if that's known, and never goes over a missing gradient. The proof stops there, before its height is worked out or it's drawn.
 
 The proofs are about calls that return, so they don't rule out a panic.
 
@@ -108,14 +139,20 @@ The proofs are about calls that return, so they don't rule out a panic.
 - Everything on the screen, and which key does what. On random layouts and after random keys, the verdicts, trains, distances, colors and signals' marks are compared with the review, and each dot of the speed graph with a separate model. Curves are drawn from a few points each, but the numbers are exact.
 - That the line of permitted speed reaches down to every limit, however short, at random zooms.
 - That the verdict and its reason are shown in full, with names of up to 60 columns, on screens from 40 by 20.
+- That saving leaves every byte but the moved positions, on random files with all kinds of quotes, spaces and line endings.
+- That a crash, a power cut or a failing disk never leaves half a file, on a simulated disk.
+- Picking up, stepping, putting back, undoing and saving, with the unsaved count and the margins then and now. After each of some random keys, they're compared with editing the file and opening it again. That also tests that no first warning changes, and that the held post stays in view. Quitting is tested on examples.
 - The limits and slopes that each column stands for are tested on random layouts. Their labels, the heights, the axis and the help are tested on examples.
 
 ## What's checked at run time
 - Overflow, which is also tested at the ends of the ranges.
 - That a layout's signals and distants are in order along the line.
+- That the text to be saved reads back as exactly the layout on the screen. This is checked on every save, before anything is written.
 
 ## Speed
 Loading takes time in proportion to the length of the approaches and the number of trains. Each approach also goes through the list of limits a few times, which only shows when there are tens of thousands. With ten trains, 500 km of rising and falling line takes about a second, or two with a limit every 10 m, and 20,000 km about 30 seconds.
+
+A step judges again only the signals that the post is or warns, so its time depends on their approaches. With ten trains on 500 km, it takes 15 to 40 ms with signals up to 5 km apart, and half a second if the whole 500 km is one approach. `f` takes a second or two if it has to try every place.
 
 ## The code
 | In src/ | What it has |
@@ -125,9 +162,11 @@ Loading takes time in proportion to the length of the approaches and the number 
 | series | The list in which a curve finds its steepest fall |
 | proofs/smaller_numbers, proofs/held_speed | Why a curve's arithmetic gives the answer that physics defines, and why gaining speed never saves room |
 | judgment, review | The verdict on a signal, and the order of all of them |
-| layout_file | Reading the file |
-| proofs/rows, proofs/jumping | What it means to read a file faithfully, and to visit every signal |
-| app, viewport | The selection and the zoom |
-| view, train_table, help, wording | The screen and its keys |
+| plan, search | A review with its curves, and the search for a place |
+| layout_file, rewriting, saving | Reading the file, putting new positions in its text, and writing it |
+| proofs/rows, proofs/jumping, proofs/places | What it means to read a file faithfully, to visit every signal, and for a place to do |
+| editor, app, viewport | The moves, the selection and the zoom |
+| keys | What each key does |
+| view, train_table, hold_panel, help, wording | The screen |
 | diagram, speed_graph, outline, lanes, bands, height_graph, plot | The diagram's lanes |
-| drafts.tests, screens.tests, screen_*.tests | Random layouts, and the checks of the screen that use them |
+| drafts.tests, screens.tests, sittings.tests, screen_*.tests | Random layouts, and the checks of the screen that use them |
