@@ -1,8 +1,7 @@
 # Notes
 
 ## Open questions
-- **Is `r` zooming, while a post is held?** Taken as yes, since the help calls it a zoom, so the post stays held. `h` and `l` are taken as scrolling and not as steps, so they put it down.
-- **Does the key that declines to quit also act?** Taken as yes, so `q` and then `s` saves.
+- **Should `R` keep a move that would now change a signal's first warning?** That happens if the file has a new post between the two places, say, or has the moved post on the far side of a neighbor. The ticket says that a post stays where the user has it, but rule 15 says that no move changes a first warning. Taken as a move that can't be kept, so it's dropped and named.
 
 ## Rules that must always hold
 1. A signal is shown as clear only if every train, at the speed it's permitted at the first warning, stops by the signal, counting the speed that it gains on a fall before its brakes act.
@@ -21,6 +20,8 @@
 14. `f` never makes a verdict worse, and never passes over a nearer place that would do.
 15. No move changes a signal's first warning.
 16. The program writes no file but the layout, bar a temporary one for that save. It leaves a layout that has changed since it was read or last saved as it is.
+17. `R` never writes to the file.
+18. `R` never loses an unsaved move without saying so.
 
 ## Other rules
 - The fall that a train gains speed by is found by taking its head at each whole meter from the warning on, keeping the steepest so far, and stopping after the first meter that's at or past where the brakes would act with that fall. It gains that speed even past its limit or its top speed. A rise earns nothing during the delay, since the train may be under power.
@@ -51,10 +52,15 @@
 - The held post's mark is in front of any signal in its column. The signals that it is or warns are listed by their rank now, worst first.
 - The whole route follows the moves, and stays in view if it's there.
 - For `f`, verdicts go from better to worse as clear, unknown or no warning, too late, can't stop. It compares verdicts and not margins, so a signal that's too late may become later still. Of two places equally near, it takes the one further back.
-- A move that ends where it began isn't undone, since it doesn't count. Undoing goes back past a save, to the layout as opened.
-- A moved position is saved as a plain number, within any quotes and spaces that it had. A post that's back where it was when the file was opened gets its old spelling back, such as `+0100`.
+- A move that ends where it began isn't undone, since it doesn't count. Undoing goes back past a save, to the layout as opened, or as the latest `R` that read the file left it.
+- A moved position is saved as a plain number, within any quotes and spaces that it had. A post that's back where it was when the file was last read gets its old spelling back, such as `+0100`.
 - A file has changed if its bytes have, whatever its date. One that has been removed isn't made again.
-- There are unsaved moves only if a post isn't where the file has it. `q` warns of them from the help too.
+- There are unsaved moves only if a post isn't where the file has it. `q` warns of them from the help too. The key that declines to quit also acts, so `q` and then `s` saves.
+- `R` takes everything from the file but the unsaved moves. A moved post is known by its name, even if it has changed from a signal to a distant or back.
+- `R` drops a move only if its post has gone, or if keeping it would give a signal another first warning than the file does. If the moves can't all be kept, it keeps those that it can, a position or a post at a time.
+- The screen counts the dropped moves, and names as many posts as fill about two rows.
+- After `R`, the selected signal and the chosen train are found by name, and the same stretch is in view, or the whole route if that was. If the signal has gone or become a distant, the worst is selected as by `w`. A train that has gone is no longer chosen.
+- If `R` can't read the file, or finds a mistake, it says why and changes nothing, beyond putting a held post down. A pipe or a device isn't read again.
 - A message stays until the next key.
 - Esc is always a key by itself, however soon the next follows, so Alt and a letter are read as Esc and that letter.
 - There's one direction of travel. The other needs a file of its own.
