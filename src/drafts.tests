@@ -53,6 +53,19 @@ pub fn with_posts_moved(file: Str, from: Int, to: Int) -> Text {
     .join("\n")
 }
 
+// The same, to move one post by itself.
+pub fn with_post_at(file: Str, name: Str, to: Int) -> Text {
+  file.split('\n')
+    .map(row => {
+      if row.split(',').list() is [kind, post, _, warning] and post == " {name}" {
+        "{kind},{post}, {to},{warning}"
+      } else {
+        Text(row)
+      }
+    })
+    .join("\n")
+}
+
 fn any_trains(edit rng: Rng) -> List<Train> {
   var trains = List<Train>()
   for number in 0..=rng.below(4) {

@@ -63,6 +63,24 @@ pub fn posts_by_line(text: Str) -> List<(Int, Post)> {
   Posts.read(rows).placed.map(((row, post)) => (row.line, post))
 }
 
+// A file's signal and distant rows, for trying out other positions without reading it all again.
+pub type PostRows { rows: List<Row> }
+
+pub fn PostRows.new(text: Str) -> PostRows {
+  rows = split_rows(text.trim_prefix("\u{feff}").lines())
+  PostRows { rows: rows.filter(row => row.kind is :signal | :distant) }
+}
+
+// The signals and the distants that the file would give, if it had these positions for these names.
+pub fn PostRows.read_with(self, moves: Map<Text, Position>) -> (List<Signal>, List<Post>) {
+  var rows = copy @rows
+  for edit row in rows {
+    if moves.get(row.values[0]) is some(at) { row.values[1] = "{at}" }
+  }
+
+  read_signals(rows)
+}
+
 fn split_rows(lines: [Str]) -> List<Row> {
   claim if succeeds { are_rows_of(lines, result) }
 

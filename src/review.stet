@@ -47,6 +47,9 @@ pub fn Layout.positions(self) -> List<Position> {
   @signals.map(signal => signal.post.at) + @distants.map(distant => distant.at)
 }
 
+// In the order of `positions`.
+pub fn Layout.posts(self) -> List<Post> { @signals.map(signal => signal.post) + @distants }
+
 // Whether the posts at one position are now at another, and all else is as it was.
 pub spec fn is_moved(before: Layout, after: Layout, from: Int, to: Int) -> Bool {
   after.title == before.title

@@ -1,0 +1,61 @@
+// Carries unsaved moves over to the layout file as it is now. A move is a post's name and the
+// position that the user has given it.
+import ./judgment { Post, Signal }
+import ./layout_file { PostRows }
+import ./measures { Position }
+import ./review { Layout }
+
+// `dropped` names the posts that aren't where the user had them.
+pub data Merged { layout: Layout, dropped: List<Text> }
+
+// `filed` is the layout that `text` gives.
+pub fn merge(text: Str, filed: Layout, moves: [Post]) -> Merged {
+  layout = if moves.is_empty() { filed } else { with_moves(PostRows.new(text), filed, moves) }
+  now = Set.of(layout.posts())
+  Merged { dropped: moves.filter(move => not now.has(move)).map(move => move.name), layout }
+}
+
+// The file's layout, with as many of the moves as can be kept.
+fn with_moves(rows: PostRows, filed: Layout, moves: [Post]) -> Layout {
+  var layout = copy filed, kept = Map<Text, Position>(), waiting = batches(moves)
+  loop {
+    var refused = List<List<Post>>()
+    for batch in waiting {
+      if batch.all(move => kept.has(move.name)) { continue }
+
+      var trial = copy kept
+      for move in batch { trial[move.name] = move.at }
+      if read_if_harmless(rows, filed, trial) is some((signals, distants)) {
+        (layout, kept) = (Layout { ..layout, signals, distants }, trial)
+      } else {
+        refused.push(batch)
+      }
+    }
+
+    if refused.size == waiting.size { return layout }
+
+    // One move can make room for the one behind it, so the next round goes the other way.
+    waiting = refused.reversed()
+  }
+}
+
+// What to try keeping. Some moves can only be kept together, as when their posts share a position.
+fn batches(moves: [Post]) -> List<List<Post>> {
+  along = moves.sorted_by(move => move.at)
+  [copy along] + along.group_by(move => move.at).values() + along.map(move => [move])
+}
+
+// The signals and the distants after some moves, unless a signal's first warning would change.
+fn read_if_harmless(
+  rows: PostRows,
+  filed: Layout,
+  moves: Map<Text, Position>,
+) -> (List<Signal>, List<Post>)? {
+  // The reader refuses a signal that's no longer beyond the warning that it names.
+  (signals, distants) = rows.read_with(moves) catch _ { return none }
+  if first_warnings(signals) == first_warnings(filed.signals) { (signals, distants) } else { none }
+}
+
+fn first_warnings(signals: [Signal]) -> Map<Text, Text?> {
+  Map.of(signals, signal => (signal.post.name, signal.warning?.name))
+}
