@@ -61,6 +61,21 @@ pub fn App.follow(edit self, reviewed: Review, signal: Size) {
   @viewport.set_route(whole_route(reviewed))
 }
 
+// Finds the selected signal and the chosen train by their names, once the file has been read again.
+pub fn App.carry_over(edit self, before: Review, now: Review) {
+  if @train is some(chosen) {
+    @train = now.layout.trains.find_where(train => train.name == before.layout.trains[chosen].name)
+  }
+
+  name = before.layout.signals[@signal(before)].post.name
+  if now.layout.signals.find_where(signal => signal.post.name == name) is some(index) {
+    @follow(now, index)
+  } else {
+    @viewport.set_route(whole_route(now))
+    @select(now, 0)
+  }
+}
+
 // Takes in the warning, every curve and the train at the start of each, with some room to spare.
 fn approach_stretch(reviewed: Review, index: Size) -> Stretch {
   approach = reviewed.layout.signals[index].approach()

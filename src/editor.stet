@@ -1,6 +1,8 @@
 // The layout as the user has it now, the post that they're moving, and where they're looking.
+import io
 import ./app { App }
 import ./judgment { Margin, Post }
+import ./layout_file { Problem }
 import ./measures { Position }
 import ./plan { Plan }
 import ./review { Layout }
@@ -22,11 +24,16 @@ pub type Notice =
   | nothing_to_undo
   | save(saving.Outcome)
   | unsaved(posts: Int)
+  | read_again
+  | unreadable(io.Error)
+  | mistake(Problem)
 
 // This is copied for every key, so whatever is large is frozen.
 pub type Editor {
   pub app: App,
   pub notice: Notice? = none,
+  // The posts whose moves couldn't be kept when the file was read again.
+  pub dropped: List<Text> = [],
   pub readonly plan: Frozen<Plan>,
   pub readonly held: Hold? = none,
   moves: List<Move> = [],
@@ -123,6 +130,25 @@ pub fn Editor.save(edit self, path: Path) {
   var file = copy @file.value
   @notice = :save(file.save(path, @plan.reviewed.layout))
   @file = Frozen.of(file)
+}
+
+// Takes everything from the file as it is now, except the unsaved moves.
+pub fn Editor.read_again(edit self, path: Path) {
+  require @held is none
+
+  (file, merged) = saving.read_again(path, @file.moved_posts(@plan.reviewed.layout)) catch e {
+    @notice = match e {
+      io.Error(error) => :unreadable(error)
+      Problem(problem) => :mistake(problem)
+    }
+
+    return
+  }
+
+  plan = Frozen.of(Plan.new(merged.layout))
+  @app.carry_over(@plan.reviewed, plan.reviewed)
+  (@plan, @file, @moves) = (plan, Frozen.of(file), [])
+  (@notice, @dropped) = (:read_again, merged.dropped)
 }
 
 fn Editor.carry_to(edit self, to: Position) {

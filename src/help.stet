@@ -4,12 +4,12 @@ import extra/tui { Style }
 
 const summary = [
   "n/p jump  ←→ scroll  +/- zoom  enter approach  r route  t train  ? help  q quit",
-  "m move the signal  M move its warning  u undo  s save",
+  "m move the signal  M move its warning  u undo  s save  R read the file again",
 ]
 
 const summary_while_holding = [
   "←→ 10 m  ,. 1 m  <> 100 m  f find a place  enter put down  esc put back",
-  "+/- zoom  r route  t train  u undo  s save  ? help  q quit",
+  "+/- zoom  r route  t train  u undo  s save  R read again  ? help  q quit",
 ]
 
 // On a shorter screen, the diagram can't spare a second row for the keys.
@@ -28,6 +28,7 @@ const entries = [
   ("  f", "find the nearest place that clears it and worsens no verdict"),
   ("  enter  esc", "put it down, or put it back where it was"),
   ("u  s", "undo the latest move, or save the moves to the file"),
+  ("R", "read the file again, and keep the unsaved moves"),
   ("q", "quit, or with unsaved moves, press it twice"),
   ("", ""),
   ("● ◇ ◆", "a signal, a distant signal, the post that you're holding"),

@@ -23,6 +23,7 @@ type Command =
   | put_back
   | undo
   | save
+  | read_again
 
 table command_for(key: Key) -> Command? {
   :char('n') or :down      => :jump(1)
@@ -41,6 +42,7 @@ table command_for(key: Key) -> Command? {
   :char('M')               => :pick_up_warning
   :char('u')               => :undo
   :char('s')               => :save
+  :char('R')               => :read_again
   :char('?')               => :help
   :char('q')               => :quit
   else                     => none
@@ -74,6 +76,7 @@ fn keeps_hold(command: Command) -> Bool {
 // Returns false if the event is left to the help or to the list of signals.
 pub fn handle(edit editor: Editor, event: Event, path: Path) -> Bool {
   was_warned = editor.notice.take() is some(:unsaved(_))
+  editor.dropped = []
   :key(key, :plain) = event else return false
   if editor.app.is_help_open and key is not :char('q') { return false }
 
@@ -111,6 +114,7 @@ fn obey(edit editor: Editor, command: Command, path: Path) {
     :put_back => editor.put_back()
     :undo => editor.undo()
     :save => editor.save(path)
+    :read_again => editor.read_again(path)
   }
 }
 

@@ -1,15 +1,19 @@
-// The layout file, as it was last read or saved, and how moves are saved to it.
+// The layout file, as it was last read or saved, how moves are saved to it, and reading it again.
 import file_changes { Snapshot }
 import io
 import tasks
+import ./judgment { Post }
+import ./layout_file
 import ./measures { Position }
+import ./merging { Merged }
 import ./review { Layout }
 import ./rewriting
 
-// Saves of one file take turns, and the screen is frozen while this one waits.
+// The screen is frozen while a read waits for the disk, or a save for another of the same file.
 const patience = 10s
 
 // Each save starts from the text as `opened`, so a post that goes back gets its old spelling back.
+// `positions` says where the file has each post, in the order of the layout on the screen.
 pub type KnownFile { opened: Text, contents: Text, positions: List<Position> }
 
 pub type Outcome =
@@ -34,6 +38,33 @@ pub fn KnownFile.unsaved(self, layout: Layout) -> Int {
   }
 
   count
+}
+
+// The posts that aren't where the file has them.
+pub fn KnownFile.moved_posts(self, layout: Layout) -> List<Post> {
+  var moved = List<Post>()
+  for index, post in layout.posts() {
+    if post.at != @positions[index] { moved.push(post) }
+  }
+
+  moved
+}
+
+// The file as it is now, and its layout with these moves.
+pub fn read_again(path: Path, moves: [Post]) -> (KnownFile, Merged) {
+  // A pipe or a terminal would wait for more to be written.
+  if io.stat(path)?.kind is some(:pipe | :char_device) { fail io.error(path, :not_file) }
+
+  bytes = tasks.limit_waits(patience, () => io.read(path))
+  text = layout_file.decode(bytes)
+  filed = layout_file.parse(text)
+  merged = merging.merge(text, filed, moves)
+
+  // A kept move may have passed other posts, so they're matched by name.
+  places = Map.of(filed.posts(), post => (post.name, post.at))
+  positions =
+    merged.layout.posts().map(post => places.get(post.name) else panic("no move adds a post"))
+  (KnownFile { opened: text, contents: text, positions }, merged)
 }
 
 pub fn KnownFile.save(edit self, path: Path, layout: Layout) -> Outcome {

@@ -13,6 +13,9 @@ import ./wording
 const min_table_rows = 3
 const notice_style = Style { bold: true, reverse: true }
 
+// The names of the posts whose moves were dropped fill about this many rows at most.
+const dropped_rows = 2
+
 // On a narrower screen, the two tables wouldn't have room for any names.
 const columns_for_both_tables = 70
 
@@ -37,6 +40,10 @@ pub fn show(edit editor: Editor, path: Path) {
 
     if editor.notice is some(notice) {
       ui.text(wording.notice(notice, reviewed, editor.selected()), style: notice_style)
+    }
+
+    if not editor.dropped.is_empty() {
+      ui.text(wording.dropped(editor.dropped, dropped_rows * columns), style: notice_style)
     }
 
     help.show_summary(editor.held is not none, rows)
@@ -94,6 +101,7 @@ fn ranking(edit editor: Editor, reviewed: Review, width: ui.Length) {
   )
   if rank != editor.app.rank {
     editor.notice = none
+    editor.dropped = []
     editor.put_down()
     editor.app.select(reviewed, rank)
   }

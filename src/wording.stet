@@ -103,5 +103,27 @@ pub fn notice(value: Notice, reviewed: Review, selected: Size) -> Text {
     :save(:changed) => "Not saved: the file has changed since it was read or last saved."
     :save(:refused(error)) => "Not saved: can't write {error.unquoted()}."
     :save(:unconfirmed(error)) => "Written, but it may not survive a power cut: {error.unquoted()}."
+    :read_again => "Read the file again."
+    :unreadable(error) => "Not read again: can't read {error.unquoted()}."
+    :mistake(problem) => {
+      place = if problem.line is some(line) { "line {line}: " } else { "" }
+      "Not read again: {place}{problem.message}."
+    }
   }
+}
+
+// Names the first post, and as many more as leave the whole message within this width.
+pub fn dropped(names: [Text], width: Int) -> Text {
+  require not names.is_empty()
+
+  if names is [only] { return "{only}'s move was dropped." }
+
+  var shown = min(names.size, max(width, 1))
+  while shown > 1 and tui.display_width(list_dropped(names, shown)) > width { shown -= 1 }
+  list_dropped(names, shown)
+}
+
+fn list_dropped(names: [Text], shown: Size) -> Text {
+  rest = if shown < names.size { " and {names.size - shown} more" } else { "" }
+  "{names.size} moves were dropped: {names[..shown].join(", ")}{rest}."
 }

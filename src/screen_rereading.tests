@@ -1,0 +1,229 @@
+// The file is edited while the program runs, and R reads it again.
+import file_details
+import io
+import system { FakeDisk }
+import ./sittings { Sitting, escape, level, sample, sit }
+
+with Fs, Disk, FileInfo, FileControl = FakeDisk.new()
+
+const a13 = "signal, A13, 12400\n"
+const express = "train, Express, 240, 160, 0.7, 3\n"
+
+fn open(keys: Str, file: Str = sample, size: (Int, Int) = (80, 24)) -> Sitting {
+  io.save("line.csv", file)
+  sit(file, keys, size)
+}
+
+fn on_disk() -> Text { io.read_text("line.csv") }
+
+// Edits the file, as the user would in their editor.
+fn change(from: Str, to: Str) {
+  expect on_disk().contains(from)
+  io.save("line.csv", on_disk().replace(from, to))
+}
+
+test "a surveyed gradient gives the selected signal its margin and its new rank" {
+  var user = open("nn")
+  expect user.shows("K25 at 24.700 km: margin unknown")
+  io.save("line.csv", "{sample}gradient, 21200, 21900, 0\n")
+  user.press("R")
+  expect user.shows("Read the file again.") and not user.shows("unsaved")
+  expect user.shows("K25 at 24.700 km: clear by 644 m") and user.shows("10 K25 +644 m")
+  expect user.shows("Kestrel Bay 2 too late 14 clear")
+}
+
+test "a move that s refused is kept, can't be undone, and is saved into the edited file" {
+  var user = open("Mf\r")
+  change("80, 0.3, 10", "80, 0.32, 10")
+  edited = on_disk()
+  user.press("s")
+  expect user.shows("the file has changed")
+  user.press("R")
+  expect user.position("A13") == 11_891 and user.shows("A15 at 14.000 km: clear by 162 m")
+  expect user.shows("1 post unsaved") and on_disk() == edited
+  user.press("u")
+  expect user.shows("There's no move to undo.") and user.position("A13") == 11_891
+  user.press("s")
+  expect user.shows("Saved, with 1 post moved.") and not user.shows("unsaved")
+  expect on_disk() == edited.replace("A13, 12400", "A13, 11891")
+}
+
+test "a mistake or a missing file is reported, and leaves the layout, the moves and u" {
+  var user = open("Mf\r")
+  change("Express, 240, 160", "Express, 240, fast")
+  user.press("R")
+  expect user.shows("Not read again: line 5: expected a speed")
+  expect user.shows("A15 at 14.000 km: clear by 0 m") and user.shows("1 post unsaved")
+  user.press("s")
+  expect user.shows("the file has changed") and on_disk().contains("fast")
+  io.remove("line.csv")
+  user.press("R")
+  expect user.shows("can't read line.csv: no such file") and Fs.files.is_empty()
+  user.press("u")
+  expect user.shows("A15 at 14.000 km: TOO LATE by 509 m")
+}
+
+test "a held post is put down, and stays there though the file moves it" {
+  var user = open("nmf")
+  change("K27, 26350", "K27, 26400")
+  change("A13, 12400", "A13, 12000")
+  user.press("R")
+  expect user.editor.held is none and user.shows("K27 at 26.439 km: clear by 0 m")
+  expect user.shows("1 post unsaved")
+  user.press("w")
+  expect user.shows("A15 at 14.000 km: TOO LATE by 109 m")
+}
+
+test "a move that the file now has isn't unsaved" {
+  var user = open("nmf")
+  change("K27, 26350", "K27, 26439")
+  user.press("R")
+  expect not user.shows("unsaved") and not user.shows("dropped")
+  user.press("q")
+  expect user.session.has_quit()
+}
+
+test "a move whose post has gone is dropped, and the screen says so" {
+  var user = open("Mf\r")
+  change(a13, "")
+  user.press("R")
+  expect user.shows("A13's move was dropped.") and not user.shows("unsaved")
+  expect user.shows("A15 at 14.000 km: clear by 1,591 m")
+}
+
+test "the worst takes the place of a signal that has gone, and a train is followed by name" {
+  var user = open("t")
+  change("signal, A15, 14000\n", "")
+  io.save("line.csv", on_disk().replace(express, "") + express)
+  user.press("R")
+  expect user.shows("K27 at 26.350 km: TOO LATE by 77 m")
+  expect user.shows("this train only") and user.shows("▸ Express") and user.editor.app.train == 3
+  change(express, "")
+  user.press("R")
+  expect user.editor.app.train is none and not user.shows("this train only")
+}
+
+test "a saved move isn't kept, if the file takes it back" {
+  var user = open("Mfs")
+  change("A13, 11891", "A13, 12400")
+  user.press("R")
+  expect user.shows("A15 at 14.000 km: TOO LATE by 509 m") and not user.shows("unsaved")
+}
+
+test "a post that went back after a save is unsaved, and stays back through each R" {
+  var user = open("MfsuR")
+  change("A13, 11891", "A13, 12000")
+  user.press("R")
+  expect user.position("A13") == 12_400 and user.shows("1 post unsaved")
+}
+
+test "a move that would now change a first warning is dropped" {
+  var user = open("Mf\r")
+  change(a13, each("{a13}signal, A12, 12000\n", "signal, A13, 14500\n"))
+  user.press("R")
+  expect user.shows("A13's move was dropped.") and not user.shows("unsaved")
+}
+
+test "a kept move that has passed another post is the only one that's counted and saved" {
+  var user = open("M>", "{level}distant, D, 0\nsignal, S, 1000, D\n")
+  change("signal", "distant, New, 50\nsignal")
+  edited = on_disk()
+  user.press("R")
+  expect user.shows("1 post unsaved") and user.position("D") == 100
+  user.press("M<s")
+  expect on_disk() == edited.replace("D, 0", "D, 51")
+}
+
+test "the zoom stays, and so does a view of the whole route" {
+  var user = open(each("", "\r", "\r++ll"))
+  before = user.editor.app.viewport
+  io.save("line.csv", "{sample}signal, Far, 40000\n")
+  user.press("R")
+  now = user.editor.app.viewport
+  expect now.route.to > 40_000
+  expect now.shown == if before.is_whole_route() { now.route } else { before.shown }
+}
+
+test "if the selected signal has gone, or is now a distant, the screen is as after w" {
+  zoom = each("", "\r")
+  var user = open("p{zoom}")
+  change("signal, K29, 27500, K25", each("", "distant, K29, 27500"))
+  user.press("Rx")
+  expect user.screen == sit(on_disk(), "p{zoom}w").screen
+}
+
+test "if the file can't be read, the screen says why, and nothing else changes" {
+  var user = open("\rtMf\r")
+  before = copy user.screen
+  io.remove("line.csv")
+  reason = match each(0..6) {
+    0 => {
+      io.save("line.csv", "")
+      "there's no train row."
+    }
+    1 => {
+      io.save("line.csv", concat(["\n\n#", [0xb2]]))
+      "line 3: this isn't UTF-8"
+    }
+    2 => {
+      io.make_folders("line.csv")
+      "can't read line.csv"
+    }
+    3 => {
+      file_details.make_pipe("line.csv", 0o600)
+      "can't read line.csv"
+    }
+    4 => {
+      io.save("line.csv", sample)
+      Fs.denied = ["line.csv"]
+      "can't read line.csv: access"
+    }
+    else => {
+      io.save("line.csv", "\x1b[2J{"long ".repeat(900)}end")
+      "line 1: a row begins"
+    }
+  }
+
+  user.press("R")
+  expect user.shows("Not read again: {reason}")
+  user.press("x")
+  expect user.screen == before
+}
+
+test "R does nothing behind the help" {
+  var user = open("?")
+  change(a13, "")
+  user.press("R{escape}")
+  expect user.screen == sit(sample).screen
+}
+
+test "the foot and the help give the key" {
+  expect open("").shows("R read the file again") and open("m").shows("R read again")
+  expect open("?").shows("R read the file again, and keep the unsaved moves")
+}
+
+type Count = Int where 2 <= it <= 60
+type NameLength = Int where 0 <= it <= 28
+type Columns = Int where 40 <= it <= 130
+type Rows = Int where 20 <= it <= 36
+
+test "every dropped move is named or counted, however many there are" (
+  count: Count,
+  length: NameLength,
+  columns: Columns,
+  rows: Rows,
+) {
+  names = List.filled_by(count, i => "{"第".repeat(length)}D{i}")
+  distants = names.map(name => "distant, {name}, 0\n").join("")
+  var user = open("M<", "{level}{distants}signal, S, 1000", (columns, rows))
+  change(distants, "")
+  user.press("R")
+
+  screen = user.screen.words().list().join("")
+  named = names.count(
+    name => screen.contains("{name},") or screen.contains("{name}and") or screen.contains("{name}.")
+  )
+  rest = if named < count { "and{count - named}more" } else { "" }
+  expect named > 0 and screen.contains("{count}movesweredropped:{names[..named].join(",")}{rest}.")
+  if names.sum(name => name.size + 2) <= columns { expect named == count }
+}
