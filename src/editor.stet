@@ -28,12 +28,16 @@ pub type Notice =
   | unreadable(io.Error)
   | mistake(Problem)
 
+// How far a message has got. Until it's `seen`, any key that comes was typed ahead of it.
+pub type Showing = not_drawn | drawn | seen
+
 // This is copied for every key, so whatever is large is frozen.
 pub type Editor {
   pub app: App,
   pub notice: Notice? = none,
-  // The posts whose moves couldn't be kept when the file was read again.
-  pub dropped: List<Text> = [],
+  // The posts whose moves R couldn't keep. They stay here until the user could have seen them.
+  pub readonly dropped: List<Text> = [],
+  pub dropped_showing: Showing = :not_drawn,
   pub readonly plan: Frozen<Plan>,
   pub readonly held: Hold? = none,
   moves: List<Move> = [],
@@ -148,7 +152,13 @@ pub fn Editor.read_again(edit self, path: Path) {
   plan = Frozen.of(Plan.new(merged.layout))
   @app.carry_over(@plan.reviewed, plan.reviewed)
   (@plan, @file, @moves) = (plan, Frozen.of(file), [])
-  (@notice, @dropped) = (:read_again, merged.dropped)
+  (@notice, @dropped, @dropped_showing) = (:read_again, @dropped + merged.dropped, :not_drawn)
+}
+
+// Takes the messages off the screen, and returns the notice that was there.
+pub fn Editor.dismiss(edit self) -> Notice? {
+  if @dropped_showing is :seen { @dropped = [] }
+  @notice.take()
 }
 
 fn Editor.carry_to(edit self, to: Position) {

@@ -75,8 +75,7 @@ fn keeps_hold(command: Command) -> Bool {
 
 // Returns false if the event is left to the help or to the list of signals.
 pub fn handle(edit editor: Editor, event: Event, path: Path) -> Bool {
-  was_warned = editor.notice.take() is some(:unsaved(_))
-  editor.dropped = []
+  was_warned = editor.dismiss() is some(:unsaved(_))
   :key(key, :plain) = event else return false
   if editor.app.is_help_open and key is not :char('q') { return false }
 

@@ -12,6 +12,7 @@ import ./editor { Editor }
 import ./layout_file
 import ./saving { KnownFile }
 import ./view
+import ./wording
 
 // Only a save writes anything.
 claim never uses files except [files.read, KnownFile.save]
@@ -38,6 +39,11 @@ fn run_on_screen(take editor: Editor, path: Path) -> ui.Ending {
       view.show(edit draft, path)
     })
   })
+
+  // A key that was typed ahead may have quit before the screen could show these.
+  if not state.dropped.is_empty() and state.dropped_showing is not :seen {
+    io.print_error("braking: {wording.dropped(state.dropped, Int.max_value())}")
+  }
 
   // If a signal stopped the program, it exits by that signal once main has returned.
   if received is some(signal) { Signals.exit_with_signal(signal) }

@@ -1,7 +1,8 @@
 // These tests run the real main on a fake terminal. Time is simulated, so waiting takes no time.
 import sockets { FakeSignals }
 import system { FakeDisk, FakeEnv, FakeLog, FakeStdin, FakeStdout }
-import unix { FakeTerminal }
+import tasks
+import unix { FakeStderr, FakeTerminal }
 
 fn disk_with(layout: Str) -> FakeDisk {
   var disk = FakeDisk.new()
@@ -22,6 +23,7 @@ with Env = FakeEnv { vars: Map(), arguments: ["line.csv"] },
   Fs, Disk, FileInfo, FileControl = disk_with(short_line),
   Log = FakeLog.new(),
   Signals = FakeSignals.new(),
+  Stderr = FakeStderr.new(),
   Stdin = FakeStdin { input: [], stays_open: true },
   Stdout, Console = FakeStdout.new(),
   Terminal = FakeTerminal.new()
@@ -177,4 +179,28 @@ test "quitting with unsaved moves leaves the file, by q twice or by Ctrl-C" {
   (keys, code) = each(("mfqq", 0), ("mf\x03", 130))
   Stdin.after(1s, keys)
   expect main() == code and Fs.files["line.csv"] == short_line.bytes
+}
+
+test "a dropped move is reported on the way out, if the screen had no time to show it" {
+  run_as_written()
+  is_typed_ahead = each(false, true)
+  Fs.files["line.csv"] = exported(1000)
+  Stdin.after(1s, "Mf")
+  Stdin.after(3s, if is_typed_ahead { "Rq" } else { "R" })
+  Stdin.after(4s, "q")
+  (code, _) = tasks.all(
+    () => main(),
+    () => {
+      _ = tasks.sleep(2s)
+      io.save("line.csv", short_line)
+    },
+  )
+
+  expect code == 0 and Fs.files["line.csv"] == short_line.bytes
+  report = "D 1000, up's move was dropped."
+  if is_typed_ahead {
+    expect Stderr.bytes == "braking: {report}\n".bytes
+  } else {
+    expect Stdout.out.contains(report) and Stderr.bytes.is_empty()
+  }
 }

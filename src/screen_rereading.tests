@@ -91,6 +91,35 @@ test "a move whose post has gone is dropped, and the screen says so" {
   expect user.shows("A15 at 14.000 km: clear by 1,591 m")
 }
 
+test "keys that were typed ahead don't hide a dropped move, and the first after them does" {
+  var user = open("Mf\r")
+  change(a13, "")
+  user.press("R{each("", "R", "n", "s", "\x1b[F")}")
+  user.press(each("", "x", "R"))
+  user.look()
+  expect user.shows("A13's move was dropped.")
+  user.press(each("x", "R", "\x1b[<0;8;19M\x1b[<0;8;19m"))
+  expect not user.shows("dropped")
+}
+
+test "nor does the help, if that was opened ahead" {
+  var user = open("Mf\r")
+  change(a13, "")
+  user.press("R?")
+  user.look()
+  user.press(escape)
+  expect user.shows("A13's move was dropped.")
+}
+
+test "a second R adds to the dropped moves that haven't been seen" {
+  var user = open("Mf\rwmf\r")
+  change(a13, "")
+  user.press("R")
+  change("signal, K27, 26350\n", "")
+  user.press("R")
+  expect user.shows("2 moves were dropped: A13, K27.")
+}
+
 test "the worst takes the place of a signal that has gone, and a train is followed by name" {
   var user = open("t")
   change("signal, A15, 14000\n", "")

@@ -35,6 +35,14 @@ pub fn Sitting.press(edit self, keys: Str) {
   @screen = frame.text()
 }
 
+// Lets a second pass, in which the user reads the screen.
+pub fn Sitting.look(edit self) {
+  for _ in 0..2 {
+    @session.advance(500ms)
+    @press("")
+  }
+}
+
 // Whether the screen has these words, however they're spaced or wrapped.
 pub fn Sitting.shows(self, text: Str) -> Bool { @screen.words().list().join(" ").contains(text) }
 

@@ -16,6 +16,9 @@ const notice_style = Style { bold: true, reverse: true }
 // The names of the posts whose moves were dropped fill about this many rows at most.
 const dropped_rows = 2
 
+// A key that comes this soon after a message was typed before it could be seen.
+const type_ahead_time = 50ms
+
 // On a narrower screen, the two tables wouldn't have room for any names.
 const columns_for_both_tables = 70
 
@@ -42,14 +45,24 @@ pub fn show(edit editor: Editor, path: Path) {
       ui.text(wording.notice(notice, reviewed, editor.selected()), style: notice_style)
     }
 
-    if not editor.dropped.is_empty() {
-      ui.text(wording.dropped(editor.dropped, dropped_rows * columns), style: notice_style)
-    }
-
+    if not editor.dropped.is_empty() { dropped_moves(edit editor, columns) }
     help.show_summary(editor.held is not none, rows)
   })
 
   if editor.app.is_help_open { help.show_dialog(edit editor.app.is_help_open) }
+}
+
+fn dropped_moves(edit editor: Editor, columns: Int) {
+  ui.text(wording.dropped(editor.dropped, dropped_rows * columns), style: notice_style)
+  if editor.app.is_help_open { return }  // It hides the message.
+
+  // A timer counts from the start of the event, and R can be slow, so the first only waits for the
+  // screen to be drawn.
+  match editor.dropped_showing {
+    :not_drawn => if ui.after("drawn", 1ms) { editor.dropped_showing = :drawn }
+    :drawn => if ui.after("seen", type_ahead_time) { editor.dropped_showing = :seen }
+    :seen => {}
+  }
 }
 
 fn title_bar(reviewed: Review, unsaved: Int) {
@@ -100,8 +113,7 @@ fn ranking(edit editor: Editor, reviewed: Review, width: ui.Length) {
     },
   )
   if rank != editor.app.rank {
-    editor.notice = none
-    editor.dropped = []
+    _ = editor.dismiss()
     editor.put_down()
     editor.app.select(reviewed, rank)
   }
