@@ -1,8 +1,10 @@
 // On random layouts, random keys do what the rules for moving say. The model edits the file's text
-// as a person would, and opens it again after each key.
+// as a person would, and opens it again after each key. Someone edits the file on the disk too.
 import io
+import random { Rng }
 import system { FakeDisk }
 import ./drafts
+import ./judgment { Post }
 import ./layout_file
 import ./review { Review, Verdict }
 import ./screens { short_margin }
@@ -27,6 +29,7 @@ table Key   | typed: Str | meters: Int {
   zoom_out  | "-"        | 0
   route     | "r"        | 0
   train     | "t"        | 0
+  read      | "R"        | 0
 }
 
 type Keys = List<Key> where it.size <= 30
@@ -35,9 +38,26 @@ type Keys = List<Key> where it.size <= 30
 data Version { file: Text, selected: Int }
 
 // `held` is where the held post is, and `earlier` ends with the version that it was picked up in.
-data Model { now: Version, saved: Text, held: Int? = none, earlier: List<Version> = [] }
+// `saved` is the file as it was last read or saved, and `first` is as far back as undoing goes.
+data Model {
+  now: Version,
+  saved: Text,
+  on_disk: Text,
+  first: Text,
+  held: Int? = none,
+  earlier: List<Version> = [],
+}
 
 fn open(file: Str) -> Review { Review.new(layout_file.parse(file)) }
+
+fn Model.new(file: Str) -> Model {
+  Model {
+    now: Version { file, selected: open(file).order[0] },
+    saved: file,
+    on_disk: file,
+    first: file,
+  }
+}
 
 fn Model.put_down(edit self) {
   if @held.take() is not none and @earlier.last()?.file == @now.file { _ = @earlier.pop() }
@@ -47,11 +67,28 @@ fn Model.carry(edit self, from: Int, to: Int) {
   (@now.file, @held) = (drafts.with_posts_moved(@now.file, from, to), to)
 }
 
-// `found` is where the program has the held post afterward. search.tests checks the choice of it.
-fn Model.press(edit self, key: Key, found: Int?) {
+// Every unsaved move is made again in the file as it is now, unless the screen said otherwise.
+fn Model.read(edit self, dropped: [Text]) {
+  _ = layout_file.parse(@on_disk) catch _ { return }
+  (before, filed) = (open(@now.file).layout, open(@saved).layout.posts())
+  moves = before.posts().filter(post => not filed.has(post))
+  kept = moves.filter(move => not dropped.has(move.name))
+  var file = copy @on_disk
+  for move in kept { file = drafts.with_post_at(file, move.name, move.at) }
+
+  after = open(file)
+  expect kept.size + dropped.size == moves.size and kept.all(move => after.layout.posts().has(move))
+  name = before.signals[@now.selected].post.name
+  selected = after.layout.signals.find_where(signal => signal.post.name == name) else after.order[0]
+  (@now, @saved, @first, @earlier) = (Version { file, selected }, @on_disk, file, [])
+}
+
+// `found` is where the program has the held post afterward, and `dropped` the moves that it says it
+// couldn't keep. search.tests and merging.tests check those choices.
+fn Model.press(edit self, key: Key, found: Int?, dropped: [Text]) {
   reviewed = open(@now.file)
   signal = reviewed.layout.signals[@now.selected]
-  if key is :signal | :warning | :enter | :undo | :save | :next { @put_down() }
+  if key is :signal | :warning | :enter | :undo | :save | :next | :read { @put_down() }
 
   match (key, @held) {
     (:signal | :warning, _) => {
@@ -60,7 +97,8 @@ fn Model.press(edit self, key: Key, found: Int?) {
     }
     (:find, some(from)) => @carry(from, found else panic("it stays held"))
     (:escape, some(_)) | (:undo, _) => (@now, @held) = (@earlier.pop() else @now, none)
-    (:save, _) => @saved = @now.file
+    (:save, _) => if @on_disk == @saved { (@saved, @on_disk) = (@now.file, @now.file) }
+    (:read, _) => @read(dropped)
     (:next, _) => {
       rank = reviewed.order.find(@now.selected) else panic("every signal has a rank")
       @now.selected = reviewed.order.get(rank + 1) else reviewed.order[0]
@@ -80,11 +118,12 @@ fn Model.press(edit self, key: Key, found: Int?) {
 fn check(user: Sitting, model: Model) {
   reviewed = open(model.now.file)
   expect user.editor.plan.reviewed == reviewed and user.editor.selected() == model.now.selected
-  expect io.read_text("line.csv") == model.saved
+  expect io.read_text("line.csv") == model.on_disk
 
   saved = model.saved.lines()
   unsaved = model.now.file.lines().count(line => not saved.has(line))
-  expect user.shows("Draft {unsaved.with_noun("post", "posts")} unsaved") == (unsaved > 0)
+  title = reviewed.layout.title
+  expect user.shows("{title} {unsaved.with_noun("post", "posts")} unsaved") == (unsaved > 0)
   expect user.shows("unsaved") == (unsaved > 0)
 
   track = user.screen.lines().first_where(line => line.contains("◆") and not line.contains("km"))
@@ -121,11 +160,11 @@ test "after each key, the screen and the file are what editing and reopening wou
   file = drafts.draft(seed).file
   io.save("line.csv", file)
   var user = sit(file)
-  var model = Model { now: Version { file, selected: open(file).order[0] }, saved: file }
+  var model = Model.new(file)
   for key in [Key.signal] + keys {
     before = verdicts(model.now.file)
     user.press(key.typed)
-    model.press(key, user.editor.held?.at)
+    model.press(key, user.editor.held?.at, [])
     check(user, model)
 
     // The verdicts are declared from the worst to the best.
@@ -134,6 +173,49 @@ test "after each key, the screen and the file are what editing and reopening wou
     }
   }
 
+  // Undoing goes back no further than the latest R.
   user.press("{"u".repeat(keys.size + 1)}s")
-  expect io.read_text("line.csv") == file
+  expect io.read_text("line.csv") == model.first
+}
+
+// Removes a row, or moves or adds a post. That may well be a mistake.
+fn edited(file: Str, edit rng: Rng, near: Post) -> Text {
+  at = near.at + 50 * (rng.below(9) - 4)
+  rows = file.split('\n').list()
+  match rng.below(5) {
+    0 => rows.filter(row => not row.contains(" {near.name},")).join("\n")
+    1 => rows.filter(_ => rng.below(20) > 0).join("\n")
+    2 => drafts.with_post_at(file, near.name, at)
+    3 => "{file}\nsignal, N{rng.below(99)}, {at}, \n"
+    else => "{file}\ndistant, N{rng.below(99)}, {at}, \n"
+  }
+}
+
+test "R loses no move without naming it, however the file is edited between the keys" (
+  seed: u64,
+  keys: Keys,
+) with Fs, Disk, FileInfo, FileControl = FakeDisk.new() {
+  set_time_limit(120s)
+  file = drafts.draft(seed).file
+  io.save("line.csv", file)
+  var user = sit(file), model = Model.new(file), rng = random.new(seed)
+  for round in keys.chunks(6) {
+    for key in [Key.next, Key.signal, Key.far_on] + round + [Key.read, Key.save] {
+      if key is :read or rng.below(12) == 0 {
+        near = open(model.now.file).layout.signals[model.now.selected].post
+        model.on_disk = edited(model.saved, edit rng, near)
+        io.save("line.csv", model.on_disk)
+      }
+
+      user.press(key.typed)
+      dropped = copy user.editor.dropped
+      model.press(key, user.editor.held?.at, dropped)
+      check(user, model)
+      if not dropped.is_empty() {
+        said = user.screen.lines().first_where(line => line.contains("dropped")) else ""
+        expect key is :read and dropped.all(name => said.contains(name))
+        user.look()
+      }
+    }
+  }
 }
