@@ -8,7 +8,8 @@ import extra/tui
 
 // Opens the layout. For each step, types its keys and waits until the screen shows its text. Then
 // quits. `patience` has to allow for working out a large layout, before anything is drawn.
-pub fn play(layout: Str, steps: [(Str, Str)], patience: Duration = 120s) {
+// `edited` replaces the file just before a step that types only R.
+pub fn play(layout: Str, steps: [(Str, Str)], patience: Duration = 120s, edited: Str? = none) {
   program = settings.program("PROGRAM") else panic("PROGRAM isn't set")
   options = exec.Start {
     input: :terminal,
@@ -23,6 +24,7 @@ pub fn play(layout: Str, steps: [(Str, Str)], patience: Duration = 120s) {
   terminal = Exec.stream(child, :input) else panic("it has no terminal")
   var screen = tui.Pane.new(80, 24, 0)
   for (keys, text) in steps {
+    if keys == "R" and edited is some(file) { io.save("line.csv", file) }
     terminal.add(keys.bytes)
     wait_for(terminal, edit screen, text, patience)
   }

@@ -1,4 +1,4 @@
-// On 500 km with ten trains, steps have to be quick, and f may only take seconds.
+// On 500 km with ten trains, steps have to be quick, and f and R may only take seconds.
 import ./driver
 
 // This is many times what loading, a hundred steps or a search takes.
@@ -35,5 +35,19 @@ fn main() {
       ("s", "Saved, with 1 post moved."),
     ],
     patience,
+  )
+
+  // Each of these moves is tried by itself, since a new post is in the way of every other one.
+  in_the_way = List.filled_by(48, i => "distant, New{i}, {25_050 + i * 10_000}\n").join("")
+  driver.play(
+    line(),
+    [
+      ("", "TOO LATE"),
+      ("{"[".repeat(95)}{"m>]".repeat(95)}", "95 posts unsaved"),
+      ("R", "48 moves were dropped: S25, S35, "),
+      ("s", "Saved, with 47 posts moved."),
+    ],
+    patience,
+    line() + in_the_way,
   )
 }

@@ -1,4 +1,4 @@
-// Looks through the sample layout in the built program, and then mends it.
+// Looks through the sample layout in the built program, and then mends it, there and in an editor.
 import io
 import ./driver
 
@@ -21,4 +21,19 @@ fn main() {
   ])
   mended = sample.replace("A13, 12400", "A13, 11891").replace("K25, 24700", "K25, 24623")
   if io.read_text("line.csv") != mended { panic("the file doesn't have just those moves") }
+
+  edited = sample.replace("80, 0.3, 10", "80, 0.32, 10").replace("signal, K27, 26350\n", "")
+  driver.play(
+    sample,
+    [
+      ("", "TOO LATE by 509 m"),
+      ("Mf\rwmf\r", "2 posts unsaved"),
+      ("R", "K27's move was dropped."),
+      ("s", "Saved, with 1 post moved."),
+    ],
+    edited: edited,
+  )
+  if io.read_text("line.csv") != edited.replace("A13, 12400", "A13, 11891") {
+    panic("the edited file doesn't have just that move")
+  }
 }
