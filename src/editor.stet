@@ -140,6 +140,22 @@ pub fn Editor.save(edit self, path: Path) {
 pub fn Editor.read_again(edit self, path: Path) {
   require @held is none
 
+  // **No unsaved move is lost without a word.** It's kept, or it's listed for the screen.
+  claim every move in (old self).file.moved_posts((old self).plan.reviewed.layout) {
+    @plan.reviewed.layout.posts().has(move)
+      or (@dropped.has(move.name) and @dropped_showing is :not_drawn)
+  }
+
+  claim (old @dropped).is_prefix_of(@dropped)
+
+  // **A file that can't be read changes nothing** but the notice.
+  claim @notice is some(:read_again | :unreadable(_) | :mistake(_))
+  claim if @notice is some(:read_again) {
+    @moves.is_empty()
+  } else {
+    identical(self, Editor { ..old self, notice: @notice })
+  }
+
   (file, merged) = saving.read_again(path, @file.moved_posts(@plan.reviewed.layout)) catch e {
     @notice = match e {
       io.Error(error) => :unreadable(error)

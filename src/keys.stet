@@ -2,6 +2,7 @@
 import extra/term_ui as ui
 import extra/tui { Event, Key }
 import ./editor { Editor }
+import ./saving { KnownFile }
 
 type Command =
   | jump(Int)
@@ -75,6 +76,10 @@ fn keeps_hold(command: Command) -> Bool {
 
 // Returns false if the event is left to the help or to the list of signals.
 pub fn handle(edit editor: Editor, event: Event, path: Path) -> Bool {
+  // **R never writes,** and nor does any other key but s.
+  claim never uses files except [files.read, KnownFile.save]
+  claim before KnownFile.save(_, _, _) { event is :key(:char('s'), _) }
+
   was_warned = editor.dismiss() is some(:unsaved(_))
   :key(key, :plain) = event else return false
   if editor.app.is_help_open and key is not :char('q') { return false }

@@ -8,8 +8,23 @@ import ./review { Layout }
 // `dropped` names the posts that aren't where the user had them.
 pub data Merged { layout: Layout, dropped: List<Text> }
 
+// **Each move is either kept or named.**
+pub spec fn Merged.accounts_for(self, moves: [Post]) -> Bool {
+  every move in moves { @layout.posts().has(move) or @dropped.has(move.name) }
+}
+
+// **The line and the trains are the file's, and so is each signal's first warning.**
+spec fn is_like(layout: Layout, filed: Layout) -> Bool {
+  layout.title == filed.title
+    and identical(layout.track, filed.track)
+    and identical(layout.trains, filed.trains)
+    and first_warnings(layout.signals) == first_warnings(filed.signals)
+}
+
 // `filed` is the layout that `text` gives.
 pub fn merge(text: Str, filed: Layout, moves: [Post]) -> Merged {
+  claim if succeeds { result.accounts_for(moves) and is_like(result.layout, filed) }
+
   layout = if moves.is_empty() { filed } else { with_moves(PostRows.new(text), filed, moves) }
   now = Set.of(layout.posts())
   Merged { dropped: moves.filter(move => not now.has(move)).map(move => move.name), layout }
@@ -17,6 +32,8 @@ pub fn merge(text: Str, filed: Layout, moves: [Post]) -> Merged {
 
 // The file's layout, with as many of the moves as can be kept.
 fn with_moves(rows: PostRows, filed: Layout, moves: [Post]) -> Layout {
+  claim is_like(result, filed)
+
   var layout = copy filed, kept = Map<Text, Position>(), waiting = batches(moves)
   loop {
     var refused = List<List<Post>>()

@@ -11,6 +11,8 @@ pub type Plan { pub readonly reviewed: Review, pub readonly outlines: Outlines }
   }
 
 pub fn Plan.new(take layout: Layout) -> Plan {
+  claim result.reviewed.layout == layout
+
   reviewed = Review.new(layout)
   Plan { outlines: outline.trace_all(reviewed), reviewed }
 }

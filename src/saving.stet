@@ -42,6 +42,9 @@ pub fn KnownFile.unsaved(self, layout: Layout) -> Int {
 
 // The posts that aren't where the file has them.
 pub fn KnownFile.moved_posts(self, layout: Layout) -> List<Post> {
+  claim every index, post in layout.posts() { @positions.get(index) == post.at or result.has(post) }
+  claim every post in result { layout.posts().has(post) }
+
   var moved = List<Post>()
   for index, post in layout.posts() {
     if post.at != @positions[index] { moved.push(post) }
@@ -52,6 +55,8 @@ pub fn KnownFile.moved_posts(self, layout: Layout) -> List<Post> {
 
 // The file as it is now, and its layout with these moves.
 pub fn read_again(path: Path, moves: [Post]) -> (KnownFile, Merged) {
+  claim if succeeds { result.1.accounts_for(moves) }
+
   // A pipe or a terminal would wait for more to be written.
   if io.stat(path)?.kind is some(:pipe | :char_device) { fail io.error(path, :not_file) }
 
