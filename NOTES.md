@@ -61,6 +61,6 @@
 - The screen counts the dropped moves, and names as many posts as fill about two rows.
 - After `R`, the selected signal and the chosen train are found by name, and the same stretch is in view, or the whole route if that was. If the signal has gone or become a distant, the worst is selected as by `w`. A train that has gone is no longer chosen.
 - If `R` can't read the file, or finds a mistake, it says why and changes nothing, beyond putting a held post down. A pipe or a device isn't read again.
-- A message stays until the next key.
+- A message stays until the next key. One about dropped moves also outlasts keys that were typed before it could be seen. If those end the program, it's printed on standard error.
 - Esc is always a key by itself, however soon the next follows, so Alt and a letter are read as Esc and that letter.
 - There's one direction of travel. The other needs a file of its own.

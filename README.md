@@ -1,5 +1,5 @@
 # Braking distance line diagram
-A full-screen terminal viewer for reviewing a draft signal layout. It draws each train's stopping curve backward from each signal, over the real gradients, and shows where the first warning comes too late. You can move a signal, see what that does, and save it.
+A full-screen terminal viewer for reviewing a draft signal layout. It draws each train's stopping curve backward from each signal, over the real gradients, and shows where the first warning comes too late. You can move a signal, see what that does, and save it, or correct the file in an editor and read it again.
 
     stet build
     tmp/main layouts/kestrel-bay.csv
@@ -30,7 +30,7 @@ Height ⣿⣿⣿⣿⣿⣿⣿⣿⣿⣿⣿⣿⣿⣿⣿⣿⣿⣿⣿⣿⣿⣿⣿⣿�
   3 K25            unknown    Express                  120   1,197 m      +403 m
   4 K23            unknown    Local                    120     978 m      +622 m
 n/p jump  ←→ scroll  +/- zoom  enter approach  r route  t train  ? help  q quit
-m move the signal  M move its warning  u undo  s save
+m move the signal  M move its warning  u undo  s save  R read the file again
 ```
 
 | Key | What it does |
@@ -42,8 +42,9 @@ m move the signal  M move its warning  u undo  s save
 | ← →, or `h` `l` | Scroll |
 | `t` | Show each train's curves in turn |
 | `m`, `M` | Pick up the selected signal, or its first warning |
-| `u` | Undo the latest move, even past a save |
+| `u` | Undo the latest move, even past a save, but not past an `R` that read the file |
 | `s` | Save the moves to the layout file |
+| `R` | Read the layout file again, and keep the unsaved moves |
 | `?`, `q` | Help, quit. With unsaved moves, `q` warns, and a second `q` quits. Ctrl-C quits at once |
 
 ## Moving a post
@@ -62,6 +63,18 @@ The post that you hold is marked ◆. The verdicts, curves and order follow each
 | `+` `-` `r` `t` `?` | As usual. Any other command puts it down first |
 
 Posts that share a position move together, and none passes another. The title counts the posts that aren't where the file has them. Saving changes only their positions, and leaves every other byte. If the file has changed or can't be written, it's left as it is, and your moves are kept. Another program's change in the very instant of a save can still be lost. A save replaces the file with a new one, so its folder has to be writable, and any other hard link keeps the old contents.
+
+## Reading the file again
+After you've edited the file, `R` takes everything from it as it is now, except that a post that you've moved and not saved stays where you have it. The title then counts the posts that aren't where this file has them, and `s` saves them into it. The selected signal, the chosen train and the zoom stay. If that signal has gone, the worst is selected, and if that train has, none is chosen.
+
+A move is dropped if its post has gone, or if it would now change a signal's first warning, as when the file has a new signal between the post's two places. The screen names those posts, and counts any that don't fit:
+
+```text
+Read the file again.
+A13's move was dropped.
+```
+
+If the file can't be read or has a mistake, the screen says why, and the layout, your moves and `u` are as they were.
 
 ## The layout file
 It's UTF-8 text, and has comma-separated rows in any order. Blank lines and comments are skipped. A comment is a line that begins with `#`, or whose first cell is in quotes and begins with `#`, as a spreadsheet saves it. A name that has a comma goes in double quotes. Positions are whole meters, within 10,000 km of 0, and trains run toward higher ones.
@@ -127,6 +140,14 @@ That the keys ask for the right move or search, and act on the answer, is only t
 
 **Saving.** Nothing but a save writes to any file. It only writes if a post isn't where the file has it, and only by the library's call that replaces a whole file if it still holds what was last read or saved. The proof stops at that call. Keeping track of what the file has is only tested.
 
+**Reading again.** No key but `s` saves, so `R` never writes.
+
+- After `R`, each unsaved move is in the layout, or its post is in the list of dropped moves that's kept for the screen.
+- When moves are carried over, the title, the line and the trains are the file's. That each signal has the first warning that the file gives it is checked on every call.
+- If `R` reports that it read the file, there's nothing left to undo. Otherwise it changes nothing but the message, once a held post is down.
+
+That the list is shown, that no move is dropped needlessly, and that the other posts are where the file has them are only tested.
+
 **The curves.** Before and after any moves, the curve that's prepared for each train at each signal is exactly as long as its required distance, if that's known, and never goes over a missing gradient. The proof stops there, before its height is worked out or it's drawn.
 
 The proofs are about calls that return, so they don't rule out a panic.
@@ -142,6 +163,8 @@ The proofs are about calls that return, so they don't rule out a panic.
 - That saving leaves every byte but the moved positions, on random files with all kinds of quotes, spaces and line endings.
 - That a crash, a power cut or a failing disk never leaves half a file, on a simulated disk.
 - Picking up, stepping, putting back, undoing and saving, with the unsaved count and the margins then and now. After each of some random keys, they're compared with editing the file and opening it again. That also tests that no first warning changes, and that the held post stays in view. Quitting is tested on examples.
+- That `R` keeps all the moves if they can all be kept, and otherwise drops none that could be added to the rest, on random layouts and moves. With random edits to the file between random keys, the review, the selection, the unsaved count and what's saved are compared with making the kept moves in the file and opening that.
+- That the screen names or counts every dropped move, on screens from 40 by 20. Keys that are typed ahead of that message, the zoom and the train after `R`, and files that can't be read are tested on examples.
 - The limits and slopes that each column stands for are tested on random layouts. Their labels, the heights, the axis and the help are tested on examples.
 
 ## What's checked at run time
@@ -154,6 +177,8 @@ Loading takes time in proportion to the length of the approaches and the number 
 
 A step judges again only the signals that the post is or warns, so its time depends on their approaches. With ten trains on 500 km, it takes 15 to 40 ms with signals up to 5 km apart, and half a second if the whole 500 km is one approach. `f` takes a second or two if it has to try every place.
 
+`R` takes as long as loading. If some move would change a first warning, it tries the moves one by one, and goes through all the posts each time. That only shows with tens of thousands of posts or thousands of moves: dropping 20 moves among 100,000 posts takes 5 seconds.
+
 ## The code
 | In src/ | What it has |
 |-|-|
@@ -163,7 +188,8 @@ A step judges again only the signals that the post is or warns, so its time depe
 | proofs/smaller_numbers, proofs/held_speed | Why a curve's arithmetic gives the answer that physics defines, and why gaining speed never saves room |
 | judgment, review | The verdict on a signal, and the order of all of them |
 | plan, search | A review with its curves, and the search for a place |
-| layout_file, rewriting, saving | Reading the file, putting new positions in its text, and writing it |
+| layout_file, rewriting, saving | Reading the file, putting new positions in its text, and writing it or reading it again |
+| merging | Which unsaved moves can be kept when the file is read again |
 | proofs/rows, proofs/jumping, proofs/places | What it means to read a file faithfully, to visit every signal, and for a place to do |
 | editor, app, viewport | The moves, the selection and the zoom |
 | keys | What each key does |
