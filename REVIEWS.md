@@ -1,0 +1,33 @@
+# Reviews
+
+## 2027-01-07, after "Read the file again without quitting"
+One small bug, on very short screens. I saw no wrong verdict, damaged file or panic.
+
+### What I tried
+All of it was in the built program, on a terminal.
+
+- The ticket's seven cases, and Ctrl-Z, an edit, `fg` and `R`.
+- `R` on a file that was empty, cut short, doubled, UTF-16, removed, a folder or a pipe. `R` after a moved post was renamed, passed or joined by another, and with 110 moves dropped at once.
+- Keys typed ahead of a slow `R`, on lines of 500 km and 3,000 km with ten trains.
+- Saving through a symbolic link, with that link then changed, with a hard link, and from two copies of the program. I couldn't try a file that I had no right to write.
+- Several hundred random layouts, a third of them at the ends of the ranges, with odd quotes and line endings. Each had 150 random keys, clicks, resizes and edits. These only looked for a panic or a hang.
+- Control characters and long names, screens from 6 rows up, and `f` on a 30 km approach.
+
+### Bugs
+1. **On a screen of 7 rows or fewer, `R` drops a move without saying so.** This is minor, since the diagram doesn't fit there either, but a pane under an editor can be that short.
+   - Input: open the sample at 80 by 7. Press `M`, `f`, Enter. Remove A13's row from the file, and press `R`. Wait a moment, and press `q`.
+   - Right answer: the program says that A13's move was dropped. The ticket and rule 18 in NOTES.md say that `R` never loses an unsaved move without saying so, and they leave out no size of screen.
+   - What it did: the last row says "Read the file again.", with a "…" at its far end, and nothing mentions the move. `q` quits at once with exit code 0, and prints nothing. It's the same at 60 and 40 columns. From 8 rows up, the message is shown.
+
+### For the owner to decide
+These follow the ticket, README.md or NOTES.md, but could hurt a user. I saw each one.
+
+1. **Should a dropped move's message stay until it's acknowledged?** Any key clears it after about 50 ms. With the moves and the edit of bug 1 at 80 by 24, press `R` and then `s`, `R` or `q` a tenth of a second later. The message is gone before it can be read, and `q` prints nothing on the way out.
+2. **Should a dropped move be recoverable?** The message doesn't say where the post was, or why its move was dropped. Press `n`, `m`, `f`, Enter, cut the file short before K27's row, and press `R`. K27's move is dropped, and neither `u` nor `R` on the mended file brings it back. Renaming a post loses its move too. Of 110 dropped moves, 97 are only counted, and no key lists them.
+3. **Should `R` keep a move that changes a first warning?** This is the open question in NOTES.md. After `M`, `f`, Enter, adding `distant, A13R, 12000` and pressing `R` drops A13's move, though A13 is still in the file.
+4. **Should `R` mention it when the file and a move disagree?** After `M`, `f`, Enter, change A13 to 11500 in the file. `R` says only that it read the file, and `s` writes 11891 over the 11500. The other way round, an editor that writes its old copy over a saved move takes that move back, `R` doesn't mention it, and `u` can't restore it. The ticket's cases 4 and 7 ask for both.
+5. **Should `f` be allowed to make a late warning much later?** Take `train, X, 200, 160, 0.7, 3` on level track, with a distant at 0 and signals A at 1500 and B at 1700. `M`, `f` clears B, and takes A from 45 m short to 1,390 m short. The screen does show both margins.
+6. **Should a save keep a hard link?** It replaces the file, so another hard link to it keeps the old positions, without a word.
+7. **Should Ctrl-C warn of unsaved moves?** It quits at once, and doesn't say that any were lost.
+
+You've already settled two more, and they work as NOTES.md says. With train X warned 300 m before a signal, the margin is "too late by 1 m" if its tail has just cleared a limit of 40, though it needs 1,545 m from full speed. With no limit, and one meter of gradient missing just before the signal, it's "unknown".
