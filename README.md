@@ -106,6 +106,8 @@ A signal's first warning is the nearest signal or distant before it, unless it n
 A train is warned at the highest speed that it's permitted. Throughout its delay, it accelerates at 9.81 m/s² times the steepest fall that it meets before its brakes act, averaged under its length. If it meets no fall, it holds its speed. Then it brakes, and its deceleration is its braking figure plus 9.81 m/s² times the average slope under it. Its *required distance* is how near the signal that warning can be. The *margin* is the distance from the first warning to the signal, less the largest required distance. NOTES.md has the assumptions, which a reviewer should read.
 
 ## What's proved
+The proofs cover what the program works out. Which key does what, and what the screen shows, are only tested, except where a rule below says otherwise. No proof rules out a panic.
+
 **Reading the file.** If a file is accepted:
 
 - Each train, gradient, limit, signal and distant in it is in the layout once, with the values in its row, and the layout has no others. Only comments and blank rows are skipped.
@@ -113,44 +115,41 @@ A train is warned at the highest speed that it's permitted. Throughout its delay
 
 These proofs stop at the library's functions that split text into lines and cells, and read a number from a cell.
 
-**The verdicts.** These hold for every layout, and for the way of braking that's described above. src/physics.stet defines that, and on a steady slope it's proved equal to the textbook's v t + a t² / 2 + (v + a t)² / 2 (b + g i), where a is -g i on a fall and 0 on a rise.
+**The verdicts.** These hold for every layout, and for the way of braking that's described above. src/physics.stet defines that. On a steady slope, it's proved equal to the textbook's distance, v t + a t² / 2 + (v + a t)² / (2 (b + g i)). There v is the speed, t the delay, b the braking figure, g is 9.81 m/s² and i the slope, and a is -g i on a fall and 0 on a rise.
 
-- A signal that has a warning is clear exactly when every train stops by it from there, over gradients that are all given, and none would roll past it from a stand on the way. If its warning is too late, the train that's named doesn't stop.
-- A signal's margin comes from the train that needs the most room, and that's the one named. Of trains that need the same, it's the first in the file.
-- No train is given less room than it would need if it held its speed during its delay. Such a train would stop from the required distance, and from everywhere between that and a warning that's in time.
+- A signal is clear exactly when it has a warning, every train stops in time from there, and none would roll past the signal from a stand on the way. That takes a gradient under the whole of each train, all the way.
+- If a warning is called too late, the train that's named doesn't stop in time.
+- A signal's margin comes from the train that needs the most room, and that's the one named. Of trains that need the same, it's the first in the file. If a gradient is missing, a train whose need is unknown may need more than the one that's named.
+- No train is given less room than it would need if it held its speed during its delay.
 - The slope that's used is the average under the train's whole length.
 - The speed at the warning is the lowest of the train's top speed and every limit that its head has reached and its tail hasn't cleared.
 - A train stops from its required distance, and not from a meter less. It may not stop from further back, if it's permitted a higher speed there, or meets a steeper fall.
-- A signal has no numeric margin if a gradient is missing under any train between its warning and the signal. A train's need is only called unknown because of a missing gradient.
-- Two dangers are reported even if a gradient is missing elsewhere. If the gradients reach from the signal back to a place on the approach where a train can't be held, the verdict is "can't stop". If they cover a train's whole approach, from its tail at the warning, and it overruns, the verdict is that or "too late". Otherwise "unknown" can stand for a warning that's far too late.
+- A signal has no exact margin if a gradient is missing under any train between its warning and the signal. A train's need is only called unknown because of a missing gradient.
+- If a train would roll past the signal from a stand on the approach, the verdict is "can't stop". If it overruns from the warning, the verdict is that or "too late". Both hold despite a gap elsewhere, if the gradients reach from the signal back to that train's tail. If they don't, "unknown" can stand for a warning that's far too late.
 
 **The order.**
 
-- The signals are ranked: can't stop, too late, unknown, no warning, clear. Within those, the smallest margin or bound is first, and ties keep their order along the line.
+- The signals are ranked: can't stop, too late, unknown, no warning, clear. Within those, the smallest margin is first, and ties keep their order along the line. A margin that isn't known is placed by the most that it could be.
 - Jumping either way from any signal visits each one once in a round. Forward from the worst, it follows that ranking.
 
 **Moves.**
 
-- A move changes the position of the posts at one place, and nothing else in the layout. The room that they're given to move in stops just short of the next post, or at the end of the range.
-- After any moves, every verdict, distance and rank is that of a fresh review of the moved layout. So all of the above still holds.
-- A place that's found for `f` is within 2,000 m and short of the next post. The selected signal is clear there, and no signal's verdict is worse.
+- A move changes the position of the posts at one place, and nothing else in the layout.
+- The room that a post has to move in ends just short of the next post, or at the end of the range of positions. That a step stays in that room, so that the file would still give each signal the same first warning, is only tested.
+- After any moves, every verdict, distance and rank is that of a fresh review of the moved layout. So the rules on verdicts and their order still hold.
+- A place that's found for `f` is within 2,000 m and short of the next post. The selected signal is clear there, and no signal's verdict is worse, though one that's already too late may become later.
 - No nearer place would do, nor one as near and further back. If none is found, no other place in reach would do.
 
-That the keys ask for the right move or search, and act on the answer, is only tested.
+**Saving and reading again.** These rules rely on the program's record of what the file holds, and so of which moves are unsaved. Keeping that record right is only tested.
 
-**Saving.** Nothing but a save writes to any file. It only writes if a post isn't where the file has it, and only by the library's call that replaces a whole file if it still holds what was last read or saved. The proof stops at that call. Keeping track of what the file has is only tested.
+- Nothing but a save writes to any file.
+- The code that handles keys saves only for `s`, and never for `R`. That no other code starts a save is only tested.
+- A save only writes if there's an unsaved move, and only if the file still holds what was last read or saved. The proof stops at the library's call that checks this and replaces the file.
+- After `R`, each unsaved move is either kept or on the list of dropped moves. That the screen shows the list, and that no move is dropped needlessly, are only tested.
+- Keeping moves doesn't alter the title, the gradients, the limits or the trains. That it alters no first warning is checked on every call. That `R` ends with the file's new contents, and with the other posts where the file has them, is only tested.
+- If `R` says that it read the file, there's nothing left to undo. Otherwise, once any held post is down, it changes nothing but the message.
 
-**Reading again.** No key but `s` saves, so `R` never writes.
-
-- After `R`, each unsaved move is in the layout, or its post is in the list of dropped moves that's kept for the screen.
-- When moves are carried over, the title, the line and the trains are the file's. That each signal has the first warning that the file gives it is checked on every call.
-- If `R` reports that it read the file, there's nothing left to undo. Otherwise it changes nothing but the message, once a held post is down.
-
-That the list is shown, that no move is dropped needlessly, and that the other posts are where the file has them are only tested.
-
-**The curves.** Before and after any moves, the curve that's prepared for each train at each signal is exactly as long as its required distance, if that's known, and never goes over a missing gradient. The proof stops there, before its height is worked out or it's drawn.
-
-The proofs are about calls that return, so they don't rule out a panic.
+**The curves.** Before and after any moves, each train's curve at each signal is exactly as long as its required distance, if that's known, and never goes over a missing gradient. Its height and its drawing are only tested.
 
 ## What's only tested
 - That a valid file is accepted, on random files, and that a mistake is refused with its line, on examples.
