@@ -31,3 +31,39 @@ These follow the ticket, README.md or NOTES.md, but could hurt a user. I saw eac
 7. **Should Ctrl-C warn of unsaved moves?** It quits at once, and doesn't say that any were lost.
 
 You've already settled two more, and they work as NOTES.md says. With train X warned 300 m before a signal, the margin is "too late by 1 m" if its tail has just cleared a limit of 40, though it needs 1,545 m from full speed. With no limit, and one meter of gradient missing just before the signal, it's "unknown".
+
+## 2027-01-07, a second look at the same code
+One more small bug, in reading keys. I saw no wrong verdict, damaged file or panic. The code hasn't changed since the review above, so its bug and its questions still stand.
+
+### What I tried
+All of it was in the built program, on a terminal.
+
+- 210 random layouts with changing slopes, overlapping limits and up to three trains, before and after moving and saving. In all 1,680 verdicts, the margin, the named train and each train's need matched a separate model of the rules. The order was right too. These had no gaps or runaways.
+- 2,100 files with stray quotes, odd spaces and control characters in a signal's row. All but 177 were refused. In those 177, a move and a save changed only the position.
+- The mouse, a paste, function keys, Shift and Ctrl with the arrows, and the help, while a post was held. Esc with other keys close behind it.
+- Saving with a limit on file size, a lock on the file, a mode and attributes to keep, and a file name of 255 bytes or in Latin-1. `R` and `s` after the file or its folder was replaced. I didn't try a file that I had no right to write either.
+- A layout from a pipe or a descriptor, input or output that isn't a terminal, and SIGHUP, SIGTERM and SIGQUIT.
+- Screens from 0 by 0 to 1,000 by 500, wide characters in names, the deepest zoom, and `f` on approaches of up to 100 km, which took 3.4 s.
+
+### Bugs
+1. **Esc is lost if `[` comes close behind it, so a canceled move stays and can be saved.** This is minor, since the screen still shows the post as held. The two keys have to come within about 50 ms, or both be typed while the program is busy.
+   - Input: open the file below. Press `M` and `<`. Press `f`, which takes about a second, and meanwhile Esc and then `[`, a quarter of a second apart. Wait, and press `s`.
+
+     ```csv
+     train, Ore, 2000, 80, 0.2, 20
+     gradient, -200000, 200000, -19.9
+     distant, D, 0
+     signal, A, 30000
+     ```
+   - Right answer: Esc puts D back at 0, and `s` has nothing to save. NOTES.md says that "Esc is always a key by itself, however soon the next follows". That's what happens with `]` or `p` in place of `[`.
+   - What it did: neither key acted, and D was still held at -0.100 km. `s` said "Saved, with 1 post moved.", and the file had `distant, D, -100`.
+   - On the sample, press `M` and `f`, and then Esc and `[` 40 ms apart. A13 stays held at 11.891 km. At 70 ms apart, it goes back.
+
+### For the owner to decide
+I saw each one.
+
+1. **Is it acceptable that a save can lose another program's write?** README.md says that it can. I added a signal's row to the sample from 0 to 10 ms after pressing `s`. In 2 of 40 tries the row was gone, and the screen said "Saved". That's out of a person's reach, but not of an editor that saves by itself.
+2. **Should the table of trains give the speed at the real warning?** NOTES.md says that "From km/h" is the speed at the warning, but it's the speed where the required distance begins. The sample's K19 is warned by A17, inside a limit of 50, and the table has 120 for the Express and 80 for the Stone train. Another line of NOTES.md allows that, and the margins are right, but the two lines read as if they disagree.
+3. **Should Ctrl-C interrupt a slow `R`?** README.md says that it quits at once, but it waits for `R` to finish. With ten trains, that was 0.2 s on 500 km, and 10 s on 9,000 km. I don't count it as a bug, since it takes so long a line to notice.
+
+You've already settled two more, and they work as NOTES.md says. Moving a warning back by its margin took a signal from 93 m short for a slow train to 452 m short for a fast one, which it took out of a limit. A signal with no warning, 100 m into a limit of 20, says that a train with a top speed of 160 needs 39 m.
