@@ -153,6 +153,17 @@ test "a move that would now change a first warning is dropped" {
   expect user.shows("A13's move was dropped.") and not user.shows("unsaved")
 }
 
+test "a dropped move's message says where the post was, and why it couldn't stay" {
+  var user = open("Mf\r")
+  io.save("line.csv", "{sample}distant, A13R, 12000\n")
+  user.press("R")
+  expect user.shows("A13's move to 11.891 km was dropped, because it would change a first warning.")
+  expect user.shows("A15 at 14.000 km: TOO LATE by 509 m")
+  user.look()
+  user.press("s")
+  expect user.shows("There's nothing to save.") and not user.shows("dropped")
+}
+
 test "a kept move that has passed another post is the only one that's counted and saved" {
   var user = open("M>", "{level}distant, D, 0\nsignal, S, 1000, D\n")
   change("signal", "distant, New, 50\nsignal")
