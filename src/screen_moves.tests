@@ -7,7 +7,7 @@ import ./drafts
 import ./judgment { Post }
 import ./layout_file
 import ./review { Review, Verdict }
-import ./screens { short_margin }
+import ./screens { kilometers, short_margin }
 import ./sittings { Sitting, sit }
 
 table Key   | typed: Str | meters: Int {
@@ -191,6 +191,18 @@ fn edited(file: Str, edit rng: Rng, near: Post) -> Text {
   }
 }
 
+// All that the user needs to make a dropped move again, once they've mended the file.
+fn dropped_line(move: Post, file: Str) -> Text {
+  is_there = layout_file.parse(file).posts().any(post => post.name == move.name)
+  reason = if is_there {
+    "it would change a first warning"
+  } else {
+    "the post has gone from the file"
+  }
+
+  "{move.name}'s move to {kilometers(move.at)} was dropped, because {reason}."
+}
+
 test "R loses no move without naming it, however the file is edited between the keys" (
   seed: u64,
   keys: Keys,
@@ -207,6 +219,7 @@ test "R loses no move without naming it, however the file is edited between the 
         io.save("line.csv", model.on_disk)
       }
 
+      before = layout_file.parse(model.now.file).posts()
       user.press(key.typed)
       dropped = copy user.editor.dropped
       model.press(key, user.editor.held?.at, dropped)
@@ -214,6 +227,10 @@ test "R loses no move without naming it, however the file is edited between the 
       if not dropped.is_empty() {
         said = user.screen.lines().first_where(line => line.contains("dropped")) else ""
         expect key is :read and dropped.all(name => said.contains(name))
+        if before.filter(post => dropped.has(post.name)) is [only] {
+          expect user.shows(dropped_line(only, model.on_disk))
+        }
+
         user.look()
       }
     }

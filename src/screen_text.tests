@@ -3,7 +3,9 @@
 import extra/tui { Color }
 import ./drafts
 import ./layout_file
-import ./screens { Cell, Keys, Screen, color_of, meters, short_margin, speed_allowed, words }
+import ./screens {
+  Cell, Keys, Screen, color_of, kilometers, meters, short_margin, speed_allowed, words,
+}
 
 type Columns = Int where 80 <= it <= 130
 type Rows = Int where 24 <= it <= 36
@@ -62,8 +64,6 @@ test "however long the names are, the verdict and all that qualifies it are on t
 fn shows(screen: Screen, text: Str) -> Bool {
   screen.rows.map(row => words(row)).join("").replace(" ", "").contains(text.replace(" ", ""))
 }
-
-fn kilometers(at: Int) -> Text { "{(F64(at) / 1000.0).to_fixed(3)} km" }
 
 fn check_counts(screen: Screen) {
   var expected = copy screen.reviewed.layout.title

@@ -121,6 +121,8 @@ pub fn Screen.own_margin(self, index: Int, train: Int) -> Margin {
 
 pub fn meters(distance: Int) -> Text { "{distance.with_commas()} m" }
 
+pub fn kilometers(at: Int) -> Text { "{(F64(at) / 1000.0).to_fixed(3)} km" }
+
 pub fn short_margin(margin: Margin) -> Text {
   match margin {
     :meters(spare) if spare > 0 => "+{meters(spare)}"
