@@ -67,11 +67,11 @@ Posts that share a position move together, and none passes another. The title co
 ## Reading the file again
 After you've edited the file, `R` takes everything from it as it is now, except that a post that you've moved and not saved stays where you have it. The title then counts the posts that aren't where this file has them, and `s` saves them into it. The selected signal, the chosen train and the zoom stay. If that signal has gone, the worst is selected, and if that train has, none is chosen.
 
-A move is dropped if its post has gone, or if it would now change a signal's first warning, as when the file has a new signal between the post's two places. The screen names those posts, and counts any that don't fit:
+A move is dropped if its post has gone, or if it would now change a signal's first warning, as when the file has a new signal between the post's two places. The screen says where you had the post, and why it couldn't stay. With several, it names those posts, and counts any that don't fit.
 
 ```text
 Read the file again.
-A13's move was dropped.
+A13's move to 11.891 km was dropped, because the post has gone from the file.
 ```
 
 If the file can't be read or has a mistake, the screen says why, and the layout, your moves and `u` are as they were.

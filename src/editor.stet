@@ -4,6 +4,7 @@ import ./app { App }
 import ./judgment { Margin, Post }
 import ./layout_file { Problem }
 import ./measures { Position }
+import ./merging { Clash }
 import ./plan { Plan }
 import ./review { Layout }
 import ./saving { KnownFile }
@@ -35,8 +36,8 @@ pub type Showing = not_drawn | drawn | seen
 pub type Editor {
   pub app: App,
   pub notice: Notice? = none,
-  // The posts whose moves R couldn't keep. They stay here until the user could have seen them.
-  pub readonly dropped: List<Text> = [],
+  // The moves that R couldn't keep. They stay here until the user could have seen them.
+  pub readonly dropped: List<Clash> = [],
   pub dropped_showing: Showing = :not_drawn,
   pub readonly plan: Frozen<Plan>,
   pub readonly held: Hold? = none,
@@ -143,7 +144,7 @@ pub fn Editor.read_again(edit self, path: Path) {
   // **No unsaved move is lost without a word.** It's kept, or it's listed for the screen.
   claim every move in (old self).file.moved_posts((old self).plan.reviewed.layout) {
     @plan.reviewed.layout.posts().has(move)
-      or (@dropped.has(move.name) and @dropped_showing is :not_drawn)
+      or (merging.lists_as_dropped(@dropped, move) and @dropped_showing is :not_drawn)
   }
 
   claim (old @dropped).is_prefix_of(@dropped)
@@ -168,7 +169,7 @@ pub fn Editor.read_again(edit self, path: Path) {
   plan = Frozen.of(Plan.new(merged.layout))
   @app.carry_over(@plan.reviewed, plan.reviewed)
   (@plan, @file, @moves) = (plan, Frozen.of(file), [])
-  (@notice, @dropped, @dropped_showing) = (:read_again, @dropped + merged.dropped, :not_drawn)
+  (@notice, @dropped, @dropped_showing) = (:read_again, @dropped + merged.clashes, :not_drawn)
 }
 
 // Takes the messages off the screen, and returns the notice that was there.

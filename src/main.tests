@@ -183,6 +183,7 @@ test "quitting with unsaved moves leaves the file, by q twice or by Ctrl-C" {
 
 test "a dropped move is reported on the way out, if the screen had no time to show it" {
   run_as_written()
+  Terminal.columns = 100  // The message is looked for in one piece.
   is_typed_ahead = each(false, true)
   Fs.files["line.csv"] = exported(1000)
   Stdin.after(1s, "Mf")
@@ -197,7 +198,7 @@ test "a dropped move is reported on the way out, if the screen had no time to sh
   )
 
   expect code == 0 and Fs.files["line.csv"] == short_line.bytes
-  report = "D 1000, up's move was dropped."
+  report = "D 1000, up's move to 0.938 km was dropped, because the post has gone from the file."
   if is_typed_ahead {
     expect Stderr.bytes == "braking: {report}\n".bytes
   } else {

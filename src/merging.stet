@@ -5,12 +5,23 @@ import ./layout_file { PostRows }
 import ./measures { Position }
 import ./review { Layout }
 
-// `dropped` names the posts that aren't where the user had them.
-pub data Merged { layout: Layout, dropped: List<Text> }
+// Why a move can't be kept.
+pub type Reason = post_gone | first_warning
 
-// **Each move is either kept or named.**
+// What the user has to be told, where a move and the file don't fit together.
+pub data Clash { move: Post, dropped: Reason }
+
+pub data Merged { layout: Layout, clashes: List<Clash> }
+
+pub spec fn lists_as_dropped(clashes: [Clash], move: Post) -> Bool {
+  any clash in clashes { clash.move == move }
+}
+
+// **Each move is either kept, or listed with its position.**
 pub spec fn Merged.accounts_for(self, moves: [Post]) -> Bool {
-  every move in moves { @layout.posts().has(move) or @dropped.has(move.name) }
+  every move in moves {
+    @layout.posts().has(move) or lists_as_dropped(@clashes, move)
+  }
 }
 
 // **The line and the trains are the file's, and so is each signal's first warning.**
@@ -27,7 +38,12 @@ pub fn merge(text: Str, filed: Layout, moves: [Post]) -> Merged {
 
   layout = if moves.is_empty() { filed } else { with_moves(PostRows.new(text), filed, moves) }
   now = Set.of(layout.posts())
-  Merged { dropped: moves.filter(move => not now.has(move)).map(move => move.name), layout }
+  names = Set.of(filed.posts().map(post => post.name))
+  clashes = moves.filter(move => not now.has(move)).map(move => {
+    Clash { move, dropped: if names.has(move.name) { :first_warning } else { :post_gone } }
+  })
+
+  Merged { layout, clashes }
 }
 
 // The file's layout, with as many of the moves as can be kept.

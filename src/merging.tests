@@ -2,12 +2,14 @@ import random
 import ./drafts
 import ./sittings { level }
 
+fn dropped(merged: Merged) -> List<Text> { merged.clashes.map(clash => clash.move.name) }
+
 // Each post along the line, and then the dropped moves. Rows end with a semicolon here.
 fn outcome(rows: Str, moves: [(Str, Position)]) -> Text {
   text = level + rows.replace(";", "\n")
   merged = merge(text, layout_file.parse(text), moves.map(((name, at)) => Post { name, at }))
   posts = merged.layout.posts().sorted_by(post => post.at).map(post => "{post.name} {post.at}")
-  "{posts.join(", ")}; dropped {merged.dropped.join(" ")}"
+  "{posts.join(", ")}; dropped {dropped(merged).join(" ")}"
 }
 
 test "a move is kept by its post's name, whatever position or kind the file now gives that" {
@@ -83,7 +85,7 @@ test "the kept moves change no first warning, and no dropped one could have been
   })
 
   merged = merge(draft.file, draft.layout, moves)
-  kept = moves.filter(move => not merged.dropped.has(move.name))
+  kept = moves.filter(move => not dropped(merged).has(move.name))
   expect edited(draft.file, kept) == merged.layout and may_keep(draft.file, kept)
   expect kept.all(move => move.name != "Gone")
 

@@ -8,6 +8,10 @@ with Fs, Disk, FileInfo, FileControl = FakeDisk.new()
 
 const a13 = "signal, A13, 12400\n"
 const express = "train, Express, 240, 160, 0.7, 3\n"
+const a13_gone = "A13's move to 11.891 km was dropped, because the post has gone from the file."
+
+const a13_in_the_way =
+  "A13's move to 11.891 km was dropped, because it would change a first warning."
 
 fn open(keys: Str, file: Str = sample, size: (Int, Int) = (80, 24)) -> Sitting {
   io.save("line.csv", file)
@@ -87,7 +91,7 @@ test "a move whose post has gone is dropped, and the screen says so" {
   var user = open("Mf\r")
   change(a13, "")
   user.press("R")
-  expect user.shows("A13's move was dropped.") and not user.shows("unsaved")
+  expect user.shows(a13_gone) and not user.shows("unsaved")
   expect user.shows("A15 at 14.000 km: clear by 1,591 m")
 }
 
@@ -97,7 +101,7 @@ test "keys that were typed ahead don't hide a dropped move, and the first after 
   user.press("R{each("", "R", "n", "s", "\x1b[F")}")
   user.press(each("", "x", "R"))
   user.look()
-  expect user.shows("A13's move was dropped.")
+  expect user.shows(a13_gone)
   user.press(each("x", "R", "\x1b[<0;8;19M\x1b[<0;8;19m"))
   expect not user.shows("dropped")
 }
@@ -108,7 +112,7 @@ test "nor does the help, if that was opened ahead" {
   user.press("R?")
   user.look()
   user.press(escape)
-  expect user.shows("A13's move was dropped.")
+  expect user.shows(a13_gone)
 }
 
 test "a second R adds to the dropped moves that haven't been seen" {
@@ -150,14 +154,14 @@ test "a move that would now change a first warning is dropped" {
   var user = open("Mf\r")
   change(a13, each("{a13}signal, A12, 12000\n", "signal, A13, 14500\n"))
   user.press("R")
-  expect user.shows("A13's move was dropped.") and not user.shows("unsaved")
+  expect user.shows(a13_in_the_way) and not user.shows("unsaved")
 }
 
 test "a dropped move's message says where the post was, and why it couldn't stay" {
   var user = open("Mf\r")
   io.save("line.csv", "{sample}distant, A13R, 12000\n")
   user.press("R")
-  expect user.shows("A13's move to 11.891 km was dropped, because it would change a first warning.")
+  expect user.shows(a13_in_the_way)
   expect user.shows("A15 at 14.000 km: TOO LATE by 509 m")
   user.look()
   user.press("s")

@@ -4,6 +4,7 @@ import ./braking { Need }
 import ./editor { Notice }
 import ./judgment { Margin }
 import ./measures { Thousandths }
+import ./merging { Clash, Reason }
 import ./review { Review, Verdict }
 
 pub const held_color: Color = :cyan
@@ -112,12 +113,23 @@ pub fn notice(value: Notice, reviewed: Review, selected: Size) -> Text {
   }
 }
 
+table why(reason: Reason) -> Str {
+  :post_gone     => "the post has gone from the file"
+  :first_warning => "it would change a first warning"
+}
+
+pub fn clash(value: Clash) -> Text {
+  (name, at) = (value.move.name, kilometers(value.move.at))
+  "{name}'s move to {at} was dropped, because {why(value.dropped)}."
+}
+
 // Names the first post, and as many more as leave the whole message within this width.
-pub fn dropped(names: [Text], width: Int) -> Text {
-  require not names.is_empty()
+pub fn dropped(clashes: [Clash], width: Int) -> Text {
+  require not clashes.is_empty()
 
-  if names is [only] { return "{only}'s move was dropped." }
+  if clashes is [only] { return clash(only) }
 
+  names = clashes.map(each => each.move.name)
   var shown = min(names.size, max(width, 1))
   while shown > 1 and tui.display_width(list_dropped(names, shown)) > width { shown -= 1 }
   list_dropped(names, shown)

@@ -28,7 +28,7 @@ fn main() {
     [
       ("", "TOO LATE by 509 m"),
       ("Mf\rwmf\r", "2 posts unsaved"),
-      ("R", "K27's move was dropped."),
+      ("R", "K27's move to 26.439 km was dropped, because the post has gone from the file."),
       ("s", "Saved, with 1 post moved."),
     ],
     edited: edited,
