@@ -3,6 +3,7 @@ import sockets { FakeSignals }
 import system { FakeDisk, FakeEnv, FakeLog, FakeStdin, FakeStdout }
 import tasks
 import unix { FakeStderr, FakeTerminal }
+import ./sittings { sample }
 
 fn disk_with(layout: Str) -> FakeDisk {
   var disk = FakeDisk.new()
@@ -204,4 +205,51 @@ test "a dropped move is reported on the way out, if the screen had no time to sh
   } else {
     expect Stdout.out.contains(report) and Stderr.bytes.is_empty()
   }
+}
+
+// The user edits the file, if `file` is given, and half a second later types some keys at once.
+data Turn { file: Text? = none, keys: Text }
+
+// Returns the exit code, and the lines on standard error.
+fn play(file: Str, turns: [Turn]) -> (u8, List<Text>) {
+  run_as_written()
+  io.save("line.csv", file)
+  for index, turn in turns { Stdin.after(1s * index + 1500ms, turn.keys) }
+  (code, _) = tasks.all(
+    () => main(),
+    () => for turn in turns {
+      _ = tasks.sleep(1s)
+      if turn.file is some(edited) { io.save("line.csv", edited) }
+    },
+  )
+
+  (code, Stderr.bytes.utf8_lossy().lines().map(line => Text(line)))
+}
+
+const a13 = "signal, A13, 12400\n"
+const has_gone = "was dropped, because the post has gone from the file."
+
+test "a dropped move is printed on quitting, whatever keys came after it" {
+  behind = each("", "s", "q")
+  turns = [
+    Turn { keys: "Mf\r" },
+    Turn { file: sample.replace(a13, ""), keys: "R{behind}" },
+    Turn { keys: "q" },
+  ]
+  expect play(sample, turns) == (0, ["braking: A13's move to 11.891 km {has_gone}"])
+}
+
+test "Ctrl-C prints the moves that each R dropped, earliest first" {
+  renamed = sample.replace("K27", "K27X")
+  turns = [
+    Turn { keys: "Mf\rwmf\r" },
+    Turn { file: renamed, keys: "R" },
+    Turn { file: renamed.replace(a13, ""), keys: "R" },
+    Turn { keys: "\x03" },
+  ]
+  lines = [
+    "braking: K27's move to 26.439 km {has_gone}",
+    "braking: A13's move to 11.891 km {has_gone}",
+  ]
+  expect play(sample, turns) == (130, lines)
 }
