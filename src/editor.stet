@@ -44,6 +44,8 @@ pub type Editor {
   moves: List<Move> = [],
   file: Frozen<KnownFile>,
 }
+  // **Nothing is ever taken off that list,** and it keeps its order.
+  claim every method { (old @dropped).is_prefix_of(@dropped) }
 
 // `layout` is the one that `text` gives.
 pub fn Editor.new(text: Str, take layout: Layout) -> Editor {

@@ -3,7 +3,7 @@ import sockets { FakeSignals }
 import system { FakeDisk, FakeEnv, FakeLog, FakeStdin, FakeStdout }
 import tasks
 import unix { FakeStderr, FakeTerminal }
-import ./sittings { sample }
+import ./sittings { level, sample }
 
 fn disk_with(layout: Str) -> FakeDisk {
   var disk = FakeDisk.new()
@@ -228,6 +228,7 @@ fn play(file: Str, turns: [Turn]) -> (u8, List<Text>) {
 
 const a13 = "signal, A13, 12400\n"
 const has_gone = "was dropped, because the post has gone from the file."
+const would_change = "was dropped, because it would change a first warning."
 
 test "a dropped move is printed on quitting, whatever keys came after it" {
   behind = each("", "s", "q")
@@ -252,4 +253,58 @@ test "Ctrl-C prints the moves that each R dropped, earliest first" {
     "braking: A13's move to 11.891 km {has_gone}",
   ]
   expect play(sample, turns) == (130, lines)
+}
+
+// Some signals at 0 are moved back 100 m, the file is edited, and R has a key just behind it.
+data Round { posts: PostCount, change: Change, behind: Behind }
+type Rounds = List<Round> where it.size <= 4
+type PostCount = Int where 1 <= it <= 40
+type Change = comment | removed | post_in_the_way
+
+table Behind | typed: Str {
+  nothing    | ""
+  save       | "s"
+  read       | "R"
+  next       | "n"
+  help       | "??"
+}
+
+table Exit  | typed: Str | code: u8 {
+  quit      | "qq"       | 0
+  interrupt | "\x03"     | 130
+}
+
+fn signals_at(names: [Text], at: Int) -> Text {
+  level + names.map(name => "signal, {name}, {at}\n").join("")
+}
+
+table edited(change: Change, names: [Text]) -> Text {
+  :comment         | _ => "{signals_at(names, 0)}# checked"
+  :removed         | _ => "{level}signal, Other, 0"
+  :post_in_the_way | _ => "{signals_at(names, 0)}distant, New, -50"
+}
+
+table line_for(change: Change, name: Str) -> Text? {
+  :comment         | _ => none
+  :removed         | _ => "braking: {name}'s move to -0.100 km {has_gone}"
+  :post_in_the_way | _ => "braking: {name}'s move to -0.100 km {would_change}"
+}
+
+test "quitting prints a line for each position that R lost, and nothing else" (
+  rounds: Rounds,
+  exit: Exit,
+  is_typed_ahead: Bool,
+) {
+  var turns: List<Turn> = [Turn { keys: "w" }], lines = List<Text>()
+  for number, round in rounds {
+    names = List.filled_by(round.posts, i => "P{number}-{i}")
+    turns.push(Turn { keys: "s" })
+    turns.push(Turn { file: signals_at(names, 0), keys: "Rm<" })
+    turns.push(Turn { file: edited(round.change, names), keys: "R{round.behind.typed}" })
+    lines += names.filter_map(name => line_for(round.change, name))
+  }
+
+  if not is_typed_ahead { turns.push(Turn { keys: "" }) }
+  turns[turns.size - 1].keys += exit.typed
+  expect play(short_line, turns) == (exit.code, lines)
 }
