@@ -22,6 +22,7 @@
 16. The program writes no file but the layout, bar a temporary one for that save. It leaves a layout that has changed since it was read or last saved as it is.
 17. `R` never writes to the file.
 18. `R` never loses an unsaved move without saying so.
+19. Every move that `R` dropped is listed on quitting, with the position that the user had.
 
 ## Other rules
 - The fall that a train gains speed by is found by taking its head at each whole meter from the warning on, keeping the steepest so far, and stopping after the first meter that's at or past where the brakes would act with that fall. It gains that speed even past its limit or its top speed. A rise earns nothing during the delay, since the train may be under power.
@@ -61,6 +62,7 @@
 - For one dropped move, the screen gives the position that the user had, and the reason. A renamed post has gone, and a move that would leave a signal no longer beyond the warning that it names would change a first warning. With several, it counts them, and names as many posts as fill about two rows.
 - After `R`, the selected signal and the chosen train are found by name, and the same stretch is in view, or the whole route if that was. If the signal has gone or become a distant, the worst is selected as by `w`. A train that has gone is no longer chosen.
 - If `R` can't read the file, or finds a mistake, it says why and changes nothing, beyond putting a held post down. A pipe or a device isn't read again.
-- A message stays until the next key. One about dropped moves also outlasts keys that were typed before it could be seen. If those end the program, it's printed on standard error.
+- A message stays until the next key. One about dropped moves also outlasts keys that were typed before it could be seen.
+- What's printed on quitting is a record of each `R`, so a dropped move is listed even if it has been made again since. It's also printed if a signal such as SIGTERM ends the program.
 - Esc is always a key by itself, however soon the next follows, so Alt and a letter are read as Esc and that letter.
 - There's one direction of travel. The other needs a file of its own.

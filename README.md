@@ -74,6 +74,8 @@ Read the file again.
 A13's move to 11.891 km was dropped, because the post has gone from the file.
 ```
 
+When you quit, by `q` or Ctrl-C, every move that was dropped is printed on standard error, with its position and reason, whether or not the screen showed it. Each has a line, and the earliest `R` is first.
+
 If the file can't be read or has a mistake, the screen says why, and the layout, your moves and `u` are as they were.
 
 ## The layout file

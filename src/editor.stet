@@ -36,16 +36,20 @@ pub type Showing = not_drawn | drawn | seen
 pub type Editor {
   pub app: App,
   pub notice: Notice? = none,
-  // The moves that R couldn't keep. They stay here until the user could have seen them.
-  pub readonly dropped: List<Clash> = [],
-  pub dropped_showing: Showing = :not_drawn,
+  // Those of every R so far, earliest first. The screen has all but the first `dismissed`, until
+  // the user could have seen them.
+  pub readonly clashes: Frozen<List<Clash>> = Frozen.of([]),
+  dismissed: Size = 0,
+  pub clashes_showing: Showing = :not_drawn,
   pub readonly plan: Frozen<Plan>,
   pub readonly held: Hold? = none,
   moves: List<Move> = [],
   file: Frozen<KnownFile>,
 }
-  // **Nothing is ever taken off that list,** and it keeps its order.
-  claim every method { (old @dropped).is_prefix_of(@dropped) }
+  claim @dismissed <= @clashes.size
+
+  // **No clash is ever forgotten,** and they keep their order.
+  claim every method { (old @clashes).is_prefix_of(@clashes) }
 
 // `layout` is the one that `text` gives.
 pub fn Editor.new(text: Str, take layout: Layout) -> Editor {
@@ -146,10 +150,10 @@ pub fn Editor.read_again(edit self, path: Path) {
   // **No unsaved move is lost without a word.** It's kept, or it's listed for the screen.
   claim every move in (old self).file.moved_posts((old self).plan.reviewed.layout) {
     @plan.reviewed.layout.posts().has(move)
-      or (merging.lists_as_dropped(@dropped, move) and @dropped_showing is :not_drawn)
+      or (merging.lists_as_dropped(@clashes_to_show(), move) and @clashes_showing is :not_drawn)
   }
 
-  claim (old @dropped).is_prefix_of(@dropped)
+  claim (old self).clashes_to_show().is_prefix_of(@clashes_to_show())
 
   // **A file that can't be read changes nothing** but the notice.
   claim @notice is some(:read_again | :unreadable(_) | :mistake(_))
@@ -171,12 +175,15 @@ pub fn Editor.read_again(edit self, path: Path) {
   plan = Frozen.of(Plan.new(merged.layout))
   @app.carry_over(@plan.reviewed, plan.reviewed)
   (@plan, @file, @moves) = (plan, Frozen.of(file), [])
-  (@notice, @dropped, @dropped_showing) = (:read_again, @dropped + merged.clashes, :not_drawn)
+  @clashes.edit_value(clashes => clashes.extend(merged.clashes))
+  (@notice, @clashes_showing) = (:read_again, :not_drawn)
 }
+
+pub fn Editor.clashes_to_show(self) -> [Clash] { @clashes[@dismissed..] }
 
 // Takes the messages off the screen, and returns the notice that was there.
 pub fn Editor.dismiss(edit self) -> Notice? {
-  if @dropped_showing is :seen { @dropped = [] }
+  if @clashes_showing is :seen { @dismissed = @clashes.size }
   @notice.take()
 }
 

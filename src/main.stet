@@ -30,39 +30,42 @@ const time_to_stop = 5s
 
 fn open(text: Str) -> Editor { Editor.new(text, layout_file.parse(text)) }
 
-fn run_on_screen(take editor: Editor, path: Path) -> ui.Ending {
+fn run_on_screen(edit editor: Editor, path: Path) -> ui.Ending {
   // Keys that are typed ahead arrive together, and Esc before another mustn't be read as Alt.
   options = ui.Options { uses_alt: false }
-  var state = editor
   (ending, received) = terminal.full_screen(time_to_stop, screen => with ScreenIo = screen.io() {
-    ui.run(edit state, options, (edit draft, edit provider) => with ui.View = edit provider {
+    ui.run(edit editor, options, (edit draft, edit provider) => with ui.View = edit provider {
       view.show(edit draft, path)
     })
   })
-
-  // A key that was typed ahead may have quit before the screen could show these.
-  if not state.dropped.is_empty() and state.dropped_showing is not :seen {
-    io.print_error("braking: {wording.dropped(state.dropped, Int.max_value())}")
-  }
 
   // If a signal stopped the program, it exits by that signal once main has returned.
   if received is some(signal) { Signals.exit_with_signal(signal) }
   ending
 }
 
+// The user may have missed these on the screen, or want them again.
+fn print_clashes(editor: Editor) {
+  for clash in editor.clashes {
+    io.print_error("braking: {system.unquoted_line(wording.clash(clash))}")
+  }
+}
+
 fn main() -> u8 {
   options = cli.read<Options>("braking") catch e { return cli.report(e) }
   file = io.read(options.layout.path()) catch e { return io.report(1, "braking: {e}") }
-  editor = open(layout_file.decode(file)) catch problem {
+  var editor = open(layout_file.decode(file)) catch problem {
     place = if problem.line is some(line) { ":{line}" } else { "" }
     message = "{options.layout.text()}{place}: {problem.message}"
     return io.report(1, "braking: {system.unquoted_line(message)}")
   }
 
-  ending = run_on_screen(editor, options.layout.path()) catch e {
+  ending = run_on_screen(edit editor, options.layout.path()) catch e {
+    print_clashes(editor)
     return io.report(1, "braking: can't use the terminal: {e}")
   }
 
+  print_clashes(editor)
   match ending {
     :quit => 0
     :interrupted => 130  // as a shell reports Ctrl-C

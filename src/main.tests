@@ -182,7 +182,7 @@ test "quitting with unsaved moves leaves the file, by q twice or by Ctrl-C" {
   expect main() == code and Fs.files["line.csv"] == short_line.bytes
 }
 
-test "a dropped move is reported on the way out, if the screen had no time to show it" {
+test "a dropped move is reported on the way out, whether or not the screen showed it" {
   run_as_written()
   Terminal.columns = 100  // The message is looked for in one piece.
   is_typed_ahead = each(false, true)
@@ -200,11 +200,8 @@ test "a dropped move is reported on the way out, if the screen had no time to sh
 
   expect code == 0 and Fs.files["line.csv"] == short_line.bytes
   report = "D 1000, up's move to 0.938 km was dropped, because the post has gone from the file."
-  if is_typed_ahead {
-    expect Stderr.bytes == "braking: {report}\n".bytes
-  } else {
-    expect Stdout.out.contains(report) and Stderr.bytes.is_empty()
-  }
+  expect Stderr.bytes == "braking: {report}\n".bytes
+  if not is_typed_ahead { expect Stdout.out.contains(report) }
 }
 
 // The user edits the file, if `file` is given, and half a second later types some keys at once.
@@ -253,6 +250,19 @@ test "Ctrl-C prints the moves that each R dropped, earliest first" {
     "braking: A13's move to 11.891 km {has_gone}",
   ]
   expect play(sample, turns) == (130, lines)
+}
+
+test "a signal that ends the program doesn't lose the list" {
+  Signals.after(3s, each(:term, :hup))
+  (_, lines) =
+    play(sample, [Turn { keys: "Mf" }, Turn { file: sample.replace(a13, ""), keys: "R" }])
+  expect lines == ["braking: A13's move to 11.891 km {has_gone}"]
+}
+
+test "a post's name can't hide what's printed" {
+  turns = [Turn { keys: "Mf" }, Turn { file: sample, keys: "Rq" }]
+  (_, lines) = play(sample.replace("A13", "\x1b[8mA13"), turns)
+  expect lines == ["braking: \\x1b[8mA13's move to 11.891 km {has_gone}"]
 }
 
 // Some signals at 0 are moved back 100 m, the file is edited, and R has a key just behind it.

@@ -221,7 +221,7 @@ test "R loses no move without naming it, however the file is edited between the 
 
       before = layout_file.parse(model.now.file).posts()
       user.press(key.typed)
-      dropped = user.editor.dropped.map(clash => clash.move.name)
+      dropped = user.editor.clashes_to_show().map(clash => clash.move.name)
       model.press(key, user.editor.held?.at, dropped)
       check(user, model)
       if not dropped.is_empty() {

@@ -45,7 +45,7 @@ pub fn show(edit editor: Editor, path: Path) {
       ui.text(wording.notice(notice, reviewed, editor.selected()), style: notice_style)
     }
 
-    if not editor.dropped.is_empty() { dropped_moves(edit editor, columns) }
+    if not editor.clashes_to_show().is_empty() { dropped_moves(edit editor, columns) }
     help.show_summary(editor.held is not none, rows)
   })
 
@@ -53,14 +53,14 @@ pub fn show(edit editor: Editor, path: Path) {
 }
 
 fn dropped_moves(edit editor: Editor, columns: Int) {
-  ui.text(wording.dropped(editor.dropped, dropped_rows * columns), style: notice_style)
+  ui.text(wording.dropped(editor.clashes_to_show(), dropped_rows * columns), style: notice_style)
   if editor.app.is_help_open { return }  // It hides the message.
 
   // A timer counts from the start of the event, and R can be slow, so the first only waits for the
   // screen to be drawn.
-  match editor.dropped_showing {
-    :not_drawn => if ui.after("drawn", 1ms) { editor.dropped_showing = :drawn }
-    :drawn => if ui.after("seen", type_ahead_time) { editor.dropped_showing = :seen }
+  match editor.clashes_showing {
+    :not_drawn => if ui.after("drawn", 1ms) { editor.clashes_showing = :drawn }
+    :drawn => if ui.after("seen", type_ahead_time) { editor.clashes_showing = :seen }
     :seen => {}
   }
 }
