@@ -8,6 +8,7 @@ with Fs, Disk, FileInfo, FileControl = FakeDisk.new()
 
 const a13 = "signal, A13, 12400\n"
 const express = "train, Express, 240, 160, 0.7, 3\n"
+const a13_overrules = "A13 stays at 11.891 km, though the file now has 11.500 km."
 const a13_gone = "A13's move to 11.891 km was dropped, because the post has gone from the file."
 
 const a13_in_the_way =
@@ -76,6 +77,28 @@ test "a held post is put down, and stays there though the file moves it" {
   expect user.shows("1 post unsaved")
   user.press("w")
   expect user.shows("A15 at 14.000 km: TOO LATE by 109 m")
+}
+
+test "a move wins over a position that was changed in the file, and the screen says so" {
+  var user = open("Mf\r")
+  change("A13, 12400", "A13, 11500")
+  change("K27, 26350", "K27, 26400")
+  user.press("R")
+  expect user.shows("Read the file again. {a13_overrules} n/p jump")
+  expect user.shows("A15 at 14.000 km: clear by 0 m") and user.shows("1 post unsaved")
+  user.press("s")
+  expect on_disk() == sample.replace("A13, 12400", "A13, 11891").replace("26350", "26400")
+}
+
+test "nothing is overruled if the file has the post where it was, or where the move has it" {
+  var user = open("Mf\r")
+  io.save("line.csv", "{sample}# checked\n")
+  user.press("R")
+  expect user.shows("Read the file again. n/p jump") and user.shows("1 post unsaved")
+  change("A13, 12400", "A13, 11891")
+  user.press("R")
+  expect user.shows("Read the file again. n/p jump") and not user.shows("unsaved")
+  expect user.editor.clashes.is_empty()
 }
 
 test "a move that the file now has isn't unsaved" {
