@@ -276,7 +276,7 @@ test "a post's name can't hide what's printed" {
 data Round { posts: PostCount, change: Change, behind: Behind }
 type Rounds = List<Round> where it.size <= 4
 type PostCount = Int where 1 <= it <= 40
-type Change = comment | removed | post_in_the_way
+type Change = comment | removed | post_in_the_way | moved_elsewhere | moved_alike
 
 table Behind | typed: Str {
   nothing    | ""
@@ -299,12 +299,16 @@ table edited(change: Change, names: [Text]) -> Text {
   :comment         | _ => "{signals_at(names, 0)}# checked"
   :removed         | _ => "{level}signal, Other, 0"
   :post_in_the_way | _ => "{signals_at(names, 0)}distant, New, -50"
+  :moved_elsewhere | _ => signals_at(names, 30)
+  :moved_alike     | _ => signals_at(names, -100)
 }
 
 table line_for(change: Change, name: Str) -> Text? {
   :comment         | _ => none
   :removed         | _ => "braking: {name}'s move to -0.100 km {has_gone}"
   :post_in_the_way | _ => "braking: {name}'s move to -0.100 km {would_change}"
+  :moved_elsewhere | _ => "braking: {name} stays at -0.100 km, though the file now has 0.030 km."
+  :moved_alike     | _ => none
 }
 
 test "quitting prints a line for each position that R lost, and nothing else" (

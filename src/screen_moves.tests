@@ -178,15 +178,23 @@ test "after each key, the screen and the file are what editing and reopening wou
   expect io.read_text("line.csv") == model.first
 }
 
-// Removes a row, or moves or adds a post. That may well be a mistake.
+// Removes rows, moves posts or adds one. That may well be a mistake.
 fn edited(file: Str, edit rng: Rng, near: Post) -> Text {
   at = near.at + 50 * (rng.below(9) - 4)
   rows = file.split('\n').list()
-  match rng.below(5) {
+  match rng.below(6) {
     0 => rows.filter(row => not row.contains(" {near.name},")).join("\n")
     1 => rows.filter(_ => rng.below(20) > 0).join("\n")
     2 => drafts.with_post_at(file, near.name, at)
     3 => "{file}\nsignal, N{rng.below(99)}, {at}, \n"
+    4 => {
+      var shifted = Text(file)
+      for post in layout_file.parse(file).posts() {
+        shifted = drafts.with_post_at(shifted, post.name, post.at + 1)
+      }
+
+      shifted
+    }
     else => "{file}\ndistant, N{rng.below(99)}, {at}, \n"
   }
 }
@@ -203,7 +211,25 @@ fn dropped_line(move: Post, file: Str) -> Text {
   "{move.name}'s move to {kilometers(move.at)} was dropped, because {reason}."
 }
 
-test "R loses no move without naming it, however the file is edited between the keys" (
+// After R, a position that was edited in the file is either on the screen or said to be overruled.
+// `known` is the file as it was last read or saved before that.
+fn check_edits(user: Sitting, known: Str, file: Str) {
+  before = layout_file.parse(known).posts()
+  lost = layout_file.parse(file).posts().filter(post => {
+    is_edited = before.any(was => was.name == post.name and was.at != post.at)
+    is_edited and user.position(post.name) != post.at
+  })
+
+  expect user.shows("stays at") == (lost.size == 1) and user.shows("overrule") == (lost.size > 1)
+  if lost is [only] {
+    (kept, filed) = (kilometers(user.position(only.name)), kilometers(only.at))
+    expect user.shows("{only.name} stays at {kept}, though the file now has {filed}.")
+  } else if user.screen.lines().first_where(line => line.contains("overrule")) is some(said) {
+    expect said.starts_with("{lost.size} moves") and lost.all(post => said.contains(post.name))
+  }
+}
+
+test "R loses no move or edit without naming it, however the file is edited between the keys" (
   seed: u64,
   keys: Keys,
 ) with Fs, Disk, FileInfo, FileControl = FakeDisk.new() {
@@ -219,7 +245,7 @@ test "R loses no move without naming it, however the file is edited between the 
         io.save("line.csv", model.on_disk)
       }
 
-      before = layout_file.parse(model.now.file).posts()
+      (before, known) = (layout_file.parse(model.now.file).posts(), copy model.saved)
       user.press(key.typed)
       dropped = user.editor.clashes_to_show().map(clash => clash.move.name)
       model.press(key, user.editor.held?.at, dropped)
@@ -230,7 +256,10 @@ test "R loses no move without naming it, however the file is edited between the 
         if before.filter(post => dropped.has(post.name)) is [only] {
           expect user.shows(dropped_line(only, model.on_disk))
         }
+      }
 
+      if key is :read {
+        check_edits(user, known, model.saved)
         user.look()
       }
     }
