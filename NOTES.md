@@ -21,7 +21,7 @@
 15. No move changes a signal's first warning.
 16. The program writes no file but the layout, bar a temporary one for that save. It leaves a layout that has changed since it was read or last saved as it is.
 17. `R` never writes to the file.
-18. `R` never loses an unsaved move without saying so.
+18. `R` never drops an unsaved move, or overrules a position that was changed in the file, without saying so.
 19. Every move that `R` dropped is listed on quitting, with the position that the user had.
 
 ## Other rules
@@ -60,9 +60,10 @@
 - `R` takes everything from the file but the unsaved moves. A moved post is known by its name, even if it has changed from a signal to a distant or back.
 - `R` drops a move only if its post has gone, or if keeping it would give a signal another first warning than the file does. If the moves can't all be kept, it keeps those that it can, a position or a post at a time.
 - For one dropped move, the screen gives the position that the user had, and the reason. A renamed post has gone, and a move that would leave a signal no longer beyond the warning that it names would change a first warning. With several, it counts them, and names as many posts as fill about two rows.
+- A disagreement is a kept move whose post has a new position in the file, other than the move's. Only the `R` that finds the new position reports it. If a post has two before the screen could be seen, the screen has the later, and quitting prints both.
 - After `R`, the selected signal and the chosen train are found by name, and the same stretch is in view, or the whole route if that was. If the signal has gone or become a distant, the worst is selected as by `w`. A train that has gone is no longer chosen.
 - If `R` can't read the file, or finds a mistake, it says why and changes nothing, beyond putting a held post down. A pipe or a device isn't read again.
-- A message stays until the next key. One about dropped moves also outlasts keys that were typed before it could be seen.
-- What's printed on quitting is a record of each `R`, so a dropped move is listed even if it has been made again since. It's also printed if a signal such as SIGTERM ends the program.
+- A message stays until the next key. One about dropped moves or disagreements also outlasts keys that were typed before it could be seen.
+- What's printed on quitting is a record of each `R`, so a dropped move is listed even if it has been made again since. Within one `R`, dropped moves come before disagreements. It's also printed if a signal such as SIGTERM ends the program.
 - Esc is always a key by itself, however soon the next follows, so Alt and a letter are read as Esc and that letter.
 - There's one direction of travel. The other needs a file of its own.

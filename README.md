@@ -74,7 +74,14 @@ Read the file again.
 A13's move to 11.891 km was dropped, because the post has gone from the file.
 ```
 
-When you quit, by `q` or Ctrl-C, every move that was dropped is printed on standard error, with its position and reason, whether or not the screen showed it. Each has a line, and the earliest `R` is first.
+If you've also changed a moved post's position in the file, since it was last read or saved, the move still wins, and `s` will write over your edit. The screen says so. With several such disagreements, it names the posts, and counts any that don't fit.
+
+```text
+Read the file again.
+A13 stays at 11.891 km, though the file now has 11.500 km.
+```
+
+When you quit, by `q` or Ctrl-C, every dropped move and every disagreement is printed on standard error, whether or not the screen showed it. Each has a line like those above, and the earliest `R` is first.
 
 If the file can't be read or has a mistake, the screen says why, and the layout, your moves and `u` are as they were.
 

@@ -153,6 +153,13 @@ pub fn Editor.read_again(edit self, path: Path) {
       or (merging.lists_as_dropped(@clashes_to_show(), move) and @clashes_showing is :not_drawn)
   }
 
+  // **Nor is a position that was edited in the file.** It's taken, or it's listed for the screen.
+  claim every filed in @file.posts(@plan.reviewed.layout) {
+    (old self).file.posts((old self).plan.reviewed.layout).has(filed)
+      or @plan.reviewed.layout.posts().has(filed)
+      or (merging.lists_as_overruled(@clashes_to_show(), filed) and @clashes_showing is :not_drawn)
+  }
+
   claim (old self).clashes_to_show().is_prefix_of(@clashes_to_show())
 
   // **A file that can't be read changes nothing** but the notice.
@@ -172,10 +179,11 @@ pub fn Editor.read_again(edit self, path: Path) {
     return
   }
 
+  found = merged.dropped + file.overruled(merged.layout, @file.posts(@plan.reviewed.layout))
   plan = Frozen.of(Plan.new(merged.layout))
   @app.carry_over(@plan.reviewed, plan.reviewed)
   (@plan, @file, @moves) = (plan, Frozen.of(file), [])
-  @clashes.edit_value(clashes => clashes.extend(merged.clashes))
+  @clashes.edit_value(clashes => clashes.extend(found))
   (@notice, @clashes_showing) = (:read_again, :not_drawn)
 }
 

@@ -8,19 +8,29 @@ import ./review { Layout }
 // Why a move can't be kept.
 pub type Reason = post_gone | first_warning
 
-// What the user has to be told, where a move and the file don't fit together.
-pub data Clash { move: Post, dropped: Reason }
+pub type Outcome =
+  | dropped(Reason)
+  | overrules(filed: Position)  // The move is kept, though the file has this new position.
 
-pub data Merged { layout: Layout, clashes: List<Clash> }
+// What the user has to be told, where a move and the file don't fit together.
+pub data Clash { move: Post, outcome: Outcome }
 
 pub spec fn lists_as_dropped(clashes: [Clash], move: Post) -> Bool {
-  any clash in clashes { clash.move == move }
+  any clash in clashes { clash.move == move and clash.outcome is :dropped(_) }
 }
+
+pub spec fn lists_as_overruled(clashes: [Clash], filed: Post) -> Bool {
+  any clash in clashes {
+    clash.move.name == filed.name and clash.outcome == :overrules(filed.at)
+  }
+}
+
+pub data Merged { layout: Layout, dropped: List<Clash> }
 
 // **Each move is either kept, or listed with its position.**
 pub spec fn Merged.accounts_for(self, moves: [Post]) -> Bool {
   every move in moves {
-    @layout.posts().has(move) or lists_as_dropped(@clashes, move)
+    @layout.posts().has(move) or lists_as_dropped(@dropped, move)
   }
 }
 
@@ -39,11 +49,12 @@ pub fn merge(text: Str, filed: Layout, moves: [Post]) -> Merged {
   layout = if moves.is_empty() { filed } else { with_moves(PostRows.new(text), filed, moves) }
   now = Set.of(layout.posts())
   names = Set.of(filed.posts().map(post => post.name))
-  clashes = moves.filter(move => not now.has(move)).map(move => {
-    Clash { move, dropped: if names.has(move.name) { :first_warning } else { :post_gone } }
+  dropped = moves.filter(move => not now.has(move)).map(move => {
+    reason: Reason = if names.has(move.name) { :first_warning } else { :post_gone }
+    Clash { move, outcome: :dropped(reason) }
   })
 
-  Merged { layout, clashes }
+  Merged { layout, dropped }
 }
 
 // The file's layout, with as many of the moves as can be kept.

@@ -2,7 +2,7 @@ import random
 import ./drafts
 import ./sittings { level }
 
-fn dropped(merged: Merged) -> List<Text> { merged.clashes.map(clash => clash.move.name) }
+fn dropped(merged: Merged) -> List<Text> { merged.dropped.map(clash => clash.move.name) }
 
 // Each post along the line, and then the dropped moves. Rows end with a semicolon here.
 fn outcome(rows: Str, moves: [(Str, Position)]) -> Text {

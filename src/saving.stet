@@ -5,7 +5,7 @@ import tasks
 import ./judgment { Post }
 import ./layout_file
 import ./measures { Position }
-import ./merging { Merged }
+import ./merging { Clash, Merged }
 import ./review { Layout }
 import ./rewriting
 
@@ -51,6 +51,29 @@ pub fn KnownFile.moved_posts(self, layout: Layout) -> List<Post> {
   }
 
   moved
+}
+
+// The layout's posts, each where the file has it.
+pub fn KnownFile.posts(self, layout: Layout) -> List<Post> {
+  posts = layout.posts()
+  List.filled_by(posts.size, index => Post { name: posts[index].name, at: @positions[index] })
+}
+
+// The moves that win over a position which the file didn't have `earlier`.
+pub fn KnownFile.overruled(self, layout: Layout, earlier: [Post]) -> List<Clash> {
+  claim every filed in @posts(layout) {
+    earlier.has(filed) or layout.posts().has(filed) or merging.lists_as_overruled(result, filed)
+  }
+
+  (posts, unedited) = (layout.posts(), Set.of(earlier))
+  var clashes = List<Clash>()
+  for index, filed in @posts(layout) {
+    if filed != posts[index] and not unedited.has(filed) {
+      clashes.push(Clash { move: posts[index], outcome: :overrules(filed.at) })
+    }
+  }
+
+  clashes
 }
 
 // The file as it is now, and its layout with these moves.

@@ -247,7 +247,9 @@ test "R loses no move or edit without naming it, however the file is edited betw
 
       (before, known) = (layout_file.parse(model.now.file).posts(), copy model.saved)
       user.press(key.typed)
-      dropped = user.editor.clashes_to_show().map(clash => clash.move.name)
+      dropped = user.editor.clashes_to_show()
+        .filter(clash => clash.outcome is :dropped(_))
+        .map(clash => clash.move.name)
       model.press(key, user.editor.held?.at, dropped)
       check(user, model)
       if not dropped.is_empty() {

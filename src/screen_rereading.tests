@@ -129,6 +129,16 @@ test "keys that were typed ahead don't hide a dropped move, and the first after 
   expect not user.shows("dropped")
 }
 
+test "nor do they hide an overruled position" {
+  var user = open("Mf\r")
+  change("A13, 12400", "A13, 11500")
+  user.press("R{each("", "R", "n", "s", "??")}")
+  user.look()
+  expect user.shows(a13_overrules)
+  user.press(each("x", "R"))
+  expect not user.shows("stays at")
+}
+
 test "nor does the help, if that was opened ahead" {
   var user = open("Mf\r")
   change(a13, "")
@@ -145,6 +155,15 @@ test "a second R adds to the dropped moves that haven't been seen" {
   change("signal, K27, 26350\n", "")
   user.press("R")
   expect user.shows("2 moves were dropped: A13, K27.")
+}
+
+test "a post that overrules two edits before either is seen is shown once, and listed twice" {
+  var user = open("Mf\r")
+  change("A13, 12400", "A13, 11000")
+  user.press("R")
+  change("A13, 11000", "A13, 11500")
+  user.press("R")
+  expect user.shows(a13_overrules) and user.editor.clashes.size == 2
 }
 
 test "the worst takes the place of a signal that has gone, and a train is followed by name" {
@@ -168,9 +187,11 @@ test "a saved move isn't kept, if the file takes it back" {
 
 test "a post that went back after a save is unsaved, and stays back through each R" {
   var user = open("MfsuR")
+  expect not user.shows("stays at")
   change("A13, 11891", "A13, 12000")
   user.press("R")
   expect user.position("A13") == 12_400 and user.shows("1 post unsaved")
+  expect user.shows("A13 stays at 12.400 km, though the file now has 12.000 km.")
 }
 
 test "a move that would now change a first warning is dropped" {
@@ -274,7 +295,8 @@ type NameLength = Int where 0 <= it <= 28
 type Columns = Int where 40 <= it <= 130
 type Rows = Int where 20 <= it <= 36
 
-test "every dropped move is named or counted, however many there are" (
+test "every dropped or overruling move is named or counted, however many there are" (
+  is_dropped: Bool,
   count: Count,
   length: NameLength,
   columns: Columns,
@@ -283,7 +305,7 @@ test "every dropped move is named or counted, however many there are" (
   names = List.filled_by(count, i => "{"第".repeat(length)}D{i}")
   distants = names.map(name => "distant, {name}, 0\n").join("")
   var user = open("M<", "{level}{distants}signal, S, 1000", (columns, rows))
-  change(distants, "")
+  change(distants, if is_dropped { "" } else { distants.replace(", 0", ", 30") })
   user.press("R")
 
   screen = user.screen.words().list().join("")
@@ -291,6 +313,7 @@ test "every dropped move is named or counted, however many there are" (
     name => screen.contains("{name},") or screen.contains("{name}and") or screen.contains("{name}.")
   )
   rest = if named < count { "and{count - named}more" } else { "" }
-  expect named > 0 and screen.contains("{count}movesweredropped:{names[..named].join(",")}{rest}.")
+  outcome = if is_dropped { "weredropped" } else { "overrulethefile'snewpositions" }
+  expect named > 0 and screen.contains("{count}moves{outcome}:{names[..named].join(",")}{rest}.")
   if names.sum(name => name.size + 2) <= columns { expect named == count }
 }

@@ -13,8 +13,8 @@ import ./wording
 const min_table_rows = 3
 const notice_style = Style { bold: true, reverse: true }
 
-// The names of the posts whose moves were dropped fill about this many rows at most.
-const dropped_rows = 2
+// A message that names several posts fills about this many rows at most.
+const rows_for_names = 2
 
 // A key that comes this soon after a message was typed before it could be seen.
 const type_ahead_time = 50ms
@@ -45,15 +45,18 @@ pub fn show(edit editor: Editor, path: Path) {
       ui.text(wording.notice(notice, reviewed, editor.selected()), style: notice_style)
     }
 
-    if not editor.clashes_to_show().is_empty() { dropped_moves(edit editor, columns) }
+    if not editor.clashes_to_show().is_empty() { show_clashes(edit editor, columns) }
     help.show_summary(editor.held is not none, rows)
   })
 
   if editor.app.is_help_open { help.show_dialog(edit editor.app.is_help_open) }
 }
 
-fn dropped_moves(edit editor: Editor, columns: Int) {
-  ui.text(wording.dropped(editor.clashes_to_show(), dropped_rows * columns), style: notice_style)
+fn show_clashes(edit editor: Editor, columns: Int) {
+  for message in wording.clashes(editor.clashes_to_show(), rows_for_names * columns) {
+    ui.text(message, style: notice_style)
+  }
+
   if editor.app.is_help_open { return }  // It hides the message.
 
   // A timer counts from the start of the event, and R can be slow, so the first only waits for the

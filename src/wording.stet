@@ -120,22 +120,38 @@ table why(reason: Reason) -> Str {
 
 pub fn clash(value: Clash) -> Text {
   (name, at) = (value.move.name, kilometers(value.move.at))
-  "{name}'s move to {at} was dropped, because {why(value.dropped)}."
+  match value.outcome {
+    :dropped(reason) => "{name}'s move to {at} was dropped, because {why(reason)}."
+    :overrules(filed) => "{name} stays at {at}, though the file now has {kilometers(filed)}."
+  }
+}
+
+// A message for any dropped moves, and then one for any that overrule the file.
+pub fn clashes(all: [Clash], width: Int) -> List<Text> {
+  var dropped = List<Clash>(), overruling = Map<Text, Clash>()
+  for each in all {
+    // If R was typed ahead, a post can have overruled the file twice. The latest is shown.
+    if each.outcome is :dropped(_) { dropped.push(each) } else { overruling[each.move.name] = each }
+  }
+
+  [
+    summary(dropped, "were dropped", width),
+    summary(overruling.values(), "overrule the file's new positions", width),
+  ].filter_map(message => message)
 }
 
 // Names the first post, and as many more as leave the whole message within this width.
-pub fn dropped(clashes: [Clash], width: Int) -> Text {
-  require not clashes.is_empty()
+fn summary(alike: [Clash], outcome: Str, width: Int) -> Text? {
+  if alike.is_empty() { return none }
+  if alike is [only] { return clash(only) }
 
-  if clashes is [only] { return clash(only) }
-
-  names = clashes.map(each => each.move.name)
-  var shown = min(names.size, max(width, 1))
-  while shown > 1 and tui.display_width(list_dropped(names, shown)) > width { shown -= 1 }
-  list_dropped(names, shown)
+  var shown = min(alike.size, max(width, 1))
+  while shown > 1 and tui.display_width(list_posts(alike, outcome, shown)) > width { shown -= 1 }
+  list_posts(alike, outcome, shown)
 }
 
-fn list_dropped(names: [Text], shown: Size) -> Text {
-  rest = if shown < names.size { " and {names.size - shown} more" } else { "" }
-  "{names.size} moves were dropped: {names[..shown].join(", ")}{rest}."
+fn list_posts(alike: [Clash], outcome: Str, shown: Size) -> Text {
+  names = alike[..shown].map(each => each.move.name)
+  rest = if shown < alike.size { " and {alike.size - shown} more" } else { "" }
+  "{alike.size} moves {outcome}: {names.join(", ")}{rest}."
 }
