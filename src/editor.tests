@@ -39,6 +39,19 @@ test "the verdict follows each step, and Esc puts everything back" {
   expect user.session.has_quit()
 }
 
+test "Esc puts the post back though [ or O comes with it, as if to begin an arrow" {
+  (key, verdict) =
+    each(("[", "A13 at 12.400 km: clear by 607 m"), ("O", "A15 at 14.000 km: TOO LATE by 509 m"))
+  var user = sit(sample, "Mf{escape}{key}")
+  expect user.editor.held is none and user.position("A13") == 12_400 and user.shows(verdict)
+  user.press("s")
+  expect user.shows("There's nothing to save.")
+}
+
+test "an arrow isn't taken for Esc, however the terminal spells it" {
+  expect sit(sample, "Mf{each(left, "\x1bOD")}").editor.held?.at == 11_881
+}
+
 test "the same signal stays selected as the order and the counts change" {
   user = sit(sample, "M<<<<<,,,,,,,,,")
   expect user.shows("A15 at 14.000 km: clear by 0 m") and user.shows("4 A15 0 m")

@@ -175,6 +175,14 @@ test "Esc isn't lost if the next key arrives with it" {
   expect main() == 0 and Fs.files["line.csv"] == short_line.replace("1000, R", "1001, R").bytes
 }
 
+test "a canceled move isn't saved, however soon [ or O follows the Esc" {
+  run_as_written()
+  Stdin.after(1s, "M<\x1b")
+  Stdin.after(1s + each(0ms, 40ms, 50ms, 70ms), each("[", "O"))
+  Stdin.after(2s, "sq")
+  expect main() == 0 and Fs.files["line.csv"] == short_line.bytes
+}
+
 test "quitting with unsaved moves leaves the file, by q twice or by Ctrl-C" {
   run_as_written()
   (keys, code) = each(("mfqq", 0), ("mf\x03", 130))
