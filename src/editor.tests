@@ -48,6 +48,19 @@ test "Esc puts the post back though [ or O comes with it, as if to begin an arro
   expect user.shows("There's nothing to save.")
 }
 
+test "Esc and any one byte behind it do just what they'd do with a pause between them" {
+  file = "{level}distant, D, 0\nsignal, S1, 800\nsignal, S2, 1500"
+  start = each("", "M<", "M<?", "M<q")
+  for byte in 0..128 {
+    key = "{Char(u8(byte))}"
+    var apart = sit(file, "{start}{escape}")
+    apart.press(key)
+    together = sit(file, "{start}{escape}{key}")
+    expect (key, together.screen) == (key, apart.screen)
+    expect together.session.has_quit() == apart.session.has_quit()
+  }
+}
+
 test "an arrow isn't taken for Esc, however the terminal spells it" {
   expect sit(sample, "Mf{each(left, "\x1bOD")}").editor.held?.at == 11_881
 }
