@@ -65,5 +65,5 @@
 - If `R` can't read the file, or finds a mistake, it says why and changes nothing, beyond putting a held post down. A pipe or a device isn't read again.
 - A message stays until the next key. One about dropped moves or disagreements also outlasts keys that were typed before it could be seen.
 - What's printed on quitting is a record of each `R`, so a dropped move is listed even if it has been made again since. Within one `R`, dropped moves come before disagreements. It's also printed if a signal such as SIGTERM ends the program.
-- Esc is always a key by itself, however soon the next follows, so Alt and a letter are read as Esc and that letter.
+- Esc is a key by itself, however soon the next follows, within the limit that README.md gives. So Alt and a letter are read as Esc and that letter.
 - There's one direction of travel. The other needs a file of its own.

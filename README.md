@@ -62,6 +62,8 @@ The post that you hold is marked ◆. The verdicts, curves and order follow each
 | Enter, Esc | Put it down, or back where it was picked up |
 | `+` `-` `r` `t` `?` | As usual. Any other command puts it down first |
 
+Esc and then `[` or `O` act as those two keys, however close together they come. But arrows and function keys begin the same way. So if a third key follows within about 50 ms, or all three are typed while the program is busy, they may be read as one such key or ignored, and the post stays held. Keys that spell the start of a terminal's reply, such as Esc, `]` and `1`, are ignored in the same way.
+
 Posts that share a position move together, and none passes another. The title counts the posts that aren't where the file has them. Saving changes only their positions, and leaves every other byte. If the file has changed or can't be written, it's left as it is, and your moves are kept. Another program's change in the very instant of a save can still be lost. A save replaces the file with a new one, so its folder has to be writable, and any other hard link keeps the old contents.
 
 ## Reading the file again

@@ -45,7 +45,7 @@ pub fn show_summary(is_holding: Bool, screen_rows: Int) {
   if screen_rows >= rows_for_whole_summary { ui.label(second, style: Style { dim: true }) }
 }
 
-pub fn show_dialog(edit is_open: Bool) {
+pub fn show_dialog() {
   ui.dialog("help", "Keys and marks (esc to close)", width: :fixed(80), () => {
     for (mark, meaning) in entries {
       ui.row(() => {
@@ -53,7 +53,5 @@ pub fn show_dialog(edit is_open: Bool) {
         ui.label(meaning)
       })
     }
-
-    if ui.is_pressed(:escape) or ui.is_pressed(:char('?')) { is_open = false }
   })
 }

@@ -80,8 +80,23 @@ pub fn handle(edit editor: Editor, event: Event, path: Path) -> Bool {
   claim never uses files except [files.read, KnownFile.save]
   claim before KnownFile.save(_, _, _) { event is :key(:char('s'), _) }
 
+  // Esc and either of these could begin an arrow. If nothing follows, they come as one event.
+  if event is :key(key, :alt) and key is :char('[' | 'O') {
+    _ = handle_one(edit editor, :key(:escape, :plain), path)
+    return handle_one(edit editor, :key(key, :plain), path)
+  }
+
+  handle_one(edit editor, event, path)
+}
+
+fn handle_one(edit editor: Editor, event: Event, path: Path) -> Bool {
   was_warned = editor.dismiss() is some(:unsaved(_))
   :key(key, :plain) = event else return false
+  if editor.app.is_help_open and key is :escape | :char('?') {
+    editor.app.is_help_open = false
+    return true
+  }
+
   if editor.app.is_help_open and key is not :char('q') { return false }
 
   // The list of signals has these commands.

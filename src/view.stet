@@ -49,7 +49,7 @@ pub fn show(edit editor: Editor, path: Path) {
     help.show_summary(editor.held is not none, rows)
   })
 
-  if editor.app.is_help_open { help.show_dialog(edit editor.app.is_help_open) }
+  if editor.app.is_help_open { help.show_dialog() }
 }
 
 fn show_clashes(edit editor: Editor, columns: Int) {
