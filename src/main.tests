@@ -3,6 +3,7 @@ import sockets { FakeSignals }
 import system { FakeDisk, FakeEnv, FakeLog, FakeStdin, FakeStdout }
 import tasks
 import unix { FakeStderr, FakeTerminal }
+import extra/tui
 import ./sittings { level, sample }
 
 fn disk_with(layout: Str) -> FakeDisk {
@@ -266,6 +267,29 @@ test "a position that a move overruled is printed on quitting, even after the sa
   line = "braking: A13 stays at 11.891 km, though the file now has 11.500 km."
   expect play(sample, turns) == (0, [line])
 }
+
+// Whether A13's dropped move is still on the screen, a while after a key that came just behind R.
+fn outlasts(key: Str) -> Bool {
+  Stdin.after(2510ms, key)
+  turns = [
+    Turn { keys: "M<" },
+    Turn { file: sample.replace(a13, ""), keys: "R" },
+    Turn { keys: "\x03" },
+  ]
+  (_, drawn) = tasks.all(
+    () => play(sample, turns),
+    () => {
+      _ = tasks.sleep(3s)
+      copy Stdout.out
+    },
+  )
+
+  var screen = tui.Pane.new(80, 24, 0)
+  _ = screen.push(drawn)
+  screen.frame(0).text().contains(has_gone)
+}
+
+test "an Esc that was typed ahead doesn't clear a dropped move" { expect outlasts("\x1b") }
 
 test "a signal that ends the program doesn't lose the list" {
   Signals.after(3s, each(:term, :hup))
