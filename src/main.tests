@@ -289,7 +289,11 @@ fn outlasts(key: Str) -> Bool {
   screen.frame(0).text().contains(has_gone)
 }
 
-test "an Esc that was typed ahead doesn't clear a dropped move" { expect outlasts("\x1b") }
+test "no key that was typed ahead clears a dropped move, even one that could begin a longer one" {
+  expect outlasts(
+    each("x", "\x1b[D", "\x1b", "\x1b\x1b", "\x1b[", "\x1bO", "\x1b]", "\x1bP", "\x1b_")
+  )
+}
 
 test "a signal that ends the program doesn't lose the list" {
   Signals.after(3s, each(:term, :hup))
