@@ -16,8 +16,9 @@ const notice_style = Style { bold: true, reverse: true }
 // A message that names several posts fills about this many rows at most.
 const rows_for_names = 2
 
-// A key that comes this soon after a message was typed before it could be seen.
-const type_ahead_time = 50ms
+// A key that comes this soon after a message was typed before it could be seen. An Esc comes 50 ms
+// late, after a wait for the rest of an arrow, so this has to be longer.
+const type_ahead_time = 80ms
 
 // On a narrower screen, the two tables wouldn't have room for any names.
 const columns_for_both_tables = 70
