@@ -290,6 +290,29 @@ test "the foot and the help give the key" {
   expect open("?").shows("R read the file again, and keep the unsaved moves")
 }
 
+test "a short screen says in full that a move was dropped" {
+  var user = open("Mf\r", size: each((80, 7), (80, 3), (40, 7)))
+  change(a13, "")
+  user.press("R")
+  expect user.shows(a13_gone)
+}
+
+const quit_warning = "Press q again to quit without saving, or any other key to stay."
+const not_saved = "Not saved: the file has changed since it was read or last saved."
+
+const bad_speed =
+  `Not read again: line 5: expected a speed in whole km/h, from 1 to 1000, not "fast".`
+
+test "a short screen warns of unsaved moves, and says why s or R did nothing" {
+  var user = open("Mf\rq", size: each((80, 5), (40, 5)))
+  expect user.shows("1 post unsaved. {quit_warning}")
+  change("Express, 240, 160", "Express, 240, fast")
+  user.press("s")
+  expect user.shows(not_saved)
+  user.press("R")
+  expect user.shows(bad_speed)
+}
+
 type Count = Int where 2 <= it <= 60
 type NameLength = Int where 0 <= it <= 28
 type Columns = Int where 40 <= it <= 130
