@@ -2,6 +2,7 @@
 import file_details
 import io
 import system { FakeDisk }
+import extra/term_ui as ui
 import ./sittings { Sitting, escape, level, sample, sit }
 
 with Fs, Disk, FileInfo, FileControl = FakeDisk.new()
@@ -339,4 +340,59 @@ test "every dropped or overruling move is named or counted, however many there a
   outcome = if is_dropped { "weredropped" } else { "overrulethefile'snewpositions" }
   expect named > 0 and screen.contains("{count}moves{outcome}:{names[..named].join(",")}{rest}.")
   if names.sum(name => name.size + 2) <= columns { expect named == count }
+}
+
+type AnyColumns = Int where 10 <= it <= 100
+type FewRows = Int where 1 <= it <= 14
+
+table Name    | text: Str {
+  short       | "A13"
+  long        | "Aldermoor Junction Down Main Outer Home A13"
+  wide        | "第一閉塞信号機"
+  unprintable | "A\t1\x073"
+}
+
+// A message on a tall screen that has nothing else.
+fn drawn_alone(message: Str, columns: Int) -> Text {
+  var session = ui.Session.new((columns, 40))
+  frame = session.render((edit provider) => with ui.View = edit provider { ui.text(message) })
+  frame.text().trim_end()
+}
+
+// The most important is first. Each has to be there in full, if it fits with those before it.
+fn check_room(user: Sitting, size: (Int, Int), messages: [Text]) {
+  var rows = 0
+  for message in messages {
+    alone = drawn_alone(message, size.0)
+    rows += alone.lines().size
+    if rows > size.1 { return }
+    expect user.screen.words().list().join("").contains(alone.words().list().join(""))
+  }
+}
+
+test "on a screen of any size, only a more important message can crowd one out" (
+  columns: AnyColumns,
+  rows: FewRows,
+  name: Name,
+) {
+  size = (columns, rows)
+  var user = open("Mff", sample.replace("A13", name.text), size)
+  check_room(user, size, ["A15 is already clear."])
+  user.press("wmfq")
+  check_room(user, size, ["2 posts unsaved. {quit_warning}"])
+  change("240, 160", "240, fast")
+  user.press("s")
+  check_room(user, size, [not_saved])
+  user.press("R")
+  check_room(user, size, [bad_speed])
+
+  change("fast", "160")
+  change("signal, {name.text}, 12400\n", "")
+  change("26350", "26400")
+  dropped = a13_gone.replace("A13", name.text)
+  overruled = "K27 stays at 26.439 km, though the file now has 26.400 km."
+  user.press("R")
+  check_room(user, size, [dropped, overruled, "Read the file again."])
+  user.press("m")
+  check_room(user, size, [dropped, overruled])
 }
