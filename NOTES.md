@@ -23,6 +23,7 @@
 17. `R` never writes to the file.
 18. `R` never drops an unsaved move, or overrules a position that was changed in the file, without saying so.
 19. Every move that `R` dropped is listed on quitting, with the position that the user had.
+20. No message is crowded out by the diagram, the verdict or the tables.
 
 ## Other rules
 - The fall that a train gains speed by is found by taking its head at each whole meter from the warning on, keeping the steepest so far, and stopping after the first meter that's at or past where the brakes would act with that fall. It gains that speed even past its limit or its top speed. A rise earns nothing during the delay, since the train may be under power.
@@ -64,6 +65,7 @@
 - After `R`, the selected signal and the chosen train are found by name, and the same stretch is in view, or the whole route if that was. If the signal has gone or become a distant, the worst is selected as by `w`. A train that has gone is no longer chosen.
 - If `R` can't read the file, or finds a mistake, it says why and changes nothing, beyond putting a held post down. A pipe or a device isn't read again.
 - A message stays until the next key. One about dropped moves or disagreements also outlasts keys that were typed before it could be seen.
+- The help covers a message if it was opened ahead of it, and the message waits until it's closed.
 - What's printed on quitting is a record of each `R`, so a dropped move is listed even if it has been made again since. Within one `R`, dropped moves come before disagreements. It's also printed if a signal such as SIGTERM ends the program.
 - Esc is a key by itself, however soon the next follows, within the limit that README.md gives. So Alt and a letter are read as Esc and that letter.
 - There's one direction of travel. The other needs a file of its own.

@@ -47,6 +47,8 @@ m move the signal  M move its warning  u undo  s save  R read the file again
 | `R` | Read the layout file again, and keep the unsaved moves |
 | `?`, `q` | Help, quit. With unsaved moves, `q` warns, and a second `q` quits. Ctrl-C quits at once |
 
+Messages get their rows before the rest of the screen does. If they don't all fit, dropped moves get theirs first, and then disagreements with the file.
+
 ## Moving a post
 The post that you hold is marked ◆. The verdicts, curves and order follow each step. Under the diagram are its position, and the margin then and now of each signal that it is or warns:
 

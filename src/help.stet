@@ -39,10 +39,13 @@ const entries = [
   ("40→160", "the need ends where the tail clears a limit of 40"),
 ]
 
-pub fn show_summary(is_holding: Bool, screen_rows: Int) {
-  [first, second] = if is_holding { summary_while_holding } else { summary }
-  ui.label(first, style: Style { dim: true })
-  if screen_rows >= rows_for_whole_summary { ui.label(second, style: Style { dim: true }) }
+pub fn summary_rows(screen_rows: Int) -> Size {
+  if screen_rows >= rows_for_whole_summary { 2 } else { 1 }
+}
+
+pub fn show_summary(is_holding: Bool, rows: Size) {
+  lines = if is_holding { summary_while_holding } else { summary }
+  for line in lines[..rows] { ui.label(line, style: Style { dim: true }) }
 }
 
 pub fn show_dialog() {

@@ -314,6 +314,13 @@ test "a short screen warns of unsaved moves, and says why s or R did nothing" {
   expect user.shows(bad_speed)
 }
 
+test "the list's keys still work while a message has its rows" {
+  key = each("\x1b[H", "\x1b[F", "\x1b[6~")
+  var user = open("nu", size: (80, 2))
+  user.press(key)
+  expect user.screen == sit(sample, "n{key}", (80, 2)).screen and not user.shows("K27")
+}
+
 type Count = Int where 2 <= it <= 60
 type NameLength = Int where 0 <= it <= 28
 type Columns = Int where 40 <= it <= 130

@@ -6,19 +6,15 @@ import ./editor { Editor }
 import ./help
 import ./hold_panel
 import ./keys
+import ./messages
 import ./review { Review, Verdict }
 import ./train_table
 import ./wording
 
 const min_table_rows = 3
-const notice_style = Style { bold: true, reverse: true }
 
-// A message that names several posts fills about this many rows at most.
-const rows_for_names = 2
-
-// A key that comes this soon after a message was typed before it could be seen. An Esc comes 50 ms
-// late, after a wait for the rest of an arrow, so this has to be longer.
-const type_ahead_time = 80ms
+// The title, the verdict, its reason and the tables.
+const min_review_rows = 3 + min_table_rows
 
 // On a narrower screen, the two tables wouldn't have room for any names.
 const columns_for_both_tables = 70
@@ -28,45 +24,40 @@ pub fn show(edit editor: Editor, path: Path) {
   // Left to itself, the list of signals would take the arrows, and stop at either end.
   ui.intercept_keys(event => keys.handle(edit editor, event, path))
 
-  plan = copy editor.plan
-  reviewed = plan.reviewed
   ui.with_size((columns, rows) => {
-    table_rows = max((rows + 1) / 5, min_table_rows)
-    title_bar(reviewed, editor.unsaved())
-    ui.canvas((edit frame) => diagram.draw(edit frame, editor))
-    if editor.held is some(hold) { hold_panel.show(hold, reviewed, columns) }
-    verdict_banner(reviewed, editor.app.signal(reviewed))
-    ui.row(height: :fixed(table_rows), gap: 1, () => {
-      has_room = columns >= columns_for_both_tables
-      ranking(edit editor, reviewed, if has_room { :percent(35) } else { :fill })
-      if has_room { train_table.show(editor.app, reviewed, table_rows) }
-    })
-
-    if editor.notice is some(notice) {
-      ui.text(wording.notice(notice, reviewed, editor.selected()), style: notice_style)
+    said = messages.fit(editor, columns, rows)
+    var key_rows = help.summary_rows(rows)
+    if said.is_empty() {
+      show_review(edit editor, columns, rows)
+    } else {
+      // Left to itself, the review would push the messages off a short screen.
+      spare = rows - said.sum(message => message.rows)
+      if spare < min_review_rows + key_rows { key_rows = 0 }
+      ui.column(height: :fixed(spare - key_rows), () => show_review(edit editor, columns, rows))
+      messages.show(said)
     }
 
-    if not editor.clashes_to_show().is_empty() { show_clashes(edit editor, columns) }
-    help.show_summary(editor.held is not none, rows)
+    help.show_summary(editor.held is not none, key_rows)
   })
 
+  messages.time_clashes(edit editor)
   if editor.app.is_help_open { help.show_dialog() }
 }
 
-fn show_clashes(edit editor: Editor, columns: Int) {
-  for message in wording.clashes(editor.clashes_to_show(), rows_for_names * columns) {
-    ui.text(message, style: notice_style)
-  }
-
-  if editor.app.is_help_open { return }  // It hides the message.
-
-  // A timer counts from the start of the event, and R can be slow, so the first only waits for the
-  // screen to be drawn.
-  match editor.clashes_showing {
-    :not_drawn => if ui.after("drawn", 1ms) { editor.clashes_showing = :drawn }
-    :drawn => if ui.after("seen", type_ahead_time) { editor.clashes_showing = :seen }
-    :seen => {}
-  }
+// `columns` and `rows` are the whole screen's.
+fn show_review(edit editor: Editor, columns: Size, rows: Size) {
+  plan = copy editor.plan
+  reviewed = plan.reviewed
+  table_rows = max((rows + 1) / 5, min_table_rows)
+  title_bar(reviewed, editor.unsaved())
+  ui.canvas((edit frame) => diagram.draw(edit frame, editor))
+  if editor.held is some(hold) { hold_panel.show(hold, reviewed, columns) }
+  verdict_banner(reviewed, editor.app.signal(reviewed))
+  ui.row(height: :fixed(table_rows), gap: 1, () => {
+    has_room = columns >= columns_for_both_tables
+    ranking(edit editor, reviewed, if has_room { :percent(35) } else { :fill })
+    if has_room { train_table.show(editor.app, reviewed, table_rows) }
+  })
 }
 
 fn title_bar(reviewed: Review, unsaved: Int) {
