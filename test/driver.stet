@@ -8,12 +8,14 @@ import extra/tui
 
 // Opens the layout. For each step, types its keys and waits until the screen shows its text. Then
 // quits. `patience` has to allow for working out a large layout, before anything is drawn.
-// `edited` replaces the file just before a step that types only R.
+// `edited` replaces the file just before a step that types only R. Standard error goes to
+// errors.txt.
 pub fn play(layout: Str, steps: [(Str, Str)], patience: Duration = 120s, edited: Str? = none) {
   program = settings.program("PROGRAM") else panic("PROGRAM isn't set")
   options = exec.Start {
     input: :terminal,
     output: :terminal,
+    error: :file("errors.txt", :truncate),
     rows: 24,
     columns: 80,
     input_permit: exec.any_input(),

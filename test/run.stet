@@ -16,7 +16,8 @@ fn main() {
     ("", "TOO LATE by 509 m"),
     ("M<\x1b[D,", "A15 -509 m → -398 m  A13 +607 m → +501 m"),
     ("\x1b", "TOO LATE by 509 m"),
-    ("Mf\rwMf\rq", "2 posts unsaved. Press q again"),
+    ("Mf\x1b[", "A13 at 12.400 km: clear by 607 m"),
+    ("wMf\rwMf\rq", "2 posts unsaved. Press q again"),
     ("s", "Saved, with 2 posts moved."),
   ])
   mended = sample.replace("A13, 12400", "A13, 11891").replace("K25, 24700", "K25, 24623")
