@@ -1,7 +1,7 @@
 # Notes
 
 ## Open questions
-- **Should `R` keep a move that would now change a signal's first warning?** That happens if the file has a new post between the two places, say, or has the moved post on the far side of a neighbor. The ticket says that a post stays where the user has it, but rule 15 says that no move changes a first warning. Taken as a move that can't be kept, so it's dropped and named.
+None.
 
 ## Rules that must always hold
 1. A signal is shown as clear only if every train, at the speed it's permitted at the first warning, stops by the signal, counting the speed that it gains on a fall before its brakes act.
@@ -28,7 +28,7 @@
 ## Other rules
 - The fall that a train gains speed by is found by taking its head at each whole meter from the warning on, keeping the steepest so far, and stopping after the first meter that's at or past where the brakes would act with that fall. It gains that speed even past its limit or its top speed. A rise earns nothing during the delay, since the train may be under power.
 - Any allowance for rotating mass or poor adhesion belongs in the braking figures.
-- "From km/h" is the speed at the warning, and a drawn curve doesn't rise above it, even if the train does.
+- "From km/h" is the speed where the required distance begins, and a drawn curve doesn't rise above it, even if the train does.
 - A train is warned at the full speed that it's permitted there, even just before a lower limit, and may be at full speed as soon as its tail clears one.
 - A margin needs all the gradients under the train, from its tail at the warning to the signal, and further back if it needs more room than that. No slope is ever assumed for a gap, however credible, so "unknown" can stand for a warning that's far too late.
 - A margin is how far the warning could move, and not the overrun. A warning that's passed just as the tail clears a low limit is "too late by 1 m", though the train would overrun by hundreds. Moving a warning back by its margin can take it out of a limit, and make it too late for a faster train. A signal with no warning is given the distance that's nearest to it, which may be from a low limit there.

@@ -45,7 +45,7 @@ m move the signal  M move its warning  u undo  s save  R read the file again
 | `u` | Undo the latest move, even past a save, but not past an `R` that read the file |
 | `s` | Save the moves to the layout file |
 | `R` | Read the layout file again, and keep the unsaved moves |
-| `?`, `q` | Help, quit. With unsaved moves, `q` warns, and a second `q` quits. Ctrl-C quits at once |
+| `?`, `q` | Help, quit. With unsaved moves, `q` warns, and a second `q` quits. Ctrl-C quits without a warning, but waits for a slow `R` or `f` to finish |
 
 Messages get their rows before the rest of the screen does. If they don't all fit, dropped moves get theirs first, and then disagreements with the file.
 
@@ -158,7 +158,9 @@ These proofs stop at the library's functions that split text into lines and cell
 - Nothing but a save writes to any file.
 - The code that handles keys saves only for `s`, and never for `R`. That no other code starts a save is only tested.
 - A save only writes if there's an unsaved move, and only if the file still holds what was last read or saved. The proof stops at the library's call that checks this and replaces the file.
-- After `R`, each unsaved move is either kept or on the list of dropped moves. That the screen shows the list, and that no move is dropped needlessly, are only tested.
+- After `R`, each unsaved move is either kept, or listed as dropped with the position that you had. Its reason, and that no move is dropped needlessly, are only tested.
+- After `R`, each position that has changed in the file is either taken, or listed as a disagreement with the file's position. That it's listed with your position too, and that nothing is listed needlessly, are only tested.
+- Nothing that moves, saves, reads again or clears a message takes an entry off that list, or changes its order. That the screen shows the entries, and that quitting prints them, are only tested.
 - Keeping moves doesn't alter the title, the gradients, the limits or the trains. That it alters no first warning is checked on every call. That `R` ends with the file's new contents, and with the other posts where the file has them, is only tested.
 - If `R` says that it read the file, there's nothing left to undo. Otherwise, once any held post is down, it changes nothing but the message.
 
@@ -176,7 +178,10 @@ These proofs stop at the library's functions that split text into lines and cell
 - That a crash, a power cut or a failing disk never leaves half a file, on a simulated disk.
 - Picking up, stepping, putting back, undoing and saving, with the unsaved count and the margins then and now. After each of some random keys, they're compared with editing the file and opening it again. That also tests that no first warning changes, and that the held post stays in view. Quitting is tested on examples.
 - That `R` keeps all the moves if they can all be kept, and otherwise drops none that could be added to the rest, on random layouts and moves. With random edits to the file between random keys, the review, the selection, the unsaved count and what's saved are compared with making the kept moves in the file and opening that.
-- That the screen names or counts every dropped move, on screens from 40 by 20. Keys that are typed ahead of that message, the zoom and the train after `R`, and files that can't be read are tested on examples.
+- That quitting prints a line for each dropped move and disagreement, and nothing else, after random rounds of moves and edits. One run has 100,000 such lines.
+- That only a more important message crowds one out, on screens from 10 by 1.
+- That Esc and any one ASCII key behind it act as they would with a pause between them.
+- That the screen names or counts every dropped move and disagreement, on screens from 40 by 20. Keys that are typed ahead of those messages, the zoom and the train after `R`, and files that can't be read are tested on examples.
 - The limits and slopes that each column stands for are tested on random layouts. Their labels, the heights, the axis and the help are tested on examples.
 
 ## What's checked at run time
@@ -201,10 +206,10 @@ A step judges again only the signals that the post is or warns, so its time depe
 | judgment, review | The verdict on a signal, and the order of all of them |
 | plan, search | A review with its curves, and the search for a place |
 | layout_file, rewriting, saving | Reading the file, putting new positions in its text, and writing it or reading it again |
-| merging | Which unsaved moves can be kept when the file is read again |
+| merging | Which unsaved moves can be kept when the file is read again, and the *clashes* to report: dropped moves and disagreements |
 | proofs/rows, proofs/jumping, proofs/places | What it means to read a file faithfully, to visit every signal, and for a place to do |
 | editor, app, viewport | The moves, the selection and the zoom |
 | keys | What each key does |
-| view, train_table, hold_panel, help, wording | The screen |
+| view, messages, train_table, hold_panel, help, wording | The screen |
 | diagram, speed_graph, outline, lanes, bands, height_graph, plot | The diagram's lanes |
 | drafts.tests, screens.tests, sittings.tests, screen_*.tests | Random layouts, and the checks of the screen that use them |

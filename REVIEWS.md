@@ -1,4 +1,5 @@
 # Reviews
+The bugs in the first two reviews have been fixed, and the owner has settled their questions. README.md and NOTES.md say what holds today.
 
 ## 2027-01-07, after "Read the file again without quitting"
 One small bug, on very short screens. I saw no wrong verdict, damaged file or panic.
