@@ -60,7 +60,8 @@ None.
 - There are unsaved moves only if a post isn't where the file has it. `q` warns of them from the help too. The key that declines to quit also acts, so `q` and then `s` saves.
 - `R` takes everything from the file but the unsaved moves. A moved post is known by its name, even if it has changed from a signal to a distant or back.
 - `R` drops a move only if its post has gone, or if keeping it would give a signal another first warning than the file does. If the moves can't all be kept, it keeps those that it can, a position or a post at a time.
-- For one dropped move, the screen gives the position that the user had, and the reason. A renamed post has gone, and a move that would leave a signal no longer beyond the warning that it names would change a first warning. With several, it counts them, and names as many posts as fill about two rows.
+- As a reason for dropping a move, a renamed post has gone from the file. A move that would leave a signal no longer beyond the warning that it names would change a first warning.
+- A message about several dropped moves, or several disagreements, counts them, and names as many posts as fill about two rows.
 - A disagreement is a kept move whose post has a new position in the file, other than the move's. Only the `R` that finds the new position reports it. If a post has two before the screen could be seen, the screen has the later, and quitting prints both.
 - After `R`, the selected signal and the chosen train are found by name, and the same stretch is in view, or the whole route if that was. If the signal has gone or become a distant, the worst is selected as by `w`. A train that has gone is no longer chosen.
 - If `R` can't read the file, or finds a mistake, it says why and changes nothing, beyond putting a held post down. A pipe or a device isn't read again.
