@@ -3,7 +3,6 @@
 import extra/tui { Style }
 import ./drafts
 import ./gradients { Gradient }
-import ./layout_file
 import ./measures { Train }
 import ./screens { Keys, Screen, color_of, first_column, speed_allowed, words }
 
@@ -13,7 +12,7 @@ test "every curve runs from its required distance to its signal, at the speeds t
   is_zoomed: Bool,
 ) {
   typed = if is_zoomed { keys + [:approach] } else { keys }
-  screen = screens.open(drafts.draft(seed).layout, typed, (90, 40))
+  screen = screens.after(drafts.draft(seed).file, typed, (90, 40))
   graph = Graph.of(screen)
   strokes = expected_strokes(screen, graph)
 
@@ -39,7 +38,7 @@ test "every curve runs from its required distance to its signal, at the speeds t
 }
 
 test "the permitted speed dips to a short limit, with the whole of a long route in view" {
-  layout = layout_file.parse("""
+  file = """
     train, Local, 70, 120, 0.8, 2
     gradient, -500, 60000, 0
     limit, 30200, 30230, 20
@@ -47,8 +46,8 @@ test "the permitted speed dips to a short limit, with the whole of a long route 
     signal, S1, 1000
     distant, D2, 59000
     signal, S2, 60000
-    """)
-  screen = screens.open(layout, [], (80, 24))
+    """
+  screen = screens.after(file, [], (80, 24))
   expect screen.reviewed.judgments.map(judged => judged.margin) == [:meters(238), :meters(238)]
 
   graph = Graph.of(screen)

@@ -7,7 +7,7 @@ test "each signal is marked where it is, with its own verdict, name and margin" 
   seed: u64,
   keys: Keys,
 ) {
-  screen = screens.open(drafts.draft(seed).layout, keys, (80, 24))
+  screen = screens.after(drafts.draft(seed).file, keys, (80, 24))
   check_track(screen)
   check_labels(screen)
   check_warning_line(screen)
@@ -17,10 +17,10 @@ test "a jump keeps the whole route in view, or else shows all of the new approac
   seed: u64,
   keys: Keys,
 ) {
-  layout = drafts.draft(seed).layout
-  route = screens.open(layout, [], (80, 24)).shown
-  was_whole = screens.open(layout, keys, (80, 24)).shown == route
-  screen = screens.open(layout, keys + [:next], (80, 24))
+  file = drafts.draft(seed).file
+  route = screens.after(file, [], (80, 24)).shown
+  was_whole = screens.after(file, keys, (80, 24)).shown == route
+  screen = screens.after(file, keys + [:next], (80, 24))
   expect if was_whole { screen.shown == route } else { true }
 
   signal = screen.signal()

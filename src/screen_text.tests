@@ -2,7 +2,6 @@
 // The wording is spelled out again here, so that a slip in the program's isn't shared.
 import extra/tui { Color }
 import ./drafts
-import ./layout_file
 import ./screens {
   Cell, Keys, Screen, color_of, kilometers, meters, short_margin, speed_allowed, words,
 }
@@ -16,7 +15,7 @@ test "the verdicts, trains and distances on the screen are the ones that were ju
   columns: Columns,
   rows: Rows,
 ) {
-  screen = screens.open(drafts.draft(seed).layout, keys, (columns, rows))
+  screen = screens.after(drafts.draft(seed).file, keys, (columns, rows))
   check_counts(screen)
   check_banner(screen)
   check_tables(screen)
@@ -44,7 +43,7 @@ test "however long the names are, the verdict and all that qualifies it are on t
   file = drafts.draft(seed).file
     .replace(", P", ", {post_parts.map(part => part.text).join("")}P")
     .replace(", Train", ", {train_parts.map(part => part.text).join("")}T")
-  screen = screens.open(layout_file.parse(file), keys, (columns, rows))
+  screen = screens.after(file, keys, (columns, rows))
   expect shows(screen, headline(screen) + reason(screen))
 
   // The graph and its legend may give way to the words.

@@ -1,12 +1,11 @@
-// Opens a layout and presses keys, for the tests that check the screen against the review.
-import extra/term_ui as ui
+// A screen cell by cell, for the tests that check it against the review.
 import extra/tui { Color, Style }
-import ./editor { Editor }
 import ./judgment { Judgment, Margin, Signal }
+import ./layout_file
 import ./measures { Train }
-import ./review { Layout, Review }
+import ./review { Review }
+import ./sittings { sit }
 import ./speed_limits { Limit }
-import ./view
 import ./viewport { Stretch }
 
 pub table Key | typed: Str {
@@ -42,18 +41,11 @@ pub data Screen {
 // The captions take the columns before this one.
 pub const first_column = 7
 
-pub fn open(take layout: Layout, keys: [Key], size: (Int, Int)) -> Screen {
-  reviewed = Review.new(layout)
-
-  // None of these keys saves, so the file's text isn't needed.
-  var editor = Editor.new("", layout), session = ui.Session.new(size)
-  for key in keys { session.send_keys(key.typed) }
-  frame = session.render((edit provider) => with ui.View = edit provider {
-    view.show(edit editor, "line.csv")
-  })
-
+pub fn after(file: Str, keys: [Key], size: (Int, Int)) -> Screen {
+  reviewed = Review.new(layout_file.parse(file))
+  user = sit(file, keys.map(key => key.typed).join(""), size)
   var rows = List<List<Cell>>()
-  for runs in frame.runs() {
+  for runs in user.frame.runs() {
     var cells =
       runs.flat_map(run => run.text.char_list().map(mark => Cell { mark, style: run.style }))
     cells.grow_to(size.0, Cell { mark: ' ', style: Style {} })
@@ -64,7 +56,7 @@ pub fn open(take layout: Layout, keys: [Key], size: (Int, Int)) -> Screen {
   Screen {
     selected: selected_after(reviewed.order, keys),
     chosen: if turn > 0 { turn - 1 } else { none },
-    shown: editor.app.viewport.shown,
+    shown: user.editor.app.viewport.shown,
     rows,
     reviewed,
   }

@@ -1,5 +1,6 @@
 // A user at the screen, for the tests that type some keys, look, and type some more.
 import extra/term_ui as ui
+import extra/tui { Frame }
 import ./editor { Editor }
 import ./layout_file
 import ./view
@@ -9,11 +10,19 @@ pub const sample: Str = embed "../layouts/kestrel-bay.csv"
 // Local needs 762 m from full speed.
 pub const level = "train, Local, 70, 120, 0.8, 2\ngradient, -3000, 5000, 0\n"
 
+pub const up = "\x1b[A"
+pub const down = "\x1b[B"
 pub const left = "\x1b[D"
 pub const right = "\x1b[C"
 pub const escape = "\x1b"
 
-pub data Sitting { editor: Editor, session: ui.Session, screen: Text = "" }
+// `frame` is what was last drawn, and `screen` is its text.
+pub data Sitting {
+  editor: Editor,
+  session: ui.Session,
+  frame: Frame = Frame.new((0, 0)),
+  screen: Text = "",
+}
 
 // Opens a file, and types some keys.
 pub fn sit(file: Str, keys: Str = "", size: (Int, Int) = (80, 24)) -> Sitting {
@@ -28,11 +37,11 @@ pub fn sit(file: Str, keys: Str = "", size: (Int, Int) = (80, 24)) -> Sitting {
 
 pub fn Sitting.press(edit self, keys: Str) {
   @session.send_keys(keys, uses_alt: false)
-  frame = @session.render((edit provider) => with ui.View = edit provider {
+  @frame = @session.render((edit provider) => with ui.View = edit provider {
     view.show(edit @editor, "line.csv")
   })
 
-  @screen = frame.text()
+  @screen = @frame.text()
 }
 
 // Lets a second pass, in which the user reads the screen.

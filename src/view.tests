@@ -1,28 +1,14 @@
-import ./layout_file
-
-const sample: Str = embed "../layouts/kestrel-bay.csv"
-const down = "\x1b[B"
-const up = "\x1b[A"
-
-fn screen_after(keys: Str, size: (Int, Int) = (80, 24), layout: Str = sample) -> Text {
-  var editor = Editor.new(layout, layout_file.parse(layout)), session = ui.Session.new(size)
-  session.send_keys(keys)
-  frame = session.render((edit provider) => with ui.View = edit provider {
-    show(edit editor, "line.csv")
-  })
-
-  frame.text()
-}
+import ./sittings { down, sample, sit, up }
 
 // The name of the signal in the banner.
 fn selected_after(keys: Str) -> Text {
-  screen = screen_after(keys)
+  screen = sit(sample, keys).screen
   banner = screen.lines().first_where(line => line.contains(" km: ")) else panic("{screen}")
   banner.trim().cut(' ').0
 }
 
 test "it opens on the smallest margin, with the train that needs the most room first" {
-  lines = screen_after("").lines().map(line => line.words().list().join(" "))
+  lines = sit(sample).screen.lines().map(line => line.words().list().join(" "))
   expect lines[0] == "Aldermoor to Kestrel Bay 2 too late 2 unknown 12 clear"
   expect lines.has("A15 at 14.000 km: TOO LATE by 509 m for Stone train")
   expect lines.has("1 A15 -509 m┃ ▸ Stone train 80 2,109 m -509 m")
@@ -41,7 +27,7 @@ test "the sample's margins count the speed that's gained on its falls" {
     (10, "A3 at 3.100 km: clear by 630 m"),
     (11, "A17 at 16.100 km: clear by 650 m"),
   )
-  expect screen_after("n".repeat(jumps)).contains(verdict)
+  expect sit(sample, "n".repeat(jumps)).screen.contains(verdict)
 }
 
 test selected_after {
@@ -57,11 +43,11 @@ test selected_after {
 
 test "the arrows jump as n and p do, and go round at either end too" {
   (arrows, letters) = each((up, "p"), ("p{down}", "pn"), ("\r{up}{up}", "\rpp"), ("n{up}", "np"))
-  expect screen_after(arrows) == screen_after(letters)
+  expect sit(sample, arrows).screen == sit(sample, letters).screen
 }
 
 test "the arrows don't move the selection behind the help" {
-  expect screen_after("?{each(up, down)}?") == screen_after("")
+  expect sit(sample, "?{each(up, down)}?").screen == sit(sample).screen
 }
 
 // The labels on the row with this caption.
@@ -70,7 +56,7 @@ fn lane(screen: Str, caption: Str) -> Text {
   row.words().list()[1..].join(" ")
 }
 
-fn axis_after(keys: Str) -> Text { lane(screen_after(keys), "km").replace("╵", "") }
+fn axis_after(keys: Str) -> Text { lane(sit(sample, keys).screen, "km").replace("╵", "") }
 
 test axis_after {
   ""               => "0 5 10 15 20 25"
@@ -86,19 +72,19 @@ test axis_after {
 }
 
 test "an approach shows its warning, and how much of the braking comes before that" {
-  screen = screen_after("\r")
+  screen = sit(sample, "\r").screen
   expect lane(screen, "Signal") == "A13 A15" and lane(screen, "Margin") == "warning -509 m"
   expect screen.contains("─{"█".repeat(13)}●{"━".repeat(38)}●─")
-  expect not screen_after("p\r").contains("█")
+  expect not sit(sample, "p\r").screen.contains("█")
 }
 
 test "where labels would collide, the worst signals keep theirs" {
-  names = lane(screen_after("p", size: (50, 24)), "Signal")
+  names = lane(sit(sample, "p", size: (50, 24)).screen, "Signal")
   expect names.contains("A15") and not names.contains("A13")
 }
 
 test "limits and slopes are stacked under the signals" {
-  screen = screen_after("nnn\r")
+  screen = sit(sample, "nnn\r").screen
   expect lane(screen, "Limit").replace("─", "") == "├160"
 
   // The end of +7.5 has no room.
@@ -107,39 +93,39 @@ test "limits and slopes are stacked under the signals" {
 }
 
 test "the graph says whose permitted speed it shows, and marks the warning" {
-  screen = screen_after("\r")
+  screen = sit(sample, "\r").screen
   expect lane(screen, "km/h").contains("permitted for Stone train")
   expect lane(screen, "160") == "┊"
 }
 
 test "t goes through the trains and back, and never changes a verdict" {
-  screen = screen_after("\rtt")
+  screen = sit(sample, "\rtt").screen
   expect lane(screen, "km/h").contains("permitted for Local") and screen.contains("▸ Local")
   expect screen.contains("TOO LATE by 509 m for Stone train")
   expect lane(screen, "Margin") == "warning -509 m"
 
   // The local train is warned in time, so nothing is filled in at the foot of the graph.
-  expect not lane(screen, "0").contains("⣿") and lane(screen_after("\r"), "0").contains("⣿")
-  expect screen_after("\rttttt") == screen_after("\r")
+  expect not lane(screen, "0").contains("⣿") and lane(sit(sample, "\r").screen, "0").contains("⣿")
+  expect sit(sample, "\rttttt").screen == sit(sample, "\r").screen
 }
 
 test "the table scrolls to the chosen train when they don't all fit" {
   layout = "{sample}train, Tram, 30, 50, 1.2, 1\n"
-  expect screen_after("", layout: layout).contains("4 of 5 trains")
-  expect not screen_after("", layout: layout).contains("Tram")
-  expect screen_after("ttttt", layout: layout).contains("▸ Tram")
+  expect sit(layout).screen.contains("4 of 5 trains")
+  expect not sit(layout).screen.contains("Tram")
+  expect sit(layout, "ttttt").screen.contains("▸ Tram")
 }
 
 test "a need that ends where the tail clears a limit shows the speeds on both sides" {
   layout =
     "train,Local,60,72,0.5,3\ngradient,0,5000,0\nlimit,0,4715,20\nsignal,A,5000\ndistant,R,4000"
-  expect screen_after("", layout: layout).contains("20→72     226 m      +774 m")
+  expect sit(layout).screen.contains("20→72     226 m      +774 m")
 }
 
 test "? opens the help, and closes it again" {
-  expect screen_after("").contains("? help  q quit")
-  expect screen_after("?").contains("the worst signal")
-  expect screen_after(each("??", "?\x1b")) == screen_after("")
+  expect sit(sample).screen.contains("? help  q quit")
+  expect sit(sample, "?").screen.contains("the worst signal")
+  expect sit(sample, each("??", "?\x1b")).screen == sit(sample).screen
 }
 
 type Oddity = sample_line | nothing_known | steep | tiny | far_apart | crowded
@@ -161,34 +147,31 @@ test "any keys can be pressed, on a screen of any size" (
 ) {
   keys = "npw[]\rr+++++--hlt?mmMM<>,.fu"
   typed = choices.map(choice => "{Char(keys[choice % keys.size])}").join("")
-  expect screen_after(typed, (Int(columns), Int(rows) / 4), odd_layout(oddity)).lines().size
+  expect sit(odd_layout(oddity), typed, (Int(columns), Int(rows) / 4)).screen.lines().size
     <= rows / 4
 }
 
 test "every odd layout can be zoomed all the way in and out, with its verdict in sight" {
   layout = odd_layout(each(Oddity.all))
   keys = each("", "\r", "\rn", "+".repeat(40), "+".repeat(40) + "-".repeat(40))
-  expect screen_after(keys, layout: layout).contains(" km: ")
+  expect sit(layout, keys).screen.contains(" km: ")
 }
 
 test "a narrow screen keeps the graph and the signals' names" {
-  screen = screen_after("", size: (50, 17))
+  screen = sit(sample, size: (50, 17)).screen
   expect screen.contains("1 A15") and screen.contains("km/h ") and not screen.contains("Needs")
 }
 
 test "on a long route, only the curves that need a look are drawn" {
   var layout = "train,Local,60,72,0.5,3\ngradient,0,300000,0\ndistant,R,500\ndistant,Near,99900"
   for number in 1..300 { layout.add("\nsignal,S{number},{number * 1000}") }
-  expect lane(screen_after("", layout: layout), "0").char_count() == 1
+  expect lane(sit(layout).screen, "0").char_count() == 1
 }
 
 test "the tables widen their columns for the longest distances" {
   train = "train,T,1,1000,0.01,0\nsignal,A,20000\ndistant,R,19000\n"
-  expect screen_after("", layout: "{train}gradient,0,20000,0").count(" ? ≤-19,000 m") == 3
+  expect sit("{train}gradient,0,20000,0").screen.count(" ? ≤-19,000 m") == 3
 }
-
-// On one line, wherever the screen wrapped it.
-fn flowed(screen: Str) -> Text { screen.words().list().join(" ") }
 
 const long_named = "Class 66 + 20 JNA stone wagons (loaded)"
 
@@ -197,18 +180,18 @@ fn sample_with_long_names() -> Text {
 }
 
 test "long names don't push the verdict, its train or its distance off the screen" {
-  screen = flowed(screen_after("", layout: sample_with_long_names()))
-  expect screen.contains("TOO LATE by 509 m for {long_named}")
-  expect screen.contains("{long_named} needs the most room, 2,109 m.")
+  user = sit(sample_with_long_names())
+  expect user.shows("TOO LATE by 509 m for {long_named}")
+  expect user.shows("{long_named} needs the most room, 2,109 m.")
 
   steep = sample_with_long_names().replace("14900, -18", "14900, -35")
-  expect flowed(screen_after("", layout: steep)).contains("{long_named} CAN'T STOP")
+  expect sit(steep).shows("{long_named} CAN'T STOP")
 }
 
 test "a long name doesn't hide that the curves are only one train's" {
-  expect screen_after("tttt", layout: sample_with_long_names()).contains("this train only")
+  expect sit(sample_with_long_names(), "tttt").screen.contains("this train only")
 }
 
 test "the narrowest table still says how many trains there are" {
-  expect screen_after("", size: (70, 20)).contains("3 of 4")
+  expect sit(sample, size: (70, 20)).screen.contains("3 of 4")
 }
