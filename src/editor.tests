@@ -1,14 +1,8 @@
 import io
-import system { FakeDisk }
+import ./disks { disk_with, on_disk }
 import ./sittings { escape, left, level, right, sample, sit }
 
-fn disk() -> FakeDisk {
-  var fake = FakeDisk.new()
-  fake.files["line.csv"] = copy sample.bytes
-  fake
-}
-
-with Fs, Disk, FileInfo, FileControl = disk()
+with Fs, Disk, FileInfo, FileControl = disk_with(sample)
 
 fn a13_after(keys: Str) -> Int { sit(sample, keys).position("A13") }
 
@@ -214,13 +208,13 @@ test "s puts the post down and saves, and u goes back past that" {
   var user = sit(sample, "Mfs")
   expect user.shows("Saved, with 1 post moved.") and not user.shows("unsaved")
   expect user.editor.held is none
-  expect io.read_text("line.csv") == sample.replace("A13, 12400", "A13, 11891")
+  expect on_disk() == sample.replace("A13, 12400", "A13, 11891")
   user.press("s")
   expect user.shows("There's nothing to save.")
   user.press("u")
   expect user.shows("1 post unsaved") and user.position("A13") == 12_400
   user.press("s")
-  expect io.read_text("line.csv") == sample
+  expect on_disk() == sample
 }
 
 test "if the file has changed, the screen says so and keeps the moves" {
@@ -228,7 +222,7 @@ test "if the file has changed, the screen says so and keeps the moves" {
   io.save("line.csv", "{sample}# checked\n")
   user.press("s")
   expect user.shows("Not saved: the file has changed") and user.shows("1 post unsaved")
-  expect user.shows("K27 at 26.439 km") and io.read_text("line.csv") == "{sample}# checked\n"
+  expect user.shows("K27 at 26.439 km") and on_disk() == "{sample}# checked\n"
 }
 
 test "if the file can't be written, the screen says why and keeps the moves" {
@@ -243,7 +237,7 @@ test "with unsaved moves, q puts the post down and warns, and a second q quits" 
   expect user.shows("1 post unsaved. Press q again") and not user.shows("Keys and marks")
   expect user.editor.held is none and not user.session.has_quit()
   user.press("q")
-  expect user.session.has_quit() and io.read_text("line.csv") == sample
+  expect user.session.has_quit() and on_disk() == sample
 }
 
 test "after any other key, q warns again" {

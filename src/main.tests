@@ -1,16 +1,11 @@
 // These tests run the real main on a fake terminal. Time is simulated, so waiting takes no time.
 import sockets { FakeSignals }
-import system { FakeDisk, FakeEnv, FakeLog, FakeStdin, FakeStdout }
+import system { FakeEnv, FakeLog, FakeStdin, FakeStdout }
 import tasks
 import unix { FakeStderr, FakeTerminal }
 import extra/tui
+import ./disks { disk_with }
 import ./sittings { level, sample }
-
-fn disk_with(layout: Str) -> FakeDisk {
-  var disk = FakeDisk.new()
-  disk.files["line.csv"] = copy layout.bytes
-  disk
-}
 
 const short_line = """
   title, Branch

@@ -1,6 +1,6 @@
 import file_details
 import sim
-import system { FakeDisk }
+import ./disks { disk_with }
 import ./layout_file
 import ./review { Review }
 import ./sittings { level }
@@ -9,20 +9,14 @@ const path: Path = "line.csv"
 const original = "{level}distant, D, +0\nsignal, S, 700\n"
 const edited = "{level}distant, D, -62\nsignal, S, 700\n"
 
-fn disk() -> FakeDisk {
-  var fake = FakeDisk.new()
-  fake.files["line.csv"] = copy original.bytes
-  fake
-}
-
-with Fs, Disk, FileInfo, FileControl = disk()
+with Fs, Disk, FileInfo, FileControl = disk_with(original)
 
 fn with_d_at(at: Int) -> Layout { Review.new(layout_file.parse(original)).moved(0, at).layout }
 
-fn open() -> KnownFile { KnownFile.new(original, with_d_at(0)) }
+fn known_original() -> KnownFile { KnownFile.new(original, with_d_at(0)) }
 
 test "a save writes the moves, and going back writes the original again" {
-  var file = open()
+  var file = known_original()
   expect file.unsaved(with_d_at(-62)) == 1
   expect file.save(path, with_d_at(-62)) == :saved(1) and io.read_text(path) == edited
   expect file.unsaved(with_d_at(-62)) == 0 and file.unsaved(with_d_at(0)) == 1
@@ -31,13 +25,13 @@ test "a save writes the moves, and going back writes the original again" {
 }
 
 test "with nothing to save, the disk isn't touched" {
-  var file = open()
+  var file = known_original()
   Fs.denied = ["line.csv"]
   expect file.save(path, with_d_at(0)) == :nothing_to_save
 }
 
 test "a file that has changed since it was read or saved is left as it is" {
-  var file = open()
+  var file = known_original()
   if each(false, true) { _ = file.save(path, with_d_at(-1)) }
   theirs = each("{io.read_text(path)}# theirs\n", io.read_text(path).replace("700", "701"), "")
   io.save(path, theirs)
@@ -46,20 +40,20 @@ test "a file that has changed since it was read or saved is left as it is" {
 }
 
 test "a file that has been removed isn't made again" {
-  var file = open()
+  var file = known_original()
   io.remove(path)
   expect file.save(path, with_d_at(-62)) == :changed and Fs.files.is_empty()
 }
 
 test "a layout that came through a named pipe isn't saved, or waited for" {
-  var file = open()
+  var file = known_original()
   io.remove(path)
   file_details.make_pipe(path, 0o600)
   expect file.save(path, with_d_at(-62)) is :refused(io.Error { reason: :not_file, .. })
 }
 
 test "a full disk leaves the file, and the save works once there's room" {
-  var file = open()
+  var file = known_original()
   Fs.free_bytes = 0
   expect file.save(path, with_d_at(-62)) is :refused(io.Error { reason: :full, .. })
   expect io.read_text(path) == original
@@ -69,7 +63,7 @@ test "a full disk leaves the file, and the save works once there's room" {
 }
 
 test "wherever the disk fails, what's called unsaved is just what the file lacks" {
-  var file = open()
+  var file = known_original()
   Fs.failing_changes = [each(0..12)]
   outcome = file.save(path, with_d_at(-62))
   is_written = outcome is :saved(_) | :unconfirmed(_)
@@ -78,7 +72,7 @@ test "wherever the disk fails, what's called unsaved is just what the file lacks
 }
 
 test "a power cut leaves the old file or the new, and the new if it was called saved" {
-  var file = open()
+  var file = known_original()
   Disk.power_loss_after = each(0..12)
   outcome = file.save(path, with_d_at(-62))
   Disk.restart(each(0..10))
@@ -91,7 +85,7 @@ test "no crash or fault leaves half a file" {
     () => Fs.files["line.csv"] == original.bytes or Fs.files["line.csv"] == edited.bytes,
     () => {
       simulate(() => sim.with_crashes(() => {
-        var file = open()
+        var file = known_original()
         _ = file.save(path, with_d_at(-62))
       }))
     },
@@ -100,7 +94,7 @@ test "no crash or fault leaves half a file" {
 
 test "of two that save at once, one is told that the file has changed" {
   outcomes = tasks.map([-62, -63], at => {
-    var file = open()
+    var file = known_original()
     file.save(path, with_d_at(at))
   })
 

@@ -8,7 +8,7 @@ import ./judgment { Post }
 import ./layout_file
 import ./review { Review, Verdict }
 import ./screens { kilometers, short_margin }
-import ./sittings { Sitting, sit }
+import ./sittings { Sitting, sit_at_disk }
 
 table Key   | typed: Str | meters: Int {
   signal    | "m"        | 0
@@ -48,11 +48,11 @@ data Model {
   earlier: List<Version> = [],
 }
 
-fn open(file: Str) -> Review { Review.new(layout_file.parse(file)) }
+fn review_of(file: Str) -> Review { Review.new(layout_file.parse(file)) }
 
 fn Model.new(file: Str) -> Model {
   Model {
-    now: Version { file, selected: open(file).order[0] },
+    now: Version { file, selected: review_of(file).order[0] },
     saved: file,
     on_disk: file,
     first: file,
@@ -70,13 +70,13 @@ fn Model.carry(edit self, from: Int, to: Int) {
 // Every unsaved move is made again in the file as it is now, unless the screen said otherwise.
 fn Model.read(edit self, dropped: [Text]) {
   _ = layout_file.parse(@on_disk) catch _ { return }
-  (before, filed) = (open(@now.file).layout, open(@saved).layout.posts())
+  (before, filed) = (review_of(@now.file).layout, review_of(@saved).layout.posts())
   moves = before.posts().filter(post => not filed.has(post))
   kept = moves.filter(move => not dropped.has(move.name))
   var file = copy @on_disk
   for move in kept { file = drafts.with_post_at(file, move.name, move.at) }
 
-  after = open(file)
+  after = review_of(file)
   expect kept.size + dropped.size == moves.size and kept.all(move => after.layout.posts().has(move))
   name = before.signals[@now.selected].post.name
   selected = after.layout.signals.find_where(signal => signal.post.name == name) else after.order[0]
@@ -86,7 +86,7 @@ fn Model.read(edit self, dropped: [Text]) {
 // `found` is where the program has the held post afterward, and `dropped` the moves that it says it
 // couldn't keep. search.tests and merging.tests check those choices.
 fn Model.press(edit self, key: Key, found: Int?, dropped: [Text]) {
-  reviewed = open(@now.file)
+  reviewed = review_of(@now.file)
   signal = reviewed.layout.signals[@now.selected]
   if key is :signal | :warning | :enter | :undo | :save | :next | :read { @put_down() }
 
@@ -116,7 +116,7 @@ fn Model.press(edit self, key: Key, found: Int?, dropped: [Text]) {
 }
 
 fn check(user: Sitting, model: Model) {
-  reviewed = open(model.now.file)
+  reviewed = review_of(model.now.file)
   expect user.editor.plan.reviewed == reviewed and user.editor.selected() == model.now.selected
   expect io.read_text("line.csv") == model.on_disk
 
@@ -129,7 +129,7 @@ fn check(user: Sitting, model: Model) {
   track = user.screen.lines().first_where(line => line.contains("◆") and not line.contains("km"))
   expect user.editor.held?.at == model.held and (track is none) == (model.held is none)
   if model.held is some(at) and model.earlier.last() is some(then) {
-    check_margins(user, open(then.file), reviewed, at)
+    check_margins(user, review_of(then.file), reviewed, at)
   }
 }
 
@@ -149,7 +149,7 @@ fn check_margins(user: Sitting, then: Review, now: Review, at: Int) {
 }
 
 fn verdicts(file: Str) -> List<Verdict> {
-  open(file).judgments.map(judged => review.verdict(judged.margin))
+  review_of(file).judgments.map(judged => review.verdict(judged.margin))
 }
 
 test "after each key, the screen and the file are what editing and reopening would give" (
@@ -158,8 +158,7 @@ test "after each key, the screen and the file are what editing and reopening wou
 ) with Fs, Disk, FileInfo, FileControl = FakeDisk.new() {
   set_time_limit(120s)
   file = drafts.draft(seed).file
-  io.save("line.csv", file)
-  var user = sit(file)
+  var user = sit_at_disk(file)
   var model = Model.new(file)
   for key in [Key.signal] + keys {
     before = verdicts(model.now.file)
@@ -235,12 +234,11 @@ test "R loses no move or edit without naming it, however the file is edited betw
 ) with Fs, Disk, FileInfo, FileControl = FakeDisk.new() {
   set_time_limit(120s)
   file = drafts.draft(seed).file
-  io.save("line.csv", file)
-  var user = sit(file), model = Model.new(file), rng = random.new(seed)
+  var user = sit_at_disk(file), model = Model.new(file), rng = random.new(seed)
   for round in keys.chunks(6) {
     for key in [Key.next, Key.signal, Key.far_on] + round + [Key.read, Key.save] {
       if key is :read or rng.below(12) == 0 {
-        near = open(model.now.file).layout.signals[model.now.selected].post
+        near = review_of(model.now.file).layout.signals[model.now.selected].post
         model.on_disk = edited(model.saved, edit rng, near)
         io.save("line.csv", model.on_disk)
       }

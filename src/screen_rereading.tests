@@ -1,11 +1,11 @@
 // The file is edited while the program runs, and R reads it again.
 import file_details
 import io
-import system { FakeDisk }
 import extra/term_ui as ui
-import ./sittings { Sitting, escape, level, sample, sit }
+import ./disks { change, disk_with, on_disk }
+import ./sittings { Sitting, escape, level, sample, sit, sit_at_disk }
 
-with Fs, Disk, FileInfo, FileControl = FakeDisk.new()
+with Fs, Disk, FileInfo, FileControl = disk_with(sample)
 
 const a13 = "signal, A13, 12400\n"
 const express = "train, Express, 240, 160, 0.7, 3\n"
@@ -15,21 +15,8 @@ const a13_gone = "A13's move to 11.891 km was dropped, because the post has gone
 const a13_in_the_way =
   "A13's move to 11.891 km was dropped, because it would change a first warning."
 
-fn open(keys: Str, file: Str = sample, size: (Int, Int) = (80, 24)) -> Sitting {
-  io.save("line.csv", file)
-  sit(file, keys, size)
-}
-
-fn on_disk() -> Text { io.read_text("line.csv") }
-
-// Edits the file, as the user would in their editor.
-fn change(from: Str, to: Str) {
-  expect on_disk().contains(from)
-  io.save("line.csv", on_disk().replace(from, to))
-}
-
 test "a surveyed gradient gives the selected signal its margin and its new rank" {
-  var user = open("nn")
+  var user = sit(sample, "nn")
   expect user.shows("K25 at 24.700 km: margin unknown")
   io.save("line.csv", "{sample}gradient, 21200, 21900, 0\n")
   user.press("R")
@@ -39,7 +26,7 @@ test "a surveyed gradient gives the selected signal its margin and its new rank"
 }
 
 test "a move that s refused is kept, can't be undone, and is saved into the edited file" {
-  var user = open("Mf\r")
+  var user = sit(sample, "Mf\r")
   change("80, 0.3, 10", "80, 0.32, 10")
   edited = on_disk()
   user.press("s")
@@ -55,7 +42,7 @@ test "a move that s refused is kept, can't be undone, and is saved into the edit
 }
 
 test "a mistake or a missing file is reported, and leaves the layout, the moves and u" {
-  var user = open("Mf\r")
+  var user = sit(sample, "Mf\r")
   change("Express, 240, 160", "Express, 240, fast")
   user.press("R")
   expect user.shows("Not read again: line 5: expected a speed")
@@ -70,7 +57,7 @@ test "a mistake or a missing file is reported, and leaves the layout, the moves 
 }
 
 test "a held post is put down, and stays there though the file moves it" {
-  var user = open("nmf")
+  var user = sit(sample, "nmf")
   change("K27, 26350", "K27, 26400")
   change("A13, 12400", "A13, 12000")
   user.press("R")
@@ -81,7 +68,7 @@ test "a held post is put down, and stays there though the file moves it" {
 }
 
 test "a move wins over a position that was changed in the file, and the screen says so" {
-  var user = open("Mf\r")
+  var user = sit(sample, "Mf\r")
   change("A13, 12400", "A13, 11500")
   change("K27, 26350", "K27, 26400")
   user.press("R")
@@ -92,7 +79,7 @@ test "a move wins over a position that was changed in the file, and the screen s
 }
 
 test "nothing is overruled if the file has the post where it was, or where the move has it" {
-  var user = open("Mf\r")
+  var user = sit(sample, "Mf\r")
   io.save("line.csv", "{sample}# checked\n")
   user.press("R")
   expect user.shows("Read the file again. n/p jump") and user.shows("1 post unsaved")
@@ -103,7 +90,7 @@ test "nothing is overruled if the file has the post where it was, or where the m
 }
 
 test "a move that the file now has isn't unsaved" {
-  var user = open("nmf")
+  var user = sit(sample, "nmf")
   change("K27, 26350", "K27, 26439")
   user.press("R")
   expect not user.shows("unsaved") and not user.shows("dropped")
@@ -112,7 +99,7 @@ test "a move that the file now has isn't unsaved" {
 }
 
 test "a move whose post has gone is dropped, and the screen says so" {
-  var user = open("Mf\r")
+  var user = sit(sample, "Mf\r")
   change(a13, "")
   user.press("R")
   expect user.shows(a13_gone) and not user.shows("unsaved")
@@ -120,7 +107,7 @@ test "a move whose post has gone is dropped, and the screen says so" {
 }
 
 test "keys that were typed ahead don't hide a dropped move, and the first after them does" {
-  var user = open("Mf\r")
+  var user = sit(sample, "Mf\r")
   change(a13, "")
   user.press("R{each("", "R", "n", "s", "\x1b[F")}")
   user.press(each("", "x", "R"))
@@ -131,7 +118,7 @@ test "keys that were typed ahead don't hide a dropped move, and the first after 
 }
 
 test "nor do they hide an overruled position" {
-  var user = open("Mf\r")
+  var user = sit(sample, "Mf\r")
   change("A13, 12400", "A13, 11500")
   user.press("R{each("", "R", "n", "s", "??")}")
   user.look()
@@ -141,7 +128,7 @@ test "nor do they hide an overruled position" {
 }
 
 test "nor does the help, if that was opened ahead" {
-  var user = open("Mf\r")
+  var user = sit(sample, "Mf\r")
   change(a13, "")
   user.press("R?")
   user.look()
@@ -150,7 +137,7 @@ test "nor does the help, if that was opened ahead" {
 }
 
 test "a second R adds to the dropped moves that haven't been seen" {
-  var user = open("Mf\rwmf\r")
+  var user = sit(sample, "Mf\rwmf\r")
   change(a13, "")
   user.press("R")
   change("signal, K27, 26350\n", "")
@@ -159,7 +146,7 @@ test "a second R adds to the dropped moves that haven't been seen" {
 }
 
 test "a post that overrules two edits before either is seen is shown once, and listed twice" {
-  var user = open("Mf\r")
+  var user = sit(sample, "Mf\r")
   change("A13, 12400", "A13, 11000")
   user.press("R")
   change("A13, 11000", "A13, 11500")
@@ -168,7 +155,7 @@ test "a post that overrules two edits before either is seen is shown once, and l
 }
 
 test "the worst takes the place of a signal that has gone, and a train is followed by name" {
-  var user = open("t")
+  var user = sit(sample, "t")
   change("signal, A15, 14000\n", "")
   io.save("line.csv", on_disk().replace(express, "") + express)
   user.press("R")
@@ -180,14 +167,14 @@ test "the worst takes the place of a signal that has gone, and a train is follow
 }
 
 test "a saved move isn't kept, if the file takes it back" {
-  var user = open("Mfs")
+  var user = sit(sample, "Mfs")
   change("A13, 11891", "A13, 12400")
   user.press("R")
   expect user.shows("A15 at 14.000 km: TOO LATE by 509 m") and not user.shows("unsaved")
 }
 
 test "a post that went back after a save is unsaved, and stays back through each R" {
-  var user = open("MfsuR")
+  var user = sit(sample, "MfsuR")
   expect not user.shows("stays at")
   change("A13, 11891", "A13, 12000")
   user.press("R")
@@ -196,14 +183,14 @@ test "a post that went back after a save is unsaved, and stays back through each
 }
 
 test "a move that would now change a first warning is dropped" {
-  var user = open("Mf\r")
+  var user = sit(sample, "Mf\r")
   change(a13, each("{a13}signal, A12, 12000\n", "signal, A13, 14500\n"))
   user.press("R")
   expect user.shows(a13_in_the_way) and not user.shows("unsaved")
 }
 
 test "a dropped move's message says where the post was, and why it couldn't stay" {
-  var user = open("Mf\r")
+  var user = sit(sample, "Mf\r")
   io.save("line.csv", "{sample}distant, A13R, 12000\n")
   user.press("R")
   expect user.shows(a13_in_the_way)
@@ -214,7 +201,7 @@ test "a dropped move's message says where the post was, and why it couldn't stay
 }
 
 test "a kept move that has passed another post is the only one that's counted and saved" {
-  var user = open("M>", "{level}distant, D, 0\nsignal, S, 1000, D\n")
+  var user = sit_at_disk("{level}distant, D, 0\nsignal, S, 1000, D\n", "M>")
   change("signal", "distant, New, 50\nsignal")
   edited = on_disk()
   user.press("R")
@@ -224,7 +211,7 @@ test "a kept move that has passed another post is the only one that's counted an
 }
 
 test "the zoom stays, and so does a view of the whole route" {
-  var user = open(each("", "\r", "\r++ll"))
+  var user = sit(sample, each("", "\r", "\r++ll"))
   before = user.editor.app.viewport
   io.save("line.csv", "{sample}signal, Far, 40000\n")
   user.press("R")
@@ -235,14 +222,14 @@ test "the zoom stays, and so does a view of the whole route" {
 
 test "if the selected signal has gone, or is now a distant, the screen is as after w" {
   zoom = each("", "\r")
-  var user = open("p{zoom}")
+  var user = sit(sample, "p{zoom}")
   change("signal, K29, 27500, K25", each("", "distant, K29, 27500"))
   user.press("Rx")
   expect user.screen == sit(on_disk(), "p{zoom}w").screen
 }
 
 test "if the file can't be read, the screen says why, and nothing else changes" {
-  var user = open("\rtMf\r")
+  var user = sit(sample, "\rtMf\r")
   before = copy user.screen
   io.remove("line.csv")
   reason = match each(0..6) {
@@ -280,19 +267,19 @@ test "if the file can't be read, the screen says why, and nothing else changes" 
 }
 
 test "R does nothing behind the help" {
-  var user = open("?")
+  var user = sit(sample, "?")
   change(a13, "")
   user.press("R{escape}")
   expect user.screen == sit(sample).screen
 }
 
 test "the foot and the help give the key" {
-  expect open("").shows("R read the file again") and open("m").shows("R read again")
-  expect open("?").shows("R read the file again, and keep the unsaved moves")
+  expect sit(sample).shows("R read the file again") and sit(sample, "m").shows("R read again")
+  expect sit(sample, "?").shows("R read the file again, and keep the unsaved moves")
 }
 
 test "a short screen says in full that a move was dropped" {
-  var user = open("Mf\r", size: each((80, 7), (80, 3), (40, 7)))
+  var user = sit(sample, "Mf\r", size: each((80, 7), (80, 3), (40, 7)))
   change(a13, "")
   user.press("R")
   expect user.shows(a13_gone)
@@ -305,7 +292,7 @@ const bad_speed =
   `Not read again: line 5: expected a speed in whole km/h, from 1 to 1000, not "fast".`
 
 test "a short screen warns of unsaved moves, and says why s or R did nothing" {
-  var user = open("Mf\rq", size: each((80, 5), (40, 5)))
+  var user = sit(sample, "Mf\rq", size: each((80, 5), (40, 5)))
   expect user.shows("1 post unsaved. {quit_warning}")
   change("Express, 240, 160", "Express, 240, fast")
   user.press("s")
@@ -316,7 +303,7 @@ test "a short screen warns of unsaved moves, and says why s or R did nothing" {
 
 test "the list's keys still work while a message has its rows" {
   key = each("\x1b[H", "\x1b[F", "\x1b[6~")
-  var user = open("nu", size: (80, 2))
+  var user = sit(sample, "nu", size: (80, 2))
   user.press(key)
   expect user.screen == sit(sample, "n{key}", (80, 2)).screen and not user.shows("K27")
 }
@@ -335,7 +322,7 @@ test "every dropped or overruling move is named or counted, however many there a
 ) {
   names = List.filled_by(count, i => "{"第".repeat(length)}D{i}")
   distants = names.map(name => "distant, {name}, 0\n").join("")
-  var user = open("M<", "{level}{distants}signal, S, 1000", (columns, rows))
+  var user = sit_at_disk("{level}{distants}signal, S, 1000", "M<", (columns, rows))
   change(distants, if is_dropped { "" } else { distants.replace(", 0", ", 30") })
   user.press("R")
 
@@ -383,7 +370,7 @@ test "on a screen of any size, only a more important message can crowd one out" 
   name: Name,
 ) {
   size = (columns, rows)
-  var user = open("Mff", sample.replace("A13", name.text), size)
+  var user = sit_at_disk(sample.replace("A13", name.text), "Mff", size)
   check_room(user, size, ["A15 is already clear."])
   user.press("wmfq")
   check_room(user, size, ["2 posts unsaved. {quit_warning}"])

@@ -1,4 +1,5 @@
 // A user at the screen, for the tests that type some keys, look, and type some more.
+import io
 import extra/term_ui as ui
 import extra/tui { Frame }
 import ./editor { Editor }
@@ -24,7 +25,7 @@ pub data Sitting {
   screen: Text = "",
 }
 
-// Opens a file, and types some keys.
+// Opens a file's text, and types some keys.
 pub fn sit(file: Str, keys: Str = "", size: (Int, Int) = (80, 24)) -> Sitting {
   var sitting = Sitting {
     editor: Editor.new(file, layout_file.parse(file)),
@@ -33,6 +34,12 @@ pub fn sit(file: Str, keys: Str = "", size: (Int, Int) = (80, 24)) -> Sitting {
 
   sitting.press(keys)
   sitting
+}
+
+// The same, with the file put on the disk first, where s and R will look for it.
+pub fn sit_at_disk(file: Str, keys: Str = "", size: (Int, Int) = (80, 24)) -> Sitting {
+  io.save("line.csv", file)
+  sit(file, keys, size)
 }
 
 pub fn Sitting.press(edit self, keys: Str) {
