@@ -5,7 +5,7 @@ import tasks
 import unix { FakeStderr, FakeTerminal }
 import extra/tui
 import ./disks { disk_with }
-import ./sittings { level, sample }
+import ./sittings { a13, level, sample }
 
 const short_line = """
   title, Branch
@@ -227,7 +227,6 @@ fn play(file: Str, turns: [Turn]) -> (u8, List<Text>) {
   (code, Stderr.bytes.utf8_lossy().lines().map(line => Text(line)))
 }
 
-const a13 = "signal, A13, 12400\n"
 const has_gone = "was dropped, because the post has gone from the file."
 const would_change = "was dropped, because it would change a first warning."
 

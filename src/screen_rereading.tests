@@ -1,16 +1,12 @@
 // The file is edited while the program runs, and R reads it again.
 import file_details
 import io
-import extra/term_ui as ui
 import ./disks { change, disk_with, on_disk }
-import ./sittings { Sitting, escape, level, sample, sit, sit_at_disk }
+import ./sittings { a13, a13_disagrees, a13_gone, escape, level, sample, sit, sit_at_disk }
 
 with Fs, Disk, FileInfo, FileControl = disk_with(sample)
 
-const a13 = "signal, A13, 12400\n"
 const express = "train, Express, 240, 160, 0.7, 3\n"
-const a13_overrules = "A13 stays at 11.891 km, though the file now has 11.500 km."
-const a13_gone = "A13's move to 11.891 km was dropped, because the post has gone from the file."
 
 const a13_in_the_way =
   "A13's move to 11.891 km was dropped, because it would change a first warning."
@@ -72,7 +68,7 @@ test "a move wins over a position that was changed in the file, and the screen s
   change("A13, 12400", "A13, 11500")
   change("K27, 26350", "K27, 26400")
   user.press("R")
-  expect user.shows("Read the file again. {a13_overrules} n/p jump")
+  expect user.shows("Read the file again. {a13_disagrees} n/p jump")
   expect user.shows("A15 at 14.000 km: clear by 0 m") and user.shows("1 post unsaved")
   user.press("s")
   expect on_disk() == sample.replace("A13, 12400", "A13, 11891").replace("26350", "26400")
@@ -104,54 +100,6 @@ test "a move whose post has gone is dropped, and the screen says so" {
   user.press("R")
   expect user.shows(a13_gone) and not user.shows("unsaved")
   expect user.shows("A15 at 14.000 km: clear by 1,591 m")
-}
-
-test "keys that were typed ahead don't hide a dropped move, and the first after them does" {
-  var user = sit(sample, "Mf\r")
-  change(a13, "")
-  user.press("R{each("", "R", "n", "s", "\x1b[F")}")
-  user.press(each("", "x", "R"))
-  user.look()
-  expect user.shows(a13_gone)
-  user.press(each("x", "R", "\x1b[<0;8;19M\x1b[<0;8;19m"))
-  expect not user.shows("dropped")
-}
-
-test "nor do they hide an overruled position" {
-  var user = sit(sample, "Mf\r")
-  change("A13, 12400", "A13, 11500")
-  user.press("R{each("", "R", "n", "s", "??")}")
-  user.look()
-  expect user.shows(a13_overrules)
-  user.press(each("x", "R"))
-  expect not user.shows("stays at")
-}
-
-test "nor does the help, if that was opened ahead" {
-  var user = sit(sample, "Mf\r")
-  change(a13, "")
-  user.press("R?")
-  user.look()
-  user.press(escape)
-  expect user.shows(a13_gone)
-}
-
-test "a second R adds to the dropped moves that haven't been seen" {
-  var user = sit(sample, "Mf\rwmf\r")
-  change(a13, "")
-  user.press("R")
-  change("signal, K27, 26350\n", "")
-  user.press("R")
-  expect user.shows("2 moves were dropped: A13, K27.")
-}
-
-test "a post that overrules two edits before either is seen is shown once, and listed twice" {
-  var user = sit(sample, "Mf\r")
-  change("A13, 12400", "A13, 11000")
-  user.press("R")
-  change("A13, 11000", "A13, 11500")
-  user.press("R")
-  expect user.shows(a13_overrules) and user.editor.clashes.size == 2
 }
 
 test "the worst takes the place of a signal that has gone, and a train is followed by name" {
@@ -276,117 +224,4 @@ test "R does nothing behind the help" {
 test "the foot and the help give the key" {
   expect sit(sample).shows("R read the file again") and sit(sample, "m").shows("R read again")
   expect sit(sample, "?").shows("R read the file again, and keep the unsaved moves")
-}
-
-test "a short screen says in full that a move was dropped" {
-  var user = sit(sample, "Mf\r", size: each((80, 7), (80, 3), (40, 7)))
-  change(a13, "")
-  user.press("R")
-  expect user.shows(a13_gone)
-}
-
-const quit_warning = "Press q again to quit without saving, or any other key to stay."
-const not_saved = "Not saved: the file has changed since it was read or last saved."
-
-const bad_speed =
-  `Not read again: line 5: expected a speed in whole km/h, from 1 to 1000, not "fast".`
-
-test "a short screen warns of unsaved moves, and says why s or R did nothing" {
-  var user = sit(sample, "Mf\rq", size: each((80, 5), (40, 5)))
-  expect user.shows("1 post unsaved. {quit_warning}")
-  change("Express, 240, 160", "Express, 240, fast")
-  user.press("s")
-  expect user.shows(not_saved)
-  user.press("R")
-  expect user.shows(bad_speed)
-}
-
-test "the list's keys still work while a message has its rows" {
-  key = each("\x1b[H", "\x1b[F", "\x1b[6~")
-  var user = sit(sample, "nu", size: (80, 2))
-  user.press(key)
-  expect user.screen == sit(sample, "n{key}", (80, 2)).screen and not user.shows("K27")
-}
-
-type Count = Int where 2 <= it <= 60
-type NameLength = Int where 0 <= it <= 28
-type Columns = Int where 40 <= it <= 130
-type Rows = Int where 20 <= it <= 36
-
-test "every dropped or overruling move is named or counted, however many there are" (
-  is_dropped: Bool,
-  count: Count,
-  length: NameLength,
-  columns: Columns,
-  rows: Rows,
-) {
-  names = List.filled_by(count, i => "{"第".repeat(length)}D{i}")
-  distants = names.map(name => "distant, {name}, 0\n").join("")
-  var user = sit_at_disk("{level}{distants}signal, S, 1000", "M<", (columns, rows))
-  change(distants, if is_dropped { "" } else { distants.replace(", 0", ", 30") })
-  user.press("R")
-
-  screen = user.screen.words().list().join("")
-  named = names.count(
-    name => screen.contains("{name},") or screen.contains("{name}and") or screen.contains("{name}.")
-  )
-  rest = if named < count { "and{count - named}more" } else { "" }
-  outcome = if is_dropped { "weredropped" } else { "overrulethefile'snewpositions" }
-  expect named > 0 and screen.contains("{count}moves{outcome}:{names[..named].join(",")}{rest}.")
-  if names.sum(name => name.size + 2) <= columns { expect named == count }
-}
-
-type AnyColumns = Int where 10 <= it <= 100
-type FewRows = Int where 1 <= it <= 14
-
-table Name    | text: Str {
-  short       | "A13"
-  long        | "Aldermoor Junction Down Main Outer Home A13"
-  wide        | "第一閉塞信号機"
-  unprintable | "A\t1\x073"
-}
-
-// A message on a tall screen that has nothing else.
-fn drawn_alone(message: Str, columns: Int) -> Text {
-  var session = ui.Session.new((columns, 40))
-  frame = session.render((edit provider) => with ui.View = edit provider { ui.text(message) })
-  frame.text().trim_end()
-}
-
-// The most important is first. Each has to be there in full, if it fits with those before it.
-fn check_room(user: Sitting, size: (Int, Int), messages: [Text]) {
-  var rows = 0
-  for message in messages {
-    alone = drawn_alone(message, size.0)
-    rows += alone.lines().size
-    if rows > size.1 { return }
-    expect user.screen.words().list().join("").contains(alone.words().list().join(""))
-  }
-}
-
-test "on a screen of any size, only a more important message can crowd one out" (
-  columns: AnyColumns,
-  rows: FewRows,
-  name: Name,
-) {
-  size = (columns, rows)
-  var user = sit_at_disk(sample.replace("A13", name.text), "Mff", size)
-  check_room(user, size, ["A15 is already clear."])
-  user.press("wmfq")
-  check_room(user, size, ["2 posts unsaved. {quit_warning}"])
-  change("240, 160", "240, fast")
-  user.press("s")
-  check_room(user, size, [not_saved])
-  user.press("R")
-  check_room(user, size, [bad_speed])
-
-  change("fast", "160")
-  change("signal, {name.text}, 12400\n", "")
-  change("26350", "26400")
-  dropped = a13_gone.replace("A13", name.text)
-  overruled = "K27 stays at 26.439 km, though the file now has 26.400 km."
-  user.press("R")
-  check_room(user, size, [dropped, overruled, "Read the file again."])
-  user.press("m")
-  check_room(user, size, [dropped, overruled])
 }

@@ -8,6 +8,12 @@ import ./view
 
 pub const sample: Str = embed "../layouts/kestrel-bay.csv"
 
+// A13's row in the sample, and what R says of the move that M and f give it, if that row is changed
+// to 11500 or removed.
+pub const a13 = "signal, A13, 12400\n"
+pub const a13_disagrees = "A13 stays at 11.891 km, though the file now has 11.500 km."
+pub const a13_gone = "A13's move to 11.891 km was dropped, because the post has gone from the file."
+
 // Local needs 762 m from full speed.
 pub const level = "train, Local, 70, 120, 0.8, 2\ngradient, -3000, 5000, 0\n"
 
