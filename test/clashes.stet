@@ -19,17 +19,14 @@ fn report(number: Int) -> Text {
 }
 
 fn main() {
-  driver.play(
-    line(0, 0),
-    [
-      ("", "clear by 238 m"),
-      ("M<", "clear by 338 m"),
-      ("R", "50000 moves were dropped: D0, D1, "),
-      ("", "50000 moves overrule the file's new positions: D50000, "),
-      ("s", "Saved, with "),
-    ],
-    edited: line(half, 30),
-  )
+  driver.play(line(0, 0), [
+    :press("", "clear by 238 m"),
+    :press("M<", "clear by 338 m"),
+    :replace_file(line(half, 30)),
+    :press("R", "50000 moves were dropped: D0, D1, "),
+    :press("", "50000 moves overrule the file's new positions: D50000, "),
+    :press("s", "Saved, with "),
+  ])
 
   // Scripts get a development build, whose runtime adds its own notes on keys that take a while.
   printed = io.read_text("errors.txt")

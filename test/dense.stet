@@ -27,7 +27,10 @@ fn line(spacing: Spacing) -> Text {
 
 fn main() {
   for spacing in [Spacing { gradients: 5 }, Spacing { distants: 5 }, Spacing { limits: 5 }] {
-    steps = [("", "S2 at 2.000 km: clear by 365 m for T0"), ("\rp", "S499 at 499.000 km: clear")]
+    steps: List<driver.Step> = [
+      :press("", "S2 at 2.000 km: clear by 365 m for T0"),
+      :press("\rp", "S499 at 499.000 km: clear"),
+    ]
     driver.play(line(spacing), steps, patience)
   }
 }

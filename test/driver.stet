@@ -6,11 +6,13 @@ import settings
 import tasks
 import extra/tui
 
-// Opens the layout. For each step, types its keys and waits until the screen shows its text. Then
-// quits. `patience` has to allow for working out a large layout, before anything is drawn.
-// `edited` replaces the file just before a step that types only R. Standard error goes to
-// errors.txt.
-pub fn play(layout: Str, steps: [(Str, Str)], patience: Duration = 120s, edited: Str? = none) {
+pub type Step =
+  | press(keys: Text, awaited: Text)  // Types the keys, and waits until the screen shows the text.
+  | replace_file(Text)                // As the user would in their editor.
+
+// Opens the layout, takes the steps and quits. `patience` has to allow for working out a large
+// layout, before anything is drawn. Standard error goes to errors.txt.
+pub fn play(layout: Str, steps: [Step], patience: Duration = 120s) {
   program = settings.program("PROGRAM") else panic("PROGRAM isn't set")
   options = exec.Start {
     input: :terminal,
@@ -25,10 +27,14 @@ pub fn play(layout: Str, steps: [(Str, Str)], patience: Duration = 120s, edited:
   :started(child) = exec.start("{program} line.csv", options) else panic("it didn't start")
   terminal = Exec.stream(child, :input) else panic("it has no terminal")
   var screen = tui.Pane.new(80, 24, 0)
-  for (keys, text) in steps {
-    if keys == "R" and edited is some(file) { io.save("line.csv", file) }
-    terminal.add(keys.bytes)
-    wait_for(terminal, edit screen, text, patience)
+  for step in steps {
+    match step {
+      :press(keys, awaited) => {
+        terminal.add(keys.bytes)
+        wait_for(terminal, edit screen, awaited, patience)
+      }
+      :replace_file(file) => io.save("line.csv", file)
+    }
   }
 
   // Read to the end, since it can't end while the terminal's buffer is full.

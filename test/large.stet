@@ -17,27 +17,24 @@ fn busy_line() -> Text {
 }
 
 fn main() {
-  driver.play(
-    busy_line(),
-    [
-      ("", "S7000 at 3999.500 km: TOO LATE by 45 m for Express"),
-      ("\r", "S6999   "),
-      ("n", "S2 at -9996.000 km: clear by 455 m for Express"),
-      ("p+-lhtrp", "S7001 at 4002.000 km: clear by 955 m for Express"),
-      ("wmf", "S7000 at 3999.545 km: clear by 0 m for Express"),
-      ("R", "3999.545 km: clear by 0 m for Pullman"),
-      ("s", "Saved, with 1 post moved."),
-    ],
-    edited: busy_line().replace("Express", "Pullman"),
-  )
+  driver.play(busy_line(), [
+    :press("", "S7000 at 3999.500 km: TOO LATE by 45 m for Express"),
+    :press("\r", "S6999   "),
+    :press("n", "S2 at -9996.000 km: clear by 455 m for Express"),
+    :press("p+-lhtrp", "S7001 at 4002.000 km: clear by 955 m for Express"),
+    :press("wmf", "S7000 at 3999.545 km: clear by 0 m for Express"),
+    :replace_file(busy_line().replace("Express", "Pullman")),
+    :press("R", "3999.545 km: clear by 0 m for Pullman"),
+    :press("s", "Saved, with 1 post moved."),
+  ])
 
   driver.play(
     "{express}gradient, -10000000, 10000000, 0\ndistant, R, -9999800\nsignal, End, 10000000",
     [
-      ("", "clear by 19,998,255 m for Express"),
-      ("", "1,545 m +19,998,255 m"),
-      ("m>,s", "End at 9999.999 km"),
-      ("R", "Read the file again."),
+      :press("", "clear by 19,998,255 m for Express"),
+      :press("", "1,545 m +19,998,255 m"),
+      :press("m>,s", "End at 9999.999 km"),
+      :press("R", "Read the file again."),
     ],
   )
 }

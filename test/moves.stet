@@ -1,5 +1,6 @@
 // On 500 km with ten trains, steps have to be quick, and f and R may only take seconds.
 import ./driver
+import ./terrain
 
 // This is many times what loading, a hundred steps or a search takes.
 const patience = 20s
@@ -15,24 +16,19 @@ fn line() -> Text {
   }
 
   for km in 25..500 by 5 { layout.add("signal, S{km}, {km * 1000}\n") }
-  for at in 0..500_000 by 10 {
-    tenths = 2 * (at / 10 % 200 - 100).abs() - 100
-    layout.add("gradient, {at}, {at + 10}, {F64(tenths) / 10.0}\n")
-  }
-
-  layout
+  layout + terrain.hills()
 }
 
 fn main() {
   driver.play(
     line(),
     [
-      ("", "TOO LATE"),
-      ("mf", "No place within reach"),
-      (".".repeat(100), "100 m on"),
-      ("Mf", "not moved"),
-      ("", "No place within reach"),
-      ("s", "Saved, with 1 post moved."),
+      :press("", "TOO LATE"),
+      :press("mf", "No place within reach"),
+      :press(".".repeat(100), "100 m on"),
+      :press("Mf", "not moved"),
+      :press("", "No place within reach"),
+      :press("s", "Saved, with 1 post moved."),
     ],
     patience,
   )
@@ -42,12 +38,12 @@ fn main() {
   driver.play(
     line(),
     [
-      ("", "TOO LATE"),
-      ("{"[".repeat(95)}{"m>]".repeat(95)}", "95 posts unsaved"),
-      ("R", "48 moves were dropped: S25, S35, "),
-      ("s", "Saved, with 47 posts moved."),
+      :press("", "TOO LATE"),
+      :press("{"[".repeat(95)}{"m>]".repeat(95)}", "95 posts unsaved"),
+      :replace_file(line() + in_the_way),
+      :press("R", "48 moves were dropped: S25, S35, "),
+      :press("s", "Saved, with 47 posts moved."),
     ],
     patience,
-    line() + in_the_way,
   )
 }
