@@ -225,6 +225,16 @@ test "if the file has changed, the screen says so and keeps the moves" {
   expect user.shows("K27 at 26.439 km") and on_disk() == "{sample}# checked\n"
 }
 
+test "a file whose bytes are back as they were can be saved without R" {
+  var user = sit(sample, "Mf\r")
+  io.save("line.csv", "{sample}# checked\n")
+  user.press("s")
+  expect user.shows("Not saved: the file has changed")
+  io.save("line.csv", sample)
+  user.press("s")
+  expect on_disk() == sample.replace("A13, 12400", "A13, 11891")
+}
+
 test "if the file can't be written, the screen says why and keeps the moves" {
   Fs.denied = ["line.csv"]
   user = sit(sample, "nmfs")

@@ -4,8 +4,8 @@ import system { FakeEnv, FakeLog, FakeStdin, FakeStdout }
 import tasks
 import unix { FakeStderr, FakeTerminal }
 import extra/tui
-import ./disks { disk_with }
-import ./sittings { a13, level, sample }
+import ./disks { disk_with, on_disk }
+import ./sittings { a13, a13_disagrees, level, sample }
 
 const short_line = """
   title, Branch
@@ -260,6 +260,51 @@ test "a position that a move overruled is printed on quitting, even after the sa
   turns = [Turn { keys: "Mf\r" }, Turn { file, keys: "R" }, Turn { keys: "s" }, Turn { keys: "q" }]
   line = "braking: A13 stays at 11.891 km, though the file now has 11.500 km."
   expect play(sample, turns) == (0, [line])
+}
+
+test "one R's dropped move is printed before its disagreement" {
+  file = sample.replace("A13, 12400", "A13, 11500").replace("signal, K27, 26350\n", "")
+  turns = [
+    Turn { keys: "Mf\rwmf\r" },
+    Turn { file, keys: "R" },
+    Turn { keys: "q" },
+    Turn { keys: "q" },
+  ]
+  lines = ["braking: K27's move to 26.439 km {has_gone}", "braking: {a13_disagrees}"]
+  expect play(sample, turns) == (0, lines)
+}
+
+test "a dropped move is still printed once it has been made again and saved" {
+  turns = [
+    Turn { keys: "Mf\r" },
+    Turn { file: "{sample}distant, A13R, 12000\n", keys: "R" },
+    Turn { file: sample, keys: "R" },
+    Turn { keys: "Mfs" },
+    Turn { keys: "q" },
+  ]
+  expect play(sample, turns) == (0, ["braking: A13's move to 11.891 km {would_change}"])
+  expect on_disk() == sample.replace("A13, 12400", "A13, 11891")
+}
+
+test "Ctrl-C prints a disagreement once for each new position, and saves nothing" {
+  turns = [
+    Turn { keys: "Mf\r" },
+    Turn { file: sample.replace("A13, 12400", "A13, 11000"), keys: "R" },
+    Turn { keys: "R" },
+    Turn { file: sample, keys: "R" },
+    Turn { keys: "\x03" },
+  ]
+  lines: List<Text> = [
+    "braking: A13 stays at 11.891 km, though the file now has 11.000 km.",
+    "braking: A13 stays at 11.891 km, though the file now has 12.400 km.",
+  ]
+  expect play(sample, turns) == (130, lines) and on_disk() == sample
+}
+
+test "a move is saved over a position that's only spelled differently, and nothing is printed" {
+  file = sample.replace("A13, 12400", "A13, +012400")
+  turns = [Turn { keys: "Mf\r" }, Turn { file, keys: "R" }, Turn { keys: "s" }, Turn { keys: "q" }]
+  expect play(sample, turns) == (0, []) and on_disk() == sample.replace("A13, 12400", "A13, 11891")
 }
 
 // Whether A13's dropped move is still on the screen, a while after a key that came just behind R.

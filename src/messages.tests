@@ -34,6 +34,19 @@ test "nor does the help, if that was opened ahead" {
   expect user.shows(a13_gone)
 }
 
+test "only the R that finds a new position reports it, even if that's the original one" {
+  var user = sit(sample, "Mf\r")
+  change("A13, 12400", "A13, 11000")
+  user.press("R")
+  expect user.shows("A13 stays at 11.891 km, though the file now has 11.000 km.")
+  user.look()
+  user.press("R")
+  expect user.shows("Read the file again. n/p jump")
+  change("A13, 11000", "A13, 12400")
+  user.press("R")
+  expect user.shows("A13 stays at 11.891 km, though the file now has 12.400 km.")
+}
+
 test "a second R adds to the dropped moves that haven't been seen" {
   var user = sit(sample, "Mf\rwmf\r")
   change(a13, "")

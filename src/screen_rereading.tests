@@ -21,6 +21,23 @@ test "a surveyed gradient gives the selected signal its margin and its new rank"
   expect user.shows("Kestrel Bay 2 too late 14 clear")
 }
 
+const readme: Str = embed "../README.md"
+
+test "the layout in README.md opens, and R takes its title away but leaves the selection" {
+  (_, some(rest)) = readme.cut_text("```csv\n") else panic("README.md shows a layout")
+  var user = sit_at_disk(rest.cut_text("```").0)
+  expect user.shows("Branch line 1 too late 2 clear")
+  expect user.shows("B3 at 2.500 km: TOO LATE by 7 m for Freight")
+  expect user.shows("Freight needs the most room, 1,107 m.")
+  user.press("n")
+  expect user.shows("B1 at 1.400 km: clear by 154 m")
+  user.press("n")
+  expect user.shows("B5 at 3.200 km: clear by 510 m") and user.shows("B1 warns")
+  change("title, Branch line\n", "")
+  user.press("R")
+  expect user.shows("Braking distances 1 too late") and user.shows("B5 at 3.200 km: clear")
+}
+
 test "a move that s refused is kept, can't be undone, and is saved into the edited file" {
   var user = sit(sample, "Mf\r")
   change("80, 0.3, 10", "80, 0.32, 10")
@@ -83,6 +100,22 @@ test "nothing is overruled if the file has the post where it was, or where the m
   user.press("R")
   expect user.shows("Read the file again. n/p jump") and not user.shows("unsaved")
   expect user.editor.clashes.is_empty()
+}
+
+test "a position that's only spelled differently is no disagreement" {
+  var user = sit(sample, "Mf\r")
+  change("A13, 12400", "A13, +012400")
+  user.press("R")
+  expect user.shows("Read the file again. n/p jump") and user.shows("1 post unsaved")
+}
+
+test "a post that goes back gets the spelling that R read" {
+  var user = sit(sample)
+  change("A13, 12400", "A13, +012400")
+  user.press("RMfs")
+  expect on_disk() == sample.replace("A13, 12400", "A13, 11891")
+  user.press("us")
+  expect on_disk() == sample.replace("A13, 12400", "A13, +012400")
 }
 
 test "a move that the file now has isn't unsaved" {

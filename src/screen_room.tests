@@ -1,7 +1,7 @@
 // Messages have room on the screen, however small it is and however many posts they're about.
 import extra/term_ui as ui
 import ./disks { change, disk_with }
-import ./sittings { Sitting, a13, a13_gone, level, sample, sit, sit_at_disk }
+import ./sittings { Sitting, a13, a13_disagrees, a13_gone, level, sample, sit, sit_at_disk }
 
 with Fs, Disk, FileInfo, FileControl = disk_with(sample)
 
@@ -10,6 +10,21 @@ test "a short screen says in full that a move was dropped" {
   change(a13, "")
   user.press("R")
   expect user.shows(a13_gone)
+}
+
+test "R's notice is on top and is the first to go, and a dropped move is the last" {
+  (rows, first, end) = each((24, 0, 3), (2, 1, 3), (1, 1, 2))
+  said: [Str; 3] = [
+    "Read the file again.",
+    "K27's move to 26.439 km was dropped, because the post has gone from the file.",
+    a13_disagrees,
+  ]
+  var user = sit(sample, "Mf\rwmf\r", (80, rows))
+  change("A13, 12400", "A13, 11500")
+  change("signal, K27, 26350\n", "")
+  user.press("R")
+  lines = user.screen.lines().map(line => line.trim_end())
+  expect said[first..end] == if rows == 24 { lines[19..22] } else { lines[..] }
 }
 
 const quit_warning = "Press q again to quit without saving, or any other key to stay."
