@@ -208,7 +208,7 @@ A step judges again only the signals that the post is or warns, so its time depe
 | layout_file, rewriting, saving | Reading the file, putting new positions in its text, and writing it or reading it again |
 | merging | Which unsaved moves can be kept when the file is read again, and the *clashes* to report: dropped moves and disagreements |
 | proofs/rows, proofs/jumping, proofs/places | What it means to read a file faithfully, to visit every signal, and for a place to do |
-| editor, app, viewport | The moves, the selection and the zoom |
+| editor, focus, viewport | The moves, the selection and the zoom |
 | keys | What each key does |
 | view, messages, train_table, hold_panel, help, wording | The screen |
 | diagram, speed_graph, outline, lanes, bands, height_graph, plot | The diagram's lanes |

@@ -15,9 +15,9 @@ const text_rows = 6
 pub fn draw(edit frame: Frame, editor: Editor) {
   if frame.columns <= caption_columns { return }
 
-  state = editor.app
+  focus = editor.focus
   reviewed = editor.plan.reviewed
-  scale = Scale { shown: state.viewport.shown, columns: frame.columns - caption_columns }
+  scale = Scale { shown: focus.viewport.shown, columns: frame.columns - caption_columns }
   var body = Frame.new((scale.columns, frame.rows))
   axis_row = frame.rows - 1
   slopes_row = axis_row - 1
@@ -26,17 +26,17 @@ pub fn draw(edit frame: Frame, editor: Editor) {
   limits_row = height_row - 1
   signals_row = limits_row - 3
   track = reviewed.layout.track
-  selected = state.signal(reviewed)
+  selected = focus.signal(reviewed)
 
   // The legend has the top row.
   if signals_row > 1 {
-    graph = speed_graph.plot(scale, signals_row - 1, reviewed, editor.plan.outlines, state)
+    graph = speed_graph.plot(scale, signals_row - 1, reviewed, editor.plan.outlines, focus)
     if reviewed.layout.signals[selected].warning is some(first) {
       for row in 1..signals_row { body.put(scale.column(first.at), row, "┊", Style {}) }
     }
 
     graph.draw(edit body, 1)
-    body.put_row(0, 0, speed_graph.legend(reviewed, state))
+    body.put_row(0, 0, speed_graph.legend(reviewed, focus))
     caption(edit frame, 0, "km/h")
     for speed in [graph.high / 2.0, 0.0, graph.high] {
       caption(edit frame, 1 + graph.row_of(speed), "{speed}")

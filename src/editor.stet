@@ -1,6 +1,6 @@
 // The layout as the user has it now, the post that they're moving, and where they're looking.
 import io
-import ./app { App }
+import ./focus { Focus }
 import ./judgment { Margin, Post }
 import ./layout_file { Problem }
 import ./measures { Position }
@@ -34,7 +34,7 @@ pub type Showing = not_drawn | drawn | seen
 
 // This is copied for every key, so whatever is large is frozen.
 pub type Editor {
-  pub app: App,
+  pub focus: Focus,
   pub notice: Notice? = none,
   // Those of every R so far, earliest first. The screen has all but the first `dismissed`, until
   // the user could have seen them.
@@ -55,11 +55,11 @@ pub type Editor {
 pub fn Editor.new(text: Str, take layout: Layout) -> Editor {
   file = Frozen.of(KnownFile.new(text, layout))
   plan = Frozen.of(Plan.new(layout))
-  Editor { app: App.new(plan.reviewed), plan, file }
+  Editor { focus: Focus.new(plan.reviewed), plan, file }
 }
 
 // The selected signal's index along the line.
-pub fn Editor.selected(self) -> Size { @app.signal(@plan.reviewed) }
+pub fn Editor.selected(self) -> Size { @focus.signal(@plan.reviewed) }
 
 // What zooming keeps in its place on the screen.
 pub fn Editor.anchor(self) -> Position {
@@ -87,7 +87,7 @@ fn Editor.pick_up(edit self, post: Post) {
   }
 
   @held = Hold { post, at: post.at, margins }
-  @app.viewport.bring_into_view(post.at)
+  @focus.viewport.bring_into_view(post.at)
 }
 
 // Moves the held post by this many meters, or as far as it can go.
@@ -131,7 +131,7 @@ pub fn Editor.undo(edit self) {
 
   @move_posts(move.to, move.from)
   rank = @plan.reviewed.order.find(move.signal) else panic("every signal has a rank")
-  @app.select(@plan.reviewed, rank)
+  @focus.select(@plan.reviewed, rank)
 }
 
 // How many posts aren't where the file has them.
@@ -181,7 +181,7 @@ pub fn Editor.read_again(edit self, path: Path) {
 
   found = merged.dropped + file.overruled(merged.layout, @file.posts(@plan.reviewed.layout))
   plan = Frozen.of(Plan.new(merged.layout))
-  @app.carry_over(@plan.reviewed, plan.reviewed)
+  @focus.carry_over(@plan.reviewed, plan.reviewed)
   (@plan, @file, @moves) = (plan, Frozen.of(file), [])
   @clashes.edit_value(clashes => clashes.extend(found))
   (@notice, @clashes_showing) = (:read_again, :not_drawn)
@@ -199,7 +199,7 @@ fn Editor.carry_to(edit self, to: Position) {
   hold = @held else panic("a post is held")
   @move_posts(hold.at, to)
   @held = Hold { ..hold, at: to }
-  @app.viewport.bring_into_view(to)
+  @focus.viewport.bring_into_view(to)
 }
 
 fn Editor.move_posts(edit self, from: Position, to: Position) {
@@ -207,5 +207,5 @@ fn Editor.move_posts(edit self, from: Position, to: Position) {
 
   selected = @selected()
   @plan = Frozen.of(@plan.moved(from, to))
-  @app.follow(@plan.reviewed, selected)
+  @focus.follow(@plan.reviewed, selected)
 }

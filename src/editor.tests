@@ -94,7 +94,7 @@ test "zooming, t, the help and a key that means nothing all leave the post held"
 }
 
 test "zooming, t and the help work while a post is held" {
-  expect sit(sample, "M+").editor.app.viewport.shown.span() < 25_000
+  expect sit(sample, "M+").editor.focus.viewport.shown.span() < 25_000
   expect sit(sample, each("M+--", "M+r")).screen == sit(sample, "M").screen
   expect sit(sample, "Mt").shows("this train only") and sit(sample, "M?").shows("Keys and marks")
 }
@@ -112,7 +112,7 @@ test "the held post stays in view, even past the ends of the route" {
   var user = sit("{level}distant, D, 0\nsignal, S, 900", each("", "\r+++++++", "++++hhh"))
   for keys in [pick_up, step.repeat(15), "+++", step, "--", step.repeat(9), "r", step] {
     user.press(keys)
-    shown = user.editor.app.viewport.shown
+    shown = user.editor.focus.viewport.shown
     expect shown.from <= user.position(name) < shown.to
   }
 }

@@ -47,7 +47,7 @@ test "the held post is marked on the track, and has its name where others would 
   user = sit(sample, keys, (50, 24))
   lines = user.screen.lines()
   names = lines.find_where(line => line.starts_with("Signal")) else panic("{user.screen}")
-  shown = user.editor.app.viewport.shown
+  shown = user.editor.focus.viewport.shown
   column = 7 + (user.position(name) - shown.from) * 43 / shown.span()
   expect lines[names + 1].char_list().find('◆') == column
   expect lines[names][column - 1..].starts_with(name)

@@ -92,12 +92,12 @@ pub fn handle(edit editor: Editor, event: Event, path: Path) -> Bool {
 fn handle_one(edit editor: Editor, event: Event, path: Path) -> Bool {
   was_warned = editor.dismiss() is some(:unsaved(_))
   :key(key, :plain) = event else return false
-  if editor.app.is_help_open and key is :escape | :char('?') {
-    editor.app.is_help_open = false
+  if editor.focus.is_help_open and key is :escape | :char('?') {
+    editor.focus.is_help_open = false
     return true
   }
 
-  if editor.app.is_help_open and key is not :char('q') { return false }
+  if editor.focus.is_help_open and key is not :char('q') { return false }
 
   // The list of signals has these commands.
   if key is :home | :end | :page_up | :page_down { editor.put_down() }
@@ -114,16 +114,16 @@ fn obey(edit editor: Editor, command: Command, path: Path) {
 
   plan = editor.plan
   match command {
-    :jump(steps) => editor.app.jump(plan.reviewed, steps)
-    :worst => editor.app.select(plan.reviewed, 0)
-    :along(steps) => editor.app.step(plan.reviewed, steps)
-    :approach => editor.app.show_approach(plan.reviewed)
-    :route => editor.app.show_route()
-    :zoom_in => editor.app.viewport.zoom_in(editor.anchor())
-    :zoom_out => editor.app.viewport.zoom_out(editor.anchor())
-    :scroll(eighths) => editor.app.viewport.scroll(eighths)
-    :next_train => editor.app.next_train(plan.reviewed)
-    :help => editor.app.is_help_open = true
+    :jump(steps) => editor.focus.jump(plan.reviewed, steps)
+    :worst => editor.focus.select(plan.reviewed, 0)
+    :along(steps) => editor.focus.step(plan.reviewed, steps)
+    :approach => editor.focus.show_approach(plan.reviewed)
+    :route => editor.focus.show_route()
+    :zoom_in => editor.focus.viewport.zoom_in(editor.anchor())
+    :zoom_out => editor.focus.viewport.zoom_out(editor.anchor())
+    :scroll(eighths) => editor.focus.viewport.scroll(eighths)
+    :next_train => editor.focus.next_train(plan.reviewed)
+    :help => editor.focus.is_help_open = true
     :quit => quit_or_warn(edit editor)
     :pick_up_signal => editor.pick_up_signal()
     :pick_up_warning => editor.pick_up_warning()
@@ -142,5 +142,5 @@ fn quit_or_warn(edit editor: Editor) {
   if posts == 0 { return ui.quit() }
 
   editor.notice = :unsaved(posts)
-  editor.app.is_help_open = false  // It would hide the warning.
+  editor.focus.is_help_open = false  // It would hide the warning.
 }

@@ -44,7 +44,7 @@ pub fn show(all: [Message]) {
 // Notes when the user could have seen the clashes, after which any key dismisses them.
 pub fn time_clashes(edit editor: Editor) {
   // The help hides them.
-  if editor.clashes_to_show().is_empty() or editor.app.is_help_open { return }
+  if editor.clashes_to_show().is_empty() or editor.focus.is_help_open { return }
 
   // A timer counts from the start of the event, and R can be slow, so the first only waits for the
   // screen to be drawn.

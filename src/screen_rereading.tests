@@ -141,10 +141,10 @@ test "the worst takes the place of a signal that has gone, and a train is follow
   io.save("line.csv", on_disk().replace(express, "") + express)
   user.press("R")
   expect user.shows("K27 at 26.350 km: TOO LATE by 77 m")
-  expect user.shows("this train only") and user.shows("▸ Express") and user.editor.app.train == 3
+  expect user.shows("this train only") and user.shows("▸ Express") and user.editor.focus.train == 3
   change(express, "")
   user.press("R")
-  expect user.editor.app.train is none and not user.shows("this train only")
+  expect user.editor.focus.train is none and not user.shows("this train only")
 }
 
 test "a saved move isn't kept, if the file takes it back" {
@@ -193,10 +193,10 @@ test "a kept move that has passed another post is the only one that's counted an
 
 test "the zoom stays, and so does a view of the whole route" {
   var user = sit(sample, each("", "\r", "\r++ll"))
-  before = user.editor.app.viewport
+  before = user.editor.focus.viewport
   io.save("line.csv", "{sample}signal, Far, 40000\n")
   user.press("R")
-  now = user.editor.app.viewport
+  now = user.editor.focus.viewport
   expect now.route.to > 40_000
   expect now.shown == if before.is_whole_route() { now.route } else { before.shown }
 }

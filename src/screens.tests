@@ -56,7 +56,7 @@ pub fn after(file: Str, keys: [Key], size: (Int, Int)) -> Screen {
   Screen {
     selected: selected_after(reviewed.order, keys),
     chosen: if turn > 0 { turn - 1 } else { none },
-    shown: user.editor.app.viewport.shown,
+    shown: user.editor.focus.viewport.shown,
     rows,
     reviewed,
   }

@@ -1,6 +1,6 @@
 // The graph of speed along the line: what one train is permitted, and the stopping curves.
 import extra/tui { Run, Style }
-import ./app { App }
+import ./focus { Focus }
 import ./judgment { Signal }
 import ./measures { Train }
 import ./outline { Outline, Outlines }
@@ -22,12 +22,12 @@ const speed_step = 20
 
 // Each signal has the curve of the train that decides it, and the selected one has every train's.
 // If the user has chosen a train, there are only its curves, colored by its own margins.
-pub fn plot(scale: Scale, rows: Size, reviewed: Review, outlines: Outlines, state: App) -> Plot {
+pub fn plot(scale: Scale, rows: Size, reviewed: Review, outlines: Outlines, focus: Focus) -> Plot {
   require rows > 0
 
   layout = reviewed.layout
-  selected = state.signal(reviewed)
-  train = layout.trains[state.train_at(reviewed, selected)]
+  selected = focus.signal(reviewed)
+  train = layout.trains[focus.train_at(reviewed, selected)]
   dots = Scale { ..scale, columns: scale.columns * 2 }
   permitted = lowest_permitted(layout.track.limits, train, dots)
 
@@ -38,7 +38,7 @@ pub fn plot(scale: Scale, rows: Size, reviewed: Review, outlines: Outlines, stat
 
   var graph = Plot.new(scale, rows, 0.0, (highest / F64(speed_step)).ceil() * F64(speed_step))
   graph.line(0, permitted, permitted_style)
-  if state.train is none {
+  if focus.train is none {
     for curve in outlines[selected] {
       draw_curve(edit graph, layout.signals[selected], curve, other_train_style)
     }
@@ -47,13 +47,13 @@ pub fn plot(scale: Scale, rows: Size, reviewed: Review, outlines: Outlines, stat
   // Where curves cross, the worst and then the selected one are on top.
   for index in reverse [selected] + reviewed.order {
     (signal, judged) = (layout.signals[index], reviewed.judgments[index])
-    margin = if state.train is some(chosen) {
+    margin = if focus.train is some(chosen) {
       judgment.margin_for(signal, judged.needs[chosen])
     } else {
       judged.margin
     }
 
-    curve = outlines[index][state.train_at(reviewed, index)]
+    curve = outlines[index][focus.train_at(reviewed, index)]
     is_narrow = curve.length() * dots.columns < min_clear_dots * dots.shown.span()
     if is_narrow and index != selected and review.verdict(margin) is :clear { continue }
 
@@ -102,14 +102,14 @@ fn shade_late_part(edit graph: Plot, signal: Signal, curve: Outline, style: Styl
 }
 
 // A long name pushes the end off the screen, so the notice of a chosen train comes first.
-pub fn legend(reviewed: Review, state: App) -> List<Run> {
-  train = reviewed.layout.trains[state.train_at(reviewed, state.signal(reviewed))]
+pub fn legend(reviewed: Review, focus: Focus) -> List<Run> {
+  train = reviewed.layout.trains[focus.train_at(reviewed, focus.signal(reviewed))]
   marks: List<Run> = [
     Run { text: "⠒⠒ permitted for {train.name}  ", style: permitted_style },
     Run { text: "⠒⢄ stopping  " },
     Run { text: "⣿⣿ too late  ", style: Style { color: wording.color(:too_late) } },
   ]
-  if state.train is none {
+  if focus.train is none {
     marks + [Run { text: "⠒⢄ other trains", style: other_train_style }]
   } else {
     [Run { text: "this train only  ", style: Style { bold: true } }] + marks

@@ -10,7 +10,7 @@ fn graph_of(rows: Str) -> List<Text> {
     layout_file.parse("train,Local,100,72,0.5,3\ngradient,0,2000,0\nsignal,A,1000\n" + rows)
   )
   scale = Scale { shown: Stretch { from: 250, to: 1050 }, columns: 16 }
-  drawn(plot(scale, 4, reviewed, outline.trace_all(reviewed), App.new(reviewed)), 16, 4)
+  drawn(plot(scale, 4, reviewed, outline.trace_all(reviewed), Focus.new(reviewed)), 16, 4)
 }
 
 fn drawn(graph: Plot, columns: Size, rows: Size) -> List<Text> {
@@ -53,9 +53,9 @@ test "at any zoom, the permitted speed is the lowest of any meter that each dot 
   }
 
   reviewed = Review.new(layout_file.parse(file))
-  var state = App.new(reviewed)
-  for _ in 0..2 { state.next_train(reviewed) }
-  graph = plot(scale, 10, reviewed, outline.trace_all(reviewed), state)
+  var focus = Focus.new(reviewed)
+  for _ in 0..2 { focus.next_train(reviewed) }
+  graph = plot(scale, 10, reviewed, outline.trace_all(reviewed), focus)
 
   (limits, train, dots) =
     (reviewed.layout.track.limits, reviewed.layout.trains[1], scale.columns * 2)

@@ -1,7 +1,7 @@
 // What each train needs at the selected signal.
 import extra/term_ui as ui
 import extra/tui { Style }
-import ./app { App }
+import ./focus { Focus }
 import ./braking { Need, Track }
 import ./judgment
 import ./measures { Train }
@@ -17,12 +17,12 @@ const least_widths: [Size; 3] = [10, 10, 12]
 data Line { cells: [Text; 4], style: Style = Style {}, last_style: Style }
 
 // The train that needs the most room is first, and the one whose curves are in front has a mark.
-pub fn show(state: App, reviewed: Review, rows: Size) {
+pub fn show(focus: Focus, reviewed: Review, rows: Size) {
   layout = reviewed.layout
-  selected = state.signal(reviewed)
+  selected = focus.signal(reviewed)
   signal = layout.signals[selected]
   needs = reviewed.judgments[selected].needs
-  marked = state.train_at(reviewed, selected)
+  marked = focus.train_at(reviewed, selected)
   order = judgment.by_most_room(needs)
 
   // If they don't all fit, the list scrolls to the mark.

@@ -41,7 +41,7 @@ pub fn show(edit editor: Editor, path: Path) {
   })
 
   messages.time_clashes(edit editor)
-  if editor.app.is_help_open { help.show_dialog() }
+  if editor.focus.is_help_open { help.show_dialog() }
 }
 
 // `columns` and `rows` are the whole screen's.
@@ -52,11 +52,11 @@ fn show_review(edit editor: Editor, columns: Size, rows: Size) {
   title_bar(reviewed, editor.unsaved())
   ui.canvas((edit frame) => diagram.draw(edit frame, editor))
   if editor.held is some(hold) { hold_panel.show(hold, reviewed, columns) }
-  verdict_banner(reviewed, editor.app.signal(reviewed))
+  verdict_banner(reviewed, editor.focus.signal(reviewed))
   ui.row(height: :fixed(table_rows), gap: 1, () => {
     has_room = columns >= columns_for_both_tables
     ranking(edit editor, reviewed, if has_room { :percent(35) } else { :fill })
-    if has_room { train_table.show(editor.app, reviewed, table_rows) }
+    if has_room { train_table.show(editor.focus, reviewed, table_rows) }
   })
 }
 
@@ -95,7 +95,7 @@ fn ranking(edit editor: Editor, reviewed: Review, width: ui.Length) {
     "ranking",
     columns,
     reviewed.order.size,
-    editor.app.rank,
+    editor.focus.rank,
     width: width,
     (row, column) => {
       signal = reviewed.order[row]
@@ -107,9 +107,9 @@ fn ranking(edit editor: Editor, reviewed: Review, width: ui.Length) {
       }
     },
   )
-  if rank != editor.app.rank {
+  if rank != editor.focus.rank {
     _ = editor.dismiss()
     editor.put_down()
-    editor.app.select(reviewed, rank)
+    editor.focus.select(reviewed, rank)
   }
 }

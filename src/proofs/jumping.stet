@@ -1,9 +1,9 @@
 // What a run of jumps shows the user. A claim can't call a method that edits, so these make the
 // calls themselves. The program doesn't use them.
-part of app
+part of focus
 
 // The signals that are selected in turn, as the user jumps once for each signal in the layout.
-pub fn tour(reviewed: Review, start: App, is_forward: Bool) -> List<Int> {
+pub fn tour(reviewed: Review, start: Focus, is_forward: Bool) -> List<Int> {
   require start.rank < reviewed.order.size
 
   spec count = reviewed.order.size
@@ -18,16 +18,16 @@ pub fn tour(reviewed: Review, start: App, is_forward: Bool) -> List<Int> {
   // **Smallest margin first.** From the worst signal, that's the review's own order.
   claim if is_forward and start.rank == 0 { result == reviewed.order }
 
-  var state = copy start, visited = List<Int>()
+  var focus = copy start, visited = List<Int>()
   for jumps in 0..reviewed.order.size {
-    invariant state.rank == rank_after(start.rank, jumps, is_forward, count)
+    invariant focus.rank == rank_after(start.rank, jumps, is_forward, count)
     invariant visited.size == jumps
     invariant every i in 0..jumps {
       visited[i] == reviewed.order[rank_after(start.rank, i, is_forward, count)]
     }
 
-    visited.push(state.signal(reviewed))
-    state.jump(reviewed, if is_forward { 1 } else { -1 })
+    visited.push(focus.signal(reviewed))
+    focus.jump(reviewed, if is_forward { 1 } else { -1 })
   }
 
   // Each rank is reached, after this many jumps.

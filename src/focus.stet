@@ -4,7 +4,7 @@ part proofs/jumping
 import ./review { Review }
 import ./viewport { Stretch, Viewport }
 
-pub type App {
+pub type Focus {
   // The selected signal's place in order of smallest margin.
   pub readonly rank: Size = 0,
   // The one train whose curves are drawn, if the user has chosen one.
@@ -13,48 +13,50 @@ pub type App {
   pub is_help_open: Bool = false,
 }
 
-pub fn App.new(reviewed: Review) -> App { App { viewport: Viewport.new(whole_route(reviewed)) } }
+pub fn Focus.new(reviewed: Review) -> Focus {
+  Focus { viewport: Viewport.new(whole_route(reviewed)) }
+}
 
 // The selected signal's index along the line.
-pub fn App.signal(self, reviewed: Review) -> Size { reviewed.order[@rank] }
+pub fn Focus.signal(self, reviewed: Review) -> Size { reviewed.order[@rank] }
 
 // The train whose curve is in front at a signal.
-pub fn App.train_at(self, reviewed: Review, signal: Size) -> Size {
+pub fn Focus.train_at(self, reviewed: Review, signal: Size) -> Size {
   @train else reviewed.judgments[signal].train
 }
 
 // Goes through the trains, and then back to the one that decides each signal.
-pub fn App.next_train(edit self, reviewed: Review) {
+pub fn Focus.next_train(edit self, reviewed: Review) {
   next = if @train is some(current) { current + 1 } else { 0 }
   @train = if next < reviewed.layout.trains.size { next } else { none }
 }
 
 // The whole route stays in view if it's there now. Otherwise the view follows the selection.
-pub fn App.select(edit self, reviewed: Review, rank: Size) {
+pub fn Focus.select(edit self, reviewed: Review, rank: Size) {
   @rank = rank
   if not @viewport.is_whole_route() { @show_approach(reviewed) }
 }
 
 // Moves through the signals in order of margin, and goes round at either end.
-pub fn App.jump(edit self, reviewed: Review, steps: Int) {
+pub fn Focus.jump(edit self, reviewed: Review, steps: Int) {
   claim @rank == (old @rank + steps).floor_mod(reviewed.order.size)
 
   @select(reviewed, (@rank + steps).floor_mod(reviewed.order.size))
 }
 
 // Moves to a neighbor along the line, if there is one.
-pub fn App.step(edit self, reviewed: Review, steps: Int) {
+pub fn Focus.step(edit self, reviewed: Review, steps: Int) {
   if reviewed.order.find(@signal(reviewed) + steps) is some(rank) { @select(reviewed, rank) }
 }
 
-pub fn App.show_approach(edit self, reviewed: Review) {
+pub fn Focus.show_approach(edit self, reviewed: Review) {
   @viewport.show(approach_stretch(reviewed, @signal(reviewed)))
 }
 
-pub fn App.show_route(edit self) { @viewport.show(@viewport.route) }
+pub fn Focus.show_route(edit self) { @viewport.show(@viewport.route) }
 
 // Keeps a signal selected after a move, which may have changed its rank and the whole route.
-pub fn App.follow(edit self, reviewed: Review, signal: Size) {
+pub fn Focus.follow(edit self, reviewed: Review, signal: Size) {
   claim @signal(reviewed) == signal
 
   @rank = reviewed.order.find(signal) else panic("every signal has a rank")
@@ -62,7 +64,7 @@ pub fn App.follow(edit self, reviewed: Review, signal: Size) {
 }
 
 // Finds the selected signal and the chosen train by their names, once the file has been read again.
-pub fn App.carry_over(edit self, before: Review, now: Review) {
+pub fn Focus.carry_over(edit self, before: Review, now: Review) {
   if @train is some(chosen) {
     @train = now.layout.trains.find_where(train => train.name == before.layout.trains[chosen].name)
   }
