@@ -45,7 +45,10 @@ pub type Editor {
   pub readonly held: Hold? = none,
   moves: List<Move> = [],
   file: Frozen<KnownFile>,
+  // How many posts aren't where the file has them. Counting them for each frame would be slow.
+  pub readonly unsaved: Int,
 }
+  claim @unsaved == @file.unsaved(@plan.reviewed.layout).size
   claim @dismissed <= @clashes.size
 
   // **No clash is ever forgotten,** and they keep their order.
@@ -55,7 +58,12 @@ pub type Editor {
 pub fn Editor.new(text: Str, take layout: Layout) -> Editor {
   file = Frozen.of(KnownFile.new(text, layout))
   plan = Frozen.of(Plan.new(layout))
-  Editor { focus: Focus.new(plan.reviewed), plan, file }
+  Editor {
+    focus: Focus.new(plan.reviewed),
+    unsaved: file.unsaved(plan.reviewed.layout).size,
+    plan,
+    file,
+  }
 }
 
 // The selected signal's index along the line.
@@ -134,13 +142,10 @@ pub fn Editor.undo(edit self) {
   @focus.select(@plan.reviewed, rank)
 }
 
-// How many posts aren't where the file has them.
-pub fn Editor.unsaved(self) -> Int { @file.unsaved(@plan.reviewed.layout) }
-
 pub fn Editor.save(edit self, path: Path) {
   var file = copy @file.value
   @notice = :save(file.save(path, @plan.reviewed.layout))
-  @file = Frozen.of(file)
+  @update(@plan, Frozen.of(file))
 }
 
 // Takes everything from the file as it is now, except the unsaved moves.
@@ -148,16 +153,18 @@ pub fn Editor.read_again(edit self, path: Path) {
   require @held is none
 
   // **No unsaved move is lost without a word.** It's kept, or it's listed for the screen.
-  claim every move in (old self).file.moved_posts((old self).plan.reviewed.layout) {
+  claim every move in (old self).file.unsaved((old self).plan.reviewed.layout) {
     @plan.reviewed.layout.posts().has(move)
       or (merging.lists_as_dropped(@clashes_to_show(), move) and @clashes_showing is :not_drawn)
   }
 
   // **Nor is a position that was edited in the file.** It's taken, or it's listed for the screen.
-  claim every filed in @file.posts(@plan.reviewed.layout) {
-    (old self).file.posts((old self).plan.reviewed.layout).has(filed)
-      or @plan.reviewed.layout.posts().has(filed)
-      or (merging.lists_as_overruled(@clashes_to_show(), filed) and @clashes_showing is :not_drawn)
+  claim every post in @plan.reviewed.layout.posts() {
+    filed = @file.positions.get(post.name)
+    (old self).file.positions.get(post.name) == filed
+      or post.at == filed
+      or (merging.lists_as_overruled(@clashes_to_show(), post, filed)
+        and @clashes_showing is :not_drawn)
   }
 
   claim (old self).clashes_to_show().is_prefix_of(@clashes_to_show())
@@ -170,7 +177,7 @@ pub fn Editor.read_again(edit self, path: Path) {
     identical(self, Editor { ..old self, notice: @notice })
   }
 
-  (file, merged) = saving.read_again(path, @file.moved_posts(@plan.reviewed.layout)) catch e {
+  (file, merged) = saving.read_again(path, @file.unsaved(@plan.reviewed.layout)) catch e {
     @notice = match e {
       io.Error(error) => :unreadable(error)
       Problem(problem) => :mistake(problem)
@@ -179,10 +186,11 @@ pub fn Editor.read_again(edit self, path: Path) {
     return
   }
 
-  found = merged.dropped + file.overruled(merged.layout, @file.posts(@plan.reviewed.layout))
+  found = merged.dropped + file.overruled(merged.layout, @file)
   plan = Frozen.of(Plan.new(merged.layout))
   @focus.carry_over(@plan.reviewed, plan.reviewed)
-  (@plan, @file, @moves) = (plan, Frozen.of(file), [])
+  @update(plan, Frozen.of(file))
+  @moves = []
   @clashes.edit_value(clashes => clashes.extend(found))
   (@notice, @clashes_showing) = (:read_again, :not_drawn)
 }
@@ -206,6 +214,11 @@ fn Editor.move_posts(edit self, from: Position, to: Position) {
   if from == to { return }
 
   selected = @selected()
-  @plan = Frozen.of(@plan.moved(from, to))
+  @update(Frozen.of(@plan.moved(from, to)), @file)
   @focus.follow(@plan.reviewed, selected)
+}
+
+fn Editor.update(edit self, take plan: Frozen<Plan>, take file: Frozen<KnownFile>) {
+  @unsaved = file.unsaved(plan.reviewed.layout).size
+  (@plan, @file) = (plan, file)
 }

@@ -138,7 +138,7 @@ fn obey(edit editor: Editor, command: Command, path: Path) {
 }
 
 fn quit_or_warn(edit editor: Editor) {
-  posts = editor.unsaved()
+  posts = editor.unsaved
   if posts == 0 { return ui.quit() }
 
   editor.notice = :unsaved(posts)

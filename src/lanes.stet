@@ -23,7 +23,9 @@ pub fn draw_signals(
   track = top + 1
   frame.put(0, track, "─".repeat(scale.columns), faint)
   draw_room(edit frame, track, scale, reviewed, selected)
-  for distant in layout.distants { frame.put(scale.column(distant.at), track, "◇", Style {}) }
+  for sharing in layout.distants.chunks_by(distant => scale.column(distant.at)) {
+    frame.put(scale.column(sharing[0].at), track, "◇", Style {})
+  }
 
   // Where signals share a column, the worst is drawn last.
   for index in reverse reviewed.order {

@@ -251,7 +251,7 @@ fn read_signals(rows: [Row]) -> (List<Signal>, List<Post>) {
 }
 
 // The signals and distants of a file's rows.
-type Posts { rows: [Row], placed: List<(Row, Post)>, by_name: Map<Text, Post> }
+type Posts { rows: [Row], placed: List<(read Row, Post)>, by_name: Map<Text, Post> }
   claim every each in @placed { @rows.has(each.0) and gives_post(each.0, each.1) }
   claim every row in @rows {
     if is_post(row) {
@@ -271,7 +271,7 @@ fn Posts.read(rows: [Row]) -> Posts {
         == rows.count(row => row.kind is :distant)
   }
 
-  var placed = List<(Row, Post)>(), by_name = Map<Text, Post>()
+  var placed = List<(read Row, Post)>(), by_name = Map<Text, Post>()
   for done, row in rows {
     invariant every each in placed { rows.has(each.0) and gives_post(each.0, each.1) }
     invariant every earlier in rows[..done] {

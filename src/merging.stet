@@ -19,9 +19,9 @@ pub spec fn lists_as_dropped(clashes: [Clash], move: Post) -> Bool {
   any clash in clashes { clash.move == move and clash.outcome is :dropped(_) }
 }
 
-pub spec fn lists_as_overruled(clashes: [Clash], filed: Post) -> Bool {
+pub spec fn lists_as_overruled(clashes: [Clash], move: Post, filed: Position?) -> Bool {
   any clash in clashes {
-    clash.move.name == filed.name and clash.outcome == :overrules(filed.at)
+    clash.move == move and clash.outcome is :overrules(at) and at == filed
   }
 }
 

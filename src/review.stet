@@ -42,13 +42,26 @@ pub fn Layout.leeway(self, at: Position) -> Leeway {
   Leeway { first, last }
 }
 
-// Of the signals, and then of the distants. A post keeps its index here, however it's moved.
+// Of the signals, and then of the distants.
 pub fn Layout.positions(self) -> List<Position> {
   @signals.map(signal => signal.post.at) + @distants.map(distant => distant.at)
 }
 
-// In the order of `positions`.
+// The signals, and then the distants.
 pub fn Layout.posts(self) -> List<Post> { @signals.map(signal => signal.post) + @distants }
+
+// This is quicker than filtering `posts`, since it only copies the ones that it returns.
+pub inline fn Layout.posts_where(self, is_wanted: fn(Post) -> Bool) -> List<Post> {
+  @signals.filter(signal => is_wanted(signal.post)).map(signal => signal.post)
+    + @distants.filter(is_wanted)
+}
+
+pub fn Layout.positions_by_name(self) -> Map<Text, Position> {
+  var positions = Map<Text, Position>()
+  positions.reserve(@signals.size + @distants.size)
+  for post in take @posts() { positions.put(post.name, post.at) }
+  positions
+}
 
 // Whether the posts at one position are now at another, and all else is as it was.
 pub spec fn is_moved(before: Layout, after: Layout, from: Int, to: Int) -> Bool {
@@ -173,7 +186,9 @@ pub fn Review.moved(self, from: Position, to: Position) -> Review {
   claim is_moved(@layout, result.layout, from, to)
 
   layout = Layout {
-    ..copy @layout,
+    title: @layout.title,
+    track: @layout.track,
+    trains: @layout.trains,
     signals: @layout.signals.map(signal => signal.moved(from, to)),
     distants: @layout.distants.map(distant => distant.moved(from, to)),
   }

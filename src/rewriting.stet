@@ -10,9 +10,7 @@ pub fn with_positions(text: Str, layout: Layout) -> Text {
   // **Opening it again gives this very layout.** That's checked on every call.
   claim layout_file.parse(result) returns reopened and reopened == layout
 
-  var now = Map.of(layout.distants, distant => (distant.name, distant.at))
-  for signal in layout.signals { now[signal.post.name] = signal.post.at }
-
+  now = layout.positions_by_name()
   var lines = text.split('\n').map(line => Text(line))
   posts = layout_file.posts_by_line(text) catch _ { panic("it was read before") }
   for (line, post) in posts {

@@ -12,9 +12,13 @@ import ./rewriting
 // The screen is frozen while a read waits for the disk, or a save for another of the same file.
 const patience = 10s
 
-// Each save starts from the text as `opened`, so a post that goes back gets its old spelling back.
-// `positions` says where the file has each post, in the order of the layout on the screen.
-pub type KnownFile { opened: Text, contents: Text, positions: List<Position> }
+pub type KnownFile {
+  // Each save starts from this, so a post that goes back gets its old spelling back.
+  last_read: Text,
+  // What the file holds after any saves since, and where that has each post, by name.
+  contents: Text,
+  pub readonly positions: Map<Text, Position>,
+}
 
 pub type Outcome =
   | saved(posts: Int)
@@ -25,55 +29,33 @@ pub type Outcome =
 
 // `layout` is the one that `text` gives.
 pub fn KnownFile.new(text: Str, layout: Layout) -> KnownFile {
-  KnownFile { opened: text, contents: text, positions: layout.positions() }
-}
-
-// How many posts aren't where the file has them.
-pub fn KnownFile.unsaved(self, layout: Layout) -> Int {
-  claim if @positions == layout.positions() { result == 0 }
-
-  var count = 0
-  for index, at in layout.positions() {
-    if at != @positions[index] { count += 1 }
-  }
-
-  count
+  KnownFile { last_read: text, contents: text, positions: layout.positions_by_name() }
 }
 
 // The posts that aren't where the file has them.
-pub fn KnownFile.moved_posts(self, layout: Layout) -> List<Post> {
-  claim every index, post in layout.posts() { @positions.get(index) == post.at or result.has(post) }
-  claim every post in result { layout.posts().has(post) }
-
-  var moved = List<Post>()
-  for index, post in layout.posts() {
-    if post.at != @positions[index] { moved.push(post) }
+pub fn KnownFile.unsaved(self, layout: Layout) -> List<Post> {
+  claim every post in layout.posts() { @positions.get(post.name) == post.at or result.has(post) }
+  claim every post in result {
+    layout.posts().has(post) and @positions.get(post.name) != post.at
   }
 
-  moved
-}
-
-// The layout's posts, each where the file has it.
-pub fn KnownFile.posts(self, layout: Layout) -> List<Post> {
-  posts = layout.posts()
-  List.filled_by(posts.size, index => Post { name: posts[index].name, at: @positions[index] })
+  layout.posts_where(post => @positions.get(post.name) != post.at)
 }
 
 // The moves that win over a position which the file didn't have `earlier`.
-pub fn KnownFile.overruled(self, layout: Layout, earlier: [Post]) -> List<Clash> {
-  claim every filed in @posts(layout) {
-    earlier.has(filed) or layout.posts().has(filed) or merging.lists_as_overruled(result, filed)
+pub fn KnownFile.overruled(self, layout: Layout, earlier: KnownFile) -> List<Clash> {
+  claim every post in layout.posts() {
+    filed = @positions.get(post.name)
+    earlier.positions.get(post.name) == filed
+      or post.at == filed
+      or merging.lists_as_overruled(result, post, filed)
   }
 
-  (posts, unedited) = (layout.posts(), Set.of(earlier))
-  var clashes = List<Clash>()
-  for index, filed in @posts(layout) {
-    if filed != posts[index] and not unedited.has(filed) {
-      clashes.push(Clash { move: posts[index], outcome: :overrules(filed.at) })
-    }
-  }
-
-  clashes
+  layout.posts().filter_map(post => {
+    filed = @positions[post.name]
+    if post.at == filed or earlier.positions.get(post.name) == filed { return none }
+    Clash { move: post, outcome: :overrules(filed) }
+  })
 }
 
 // The file as it is now, and its layout with these moves.
@@ -86,13 +68,7 @@ pub fn read_again(path: Path, moves: [Post]) -> (KnownFile, Merged) {
   bytes = tasks.limit_waits(patience, () => io.read(path))
   text = layout_file.decode(bytes)
   filed = layout_file.parse(text)
-  merged = merging.merge(text, filed, moves)
-
-  // A kept move may have passed other posts, so they're matched by name.
-  places = Map.of(filed.posts(), post => (post.name, post.at))
-  positions =
-    merged.layout.posts().map(post => places.get(post.name) else panic("no move adds a post"))
-  (KnownFile { opened: text, contents: text, positions }, merged)
+  (KnownFile.new(text, filed), merging.merge(text, filed, moves))
 }
 
 pub fn KnownFile.save(edit self, path: Path, layout: Layout) -> Outcome {
@@ -101,22 +77,22 @@ pub fn KnownFile.save(edit self, path: Path, layout: Layout) -> Outcome {
   claim before Snapshot.replace_if_unchanged(snapshot, _, data, _) {
     snapshot.bytes is some(bytes)
       and bytes == (old self).contents.bytes
-      and (old self).positions != layout.positions()
+      and (any post in layout.posts() { (old self).positions.get(post.name) != post.at })
       and any rewriting.with_positions(_, written) returned rewritten {
         written == layout and data == rewritten.bytes
       }
   }
 
-  posts = @unsaved(layout)
-  if posts == 0 { return :nothing_to_save }
+  moves = @unsaved(layout)
+  if moves.is_empty() { return :nothing_to_save }
 
   // Reading a named pipe again would wait for another writer.
   found = io.stat(path) catch e { return :refused(e) }
   if found is some(stat) and stat.kind is :pipe { return :refused(io.error(path, :not_file)) }
 
-  text = rewriting.with_positions(@opened, layout)
+  text = rewriting.with_positions(@last_read, layout)
   expected = Snapshot { bytes: copy @contents.bytes }
-  var outcome = Outcome.saved(posts)
+  var outcome = Outcome.saved(moves.size)
   tasks.limit_waits(patience, () => expected.replace_if_unchanged(path, text)) catch e {
     if e.reason is :changed { return :changed }
 
@@ -126,6 +102,7 @@ pub fn KnownFile.save(edit self, path: Path, layout: Layout) -> Outcome {
     outcome = :unconfirmed(e)
   }
 
-  (@contents, @positions) = (text, layout.positions())
+  @contents = text
+  for move in moves { @positions[move.name] = move.at }
   outcome
 }

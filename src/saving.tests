@@ -17,9 +17,9 @@ fn known_original() -> KnownFile { KnownFile.new(original, with_d_at(0)) }
 
 test "a save writes the moves, and going back writes the original again" {
   var file = known_original()
-  expect file.unsaved(with_d_at(-62)) == 1
+  expect file.unsaved(with_d_at(-62)).size == 1
   expect file.save(path, with_d_at(-62)) == :saved(1) and io.read_text(path) == edited
-  expect file.unsaved(with_d_at(-62)) == 0 and file.unsaved(with_d_at(0)) == 1
+  expect file.unsaved(with_d_at(-62)).size == 0 and file.unsaved(with_d_at(0)).size == 1
   expect file.save(path, with_d_at(0)) == :saved(1) and io.read_text(path) == original
   expect Fs.files.keys() == ["line.csv"]
 }
@@ -36,7 +36,7 @@ test "a file that has changed since it was read or saved is left as it is" {
   theirs = each("{io.read_text(path)}# theirs\n", io.read_text(path).replace("700", "701"), "")
   io.save(path, theirs)
   for _ in 0..2 { expect file.save(path, with_d_at(-62)) == :changed }
-  expect io.read_text(path) == theirs and file.unsaved(with_d_at(-62)) == 1
+  expect io.read_text(path) == theirs and file.unsaved(with_d_at(-62)).size == 1
 }
 
 test "a file that has been removed isn't made again" {
@@ -68,7 +68,7 @@ test "wherever the disk fails, what's called unsaved is just what the file lacks
   outcome = file.save(path, with_d_at(-62))
   is_written = outcome is :saved(_) | :unconfirmed(_)
   expect io.read_text(path) == if is_written { edited } else { original }
-  expect file.unsaved(with_d_at(-62)) == if is_written { 0 } else { 1 }
+  expect file.unsaved(with_d_at(-62)).size == if is_written { 0 } else { 1 }
 }
 
 test "a power cut leaves the old file or the new, and the new if it was called saved" {

@@ -69,7 +69,5 @@ pub fn Sitting.look(edit self) {
 pub fn Sitting.shows(self, text: Str) -> Bool { @screen.words().list().join(" ").contains(text) }
 
 pub fn Sitting.position(self, name: Str) -> Int {
-  layout = @editor.plan.reviewed.layout
-  posts = layout.signals.map(signal => signal.post) + layout.distants
-  posts.first_where(post => post.name == name)?.at else panic("there's no {name}")
+  @editor.plan.reviewed.layout.positions_by_name().get(name) else panic("there's no {name}")
 }

@@ -49,7 +49,7 @@ fn show_review(edit editor: Editor, columns: Size, rows: Size) {
   plan = copy editor.plan
   reviewed = plan.reviewed
   table_rows = max((rows + 1) / 5, min_table_rows)
-  title_bar(reviewed, editor.unsaved())
+  title_bar(reviewed, editor.unsaved)
   ui.canvas((edit frame) => diagram.draw(edit frame, editor))
   if editor.held is some(hold) { hold_panel.show(hold, reviewed, columns) }
   verdict_banner(reviewed, editor.focus.signal(reviewed))
