@@ -1,10 +1,10 @@
 // The layout as the user has it now, the post that they're moving, and where they're looking.
 import io
+import ./clashes { ClashLog }
 import ./focus { Focus }
 import ./judgment { Margin, Post }
 import ./layout_file { Problem }
 import ./measures { Position }
-import ./merging { Clash }
 import ./plan { Plan }
 import ./review { Layout }
 import ./saving { KnownFile }
@@ -36,10 +36,7 @@ pub type Showing = not_drawn | drawn | seen
 pub type Editor {
   pub focus: Focus,
   pub notice: Notice? = none,
-  // Those of every R so far, earliest first. The screen has all but the first `dismissed`, until
-  // the user could have seen them.
-  pub readonly clashes: Frozen<List<Clash>> = Frozen.of([]),
-  dismissed: Size = 0,
+  pub readonly clashes: ClashLog = ClashLog.new(),
   pub clashes_showing: Showing = :not_drawn,
   pub readonly plan: Frozen<Plan>,
   pub readonly held: Hold? = none,
@@ -49,10 +46,9 @@ pub type Editor {
   pub readonly unsaved: Int,
 }
   claim @unsaved == @file.unsaved(@plan.reviewed.layout).size
-  claim @dismissed <= @clashes.size
 
   // **No clash is ever forgotten,** and they keep their order.
-  claim every method { (old @clashes).is_prefix_of(@clashes) }
+  claim every method { (old @clashes.all).is_prefix_of(@clashes.all) }
 
 // `layout` is the one that `text` gives.
 pub fn Editor.new(text: Str, take layout: Layout) -> Editor {
@@ -155,7 +151,7 @@ pub fn Editor.read_again(edit self, path: Path) {
   // **No unsaved move is lost without a word.** It's kept, or it's listed for the screen.
   claim every move in (old self).file.unsaved((old self).plan.reviewed.layout) {
     @plan.reviewed.layout.posts().has(move)
-      or (merging.lists_as_dropped(@clashes_to_show(), move) and @clashes_showing is :not_drawn)
+      or (clashes.lists_as_dropped(@clashes.to_show(), move) and @clashes_showing is :not_drawn)
   }
 
   // **Nor is a position that was edited in the file.** It's taken, or it's listed for the screen.
@@ -163,11 +159,11 @@ pub fn Editor.read_again(edit self, path: Path) {
     filed = @file.positions.get(post.name)
     (old self).file.positions.get(post.name) == filed
       or post.at == filed
-      or (merging.lists_as_overruled(@clashes_to_show(), post, filed)
+      or (clashes.lists_as_disagreement(@clashes.to_show(), post, filed)
         and @clashes_showing is :not_drawn)
   }
 
-  claim (old self).clashes_to_show().is_prefix_of(@clashes_to_show())
+  claim (old self).clashes.to_show().is_prefix_of(@clashes.to_show())
 
   // **A file that can't be read changes nothing** but the notice.
   claim @notice is some(:read_again | :unreadable(_) | :mistake(_))
@@ -177,7 +173,8 @@ pub fn Editor.read_again(edit self, path: Path) {
     identical(self, Editor { ..old self, notice: @notice })
   }
 
-  (file, merged) = saving.read_again(path, @file.unsaved(@plan.reviewed.layout)) catch e {
+  moved = @file.unsaved(@plan.reviewed.layout)
+  (file, layout) = saving.read_again(path, moved) catch e {
     @notice = match e {
       io.Error(error) => :unreadable(error)
       Problem(problem) => :mistake(problem)
@@ -186,20 +183,18 @@ pub fn Editor.read_again(edit self, path: Path) {
     return
   }
 
-  found = merged.dropped + file.overruled(merged.layout, @file)
-  plan = Frozen.of(Plan.new(merged.layout))
+  found = clashes.find(moved, layout, @file.positions, file.positions)
+  plan = Frozen.of(Plan.new(layout))
   @focus.carry_over(@plan.reviewed, plan.reviewed)
   @update(plan, Frozen.of(file))
   @moves = []
-  @clashes.edit_value(clashes => clashes.extend(found))
+  @clashes.add(found)
   (@notice, @clashes_showing) = (:read_again, :not_drawn)
 }
 
-pub fn Editor.clashes_to_show(self) -> [Clash] { @clashes[@dismissed..] }
-
 // Takes the messages off the screen, and returns the notice that was there.
 pub fn Editor.dismiss(edit self) -> Notice? {
-  if @clashes_showing is :seen { @dismissed = @clashes.size }
+  if @clashes_showing is :seen { @clashes.dismiss() }
   @notice.take()
 }
 

@@ -255,7 +255,7 @@ test "Ctrl-C prints the moves that each R dropped, earliest first" {
   expect play(sample, turns) == (130, lines)
 }
 
-test "a position that a move overruled is printed on quitting, even after the save" {
+test "a disagreement is printed on quitting, even after the save" {
   file = sample.replace("A13, 12400", "A13, 11500").replace("26350", "26400")
   turns = [Turn { keys: "Mf\r" }, Turn { file, keys: "R" }, Turn { keys: "s" }, Turn { keys: "q" }]
   line = "braking: A13 stays at 11.891 km, though the file now has 11.500 km."

@@ -5,35 +5,6 @@ import ./layout_file { PostRows }
 import ./measures { Position }
 import ./review { Layout }
 
-// Why a move can't be kept.
-pub type Reason = post_gone | first_warning
-
-pub type Outcome =
-  | dropped(Reason)
-  | overrules(filed: Position)  // The move is kept, though the file has this new position.
-
-// What the user has to be told, where a move and the file don't fit together.
-pub data Clash { move: Post, outcome: Outcome }
-
-pub spec fn lists_as_dropped(clashes: [Clash], move: Post) -> Bool {
-  any clash in clashes { clash.move == move and clash.outcome is :dropped(_) }
-}
-
-pub spec fn lists_as_overruled(clashes: [Clash], move: Post, filed: Position?) -> Bool {
-  any clash in clashes {
-    clash.move == move and clash.outcome is :overrules(at) and at == filed
-  }
-}
-
-pub data Merged { layout: Layout, dropped: List<Clash> }
-
-// **Each move is either kept, or listed with its position.**
-pub spec fn Merged.accounts_for(self, moves: [Post]) -> Bool {
-  every move in moves {
-    @layout.posts().has(move) or lists_as_dropped(@dropped, move)
-  }
-}
-
 // **The line and the trains are the file's, and so is each signal's first warning.**
 spec fn is_like(layout: Layout, filed: Layout) -> Bool {
   layout.title == filed.title
@@ -42,25 +13,13 @@ spec fn is_like(layout: Layout, filed: Layout) -> Bool {
     and first_warnings(layout.signals) == first_warnings(filed.signals)
 }
 
-// `filed` is the layout that `text` gives.
-pub fn merge(text: Str, filed: Layout, moves: [Post]) -> Merged {
-  claim if succeeds { result.accounts_for(moves) and is_like(result.layout, filed) }
+// `filed` is the layout that `text` gives. Returns that, with as many of the moves as can be kept.
+pub fn merge(text: Str, filed: Layout, moves: [Post]) -> Layout {
+  claim if succeeds { is_like(result, filed) }
 
-  layout = if moves.is_empty() { filed } else { with_moves(PostRows.new(text), filed, moves) }
-  now = Set.of(layout.posts())
-  names = Set.of(filed.posts().map(post => post.name))
-  dropped = moves.filter(move => not now.has(move)).map(move => {
-    reason: Reason = if names.has(move.name) { :first_warning } else { :post_gone }
-    Clash { move, outcome: :dropped(reason) }
-  })
+  if moves.is_empty() { return filed }
 
-  Merged { layout, dropped }
-}
-
-// The file's layout, with as many of the moves as can be kept.
-fn with_moves(rows: PostRows, filed: Layout, moves: [Post]) -> Layout {
-  claim is_like(result, filed)
-
+  rows = PostRows.new(text)
   var layout = copy filed, kept = Map<Text, Position>(), waiting = batches(moves)
   loop {
     var refused = List<List<Post>>()

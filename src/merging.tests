@@ -1,15 +1,21 @@
 import random
+import ./clashes
 import ./drafts
 import ./sittings { level }
 
-fn dropped(merged: Merged) -> List<Text> { merged.dropped.map(clash => clash.move.name) }
+// The merged layout, and the names of the moves that are reported as dropped.
+fn merge_and_report(text: Str, filed: Layout, moves: [Post]) -> (Layout, List<Text>) {
+  (layout, positions) = (merge(text, filed, moves), filed.positions_by_name())
+  (layout, clashes.find(moves, layout, positions, positions).map(clash => clash.move.name))
+}
 
 // Each post along the line, and then the dropped moves. Rows end with a semicolon here.
 fn outcome(rows: Str, moves: [(Str, Position)]) -> Text {
   text = level + rows.replace(";", "\n")
-  merged = merge(text, layout_file.parse(text), moves.map(((name, at)) => Post { name, at }))
-  posts = merged.layout.posts().sorted_by(post => post.at).map(post => "{post.name} {post.at}")
-  "{posts.join(", ")}; dropped {dropped(merged).join(" ")}"
+  (layout, dropped) =
+    merge_and_report(text, layout_file.parse(text), moves.map(((name, at)) => Post { name, at }))
+  posts = layout.posts().sorted_by(post => post.at).map(post => "{post.name} {post.at}")
+  "{posts.join(", ")}; dropped {dropped.join(" ")}"
 }
 
 test "a move is kept by its post's name, whatever position or kind the file now gives that" {
@@ -84,9 +90,9 @@ test "the kept moves change no first warning, and no dropped one could have been
     Post { ..post, at: post.at + 100 * (rng.below(9) - 4) }
   })
 
-  merged = merge(draft.file, draft.layout, moves)
-  kept = moves.filter(move => not dropped(merged).has(move.name))
-  expect edited(draft.file, kept) == merged.layout and may_keep(draft.file, kept)
+  (layout, dropped) = merge_and_report(draft.file, draft.layout, moves)
+  kept = moves.filter(move => not dropped.has(move.name))
+  expect edited(draft.file, kept) == layout and may_keep(draft.file, kept)
   expect kept.all(move => move.name != "Gone")
 
   present = moves.filter(move => move.name != "Gone")

@@ -19,7 +19,7 @@ pub data Message { text: Text, rows: Size }
 // before the notice does.
 pub fn fit(editor: Editor, columns: Size, rows: Size) -> List<Message> {
   var all = List<Message>(), spare = rows
-  for text in wording.clashes(editor.clashes_to_show(), rows_for_names * columns) {
+  for text in wording.clash_messages(editor.clashes.to_show(), rows_for_names * columns) {
     all.push(take_rows(text, columns, edit spare))
   }
 
@@ -44,7 +44,7 @@ pub fn show(all: [Message]) {
 // Notes when the user could have seen the clashes, after which any key dismisses them.
 pub fn time_clashes(edit editor: Editor) {
   // The help hides them.
-  if editor.clashes_to_show().is_empty() or editor.focus.is_help_open { return }
+  if editor.clashes.to_show().is_empty() or editor.focus.is_help_open { return }
 
   // A timer counts from the start of the event, and R can be slow, so the first only waits for the
   // screen to be drawn.

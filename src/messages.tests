@@ -15,7 +15,7 @@ test "keys that were typed ahead don't hide a dropped move, and the first after 
   expect not user.shows("dropped")
 }
 
-test "nor do they hide an overruled position" {
+test "nor do they hide a disagreement" {
   var user = sit(sample, "Mf\r")
   change("A13, 12400", "A13, 11500")
   user.press("R{each("", "R", "n", "s", "??")}")
@@ -56,11 +56,11 @@ test "a second R adds to the dropped moves that haven't been seen" {
   expect user.shows("2 moves were dropped: A13, K27.")
 }
 
-test "a post that overrules two edits before either is seen is shown once, and listed twice" {
+test "a post with two disagreements before either is seen is shown once, and listed twice" {
   var user = sit(sample, "Mf\r")
   change("A13, 12400", "A13, 11000")
   user.press("R")
   change("A13, 11000", "A13, 11500")
   user.press("R")
-  expect user.shows(a13_disagrees) and user.editor.clashes.size == 2
+  expect user.shows(a13_disagrees) and user.editor.clashes.all.size == 2
 }

@@ -5,7 +5,7 @@ import tasks
 import ./judgment { Post }
 import ./layout_file
 import ./measures { Position }
-import ./merging { Clash, Merged }
+import ./merging
 import ./review { Layout }
 import ./rewriting
 
@@ -42,26 +42,8 @@ pub fn KnownFile.unsaved(self, layout: Layout) -> List<Post> {
   layout.posts_where(post => @positions.get(post.name) != post.at)
 }
 
-// The moves that win over a position which the file didn't have `earlier`.
-pub fn KnownFile.overruled(self, layout: Layout, earlier: KnownFile) -> List<Clash> {
-  claim every post in layout.posts() {
-    filed = @positions.get(post.name)
-    earlier.positions.get(post.name) == filed
-      or post.at == filed
-      or merging.lists_as_overruled(result, post, filed)
-  }
-
-  layout.posts().filter_map(post => {
-    filed = @positions[post.name]
-    if post.at == filed or earlier.positions.get(post.name) == filed { return none }
-    Clash { move: post, outcome: :overrules(filed) }
-  })
-}
-
-// The file as it is now, and its layout with these moves.
-pub fn read_again(path: Path, moves: [Post]) -> (KnownFile, Merged) {
-  claim if succeeds { result.1.accounts_for(moves) }
-
+// The file as it is now, and its layout with those of the moves that can be kept.
+pub fn read_again(path: Path, moves: [Post]) -> (KnownFile, Layout) {
   // A pipe or a terminal would wait for more to be written.
   if io.stat(path)?.kind is some(:pipe | :char_device) { fail io.error(path, :not_file) }
 

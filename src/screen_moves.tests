@@ -210,7 +210,7 @@ fn dropped_line(move: Post, file: Str) -> Text {
   "{move.name}'s move to {kilometers(move.at)} was dropped, because {reason}."
 }
 
-// After R, a position that was edited in the file is either on the screen or said to be overruled.
+// After R, a position that was edited in the file is either on the screen or in a disagreement.
 // `known` is the file as it was last read or saved before that.
 fn check_edits(user: Sitting, known: Str, file: Str) {
   before = layout_file.parse(known).posts()
@@ -245,7 +245,7 @@ test "R loses no move or edit without naming it, however the file is edited betw
 
       (before, known) = (layout_file.parse(model.now.file).posts(), copy model.saved)
       user.press(key.typed)
-      dropped = user.editor.clashes_to_show()
+      dropped = user.editor.clashes.to_show()
         .filter(clash => clash.outcome is :dropped(_))
         .map(clash => clash.move.name)
       model.press(key, user.editor.held?.at, dropped)

@@ -91,7 +91,7 @@ test "a move wins over a position that was changed in the file, and the screen s
   expect on_disk() == sample.replace("A13, 12400", "A13, 11891").replace("26350", "26400")
 }
 
-test "nothing is overruled if the file has the post where it was, or where the move has it" {
+test "there's no disagreement if the file has the post where it was, or where the move has it" {
   var user = sit(sample, "Mf\r")
   io.save("line.csv", "{sample}# checked\n")
   user.press("R")
@@ -99,7 +99,7 @@ test "nothing is overruled if the file has the post where it was, or where the m
   change("A13, 12400", "A13, 11891")
   user.press("R")
   expect user.shows("Read the file again. n/p jump") and not user.shows("unsaved")
-  expect user.editor.clashes.is_empty()
+  expect user.editor.clashes.all.is_empty()
 }
 
 test "a position that's only spelled differently is no disagreement" {

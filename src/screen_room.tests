@@ -55,7 +55,7 @@ type NameLength = Int where 0 <= it <= 28
 type Columns = Int where 40 <= it <= 130
 type Rows = Int where 20 <= it <= 36
 
-test "every dropped or overruling move is named or counted, however many there are" (
+test "every dropped move or disagreement is named or counted, however many there are" (
   is_dropped: Bool,
   count: Count,
   length: NameLength,
@@ -126,9 +126,9 @@ test "on a screen of any size, only a more important message can crowd one out" 
   change("signal, {name.text}, 12400\n", "")
   change("26350", "26400")
   dropped = a13_gone.replace("A13", name.text)
-  overruled = "K27 stays at 26.439 km, though the file now has 26.400 km."
+  disagreement = "K27 stays at 26.439 km, though the file now has 26.400 km."
   user.press("R")
-  check_room(user, size, [dropped, overruled, "Read the file again."])
+  check_room(user, size, [dropped, disagreement, "Read the file again."])
   user.press("m")
-  check_room(user, size, [dropped, overruled])
+  check_room(user, size, [dropped, disagreement])
 }

@@ -1,10 +1,10 @@
 // How distances and verdicts are put in words, and the color of each verdict.
 import extra/tui { Color, Style }
 import ./braking { Need }
+import ./clashes { Clash, Reason }
 import ./editor { Notice }
 import ./judgment { Margin }
 import ./measures { Thousandths }
-import ./merging { Clash, Reason }
 import ./review { Review, Verdict }
 
 pub const held_color: Color = :cyan
@@ -122,21 +122,25 @@ pub fn clash(value: Clash) -> Text {
   (name, at) = (value.move.name, kilometers(value.move.at))
   match value.outcome {
     :dropped(reason) => "{name}'s move to {at} was dropped, because {why(reason)}."
-    :overrules(filed) => "{name} stays at {at}, though the file now has {kilometers(filed)}."
+    :disagrees(filed) => "{name} stays at {at}, though the file now has {kilometers(filed)}."
   }
 }
 
-// A message for any dropped moves, and then one for any that overrule the file.
-pub fn clashes(all: [Clash], width: Int) -> List<Text> {
-  var dropped = List<Clash>(), overruling = Map<Text, Clash>()
+// A message for any dropped moves, and then one for any disagreements.
+pub fn clash_messages(all: [Clash], width: Int) -> List<Text> {
+  var dropped = List<Clash>(), disagreements = Map<Text, Clash>()
   for each in all {
-    // If R was typed ahead, a post can have overruled the file twice. The latest is shown.
-    if each.outcome is :dropped(_) { dropped.push(each) } else { overruling[each.move.name] = each }
+    // If R was typed ahead, a post can have two disagreements. The latest is shown.
+    if each.outcome is :dropped(_) {
+      dropped.push(each)
+    } else {
+      disagreements[each.move.name] = each
+    }
   }
 
   [
     summary(dropped, "were dropped", width),
-    summary(overruling.values(), "overrule the file's new positions", width),
+    summary(disagreements.values(), "overrule the file's new positions", width),
   ].filter_map(message => message)
 }
 

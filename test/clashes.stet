@@ -1,4 +1,4 @@
-// One R drops 50,000 moves and overrules 50,000 edits, and quitting has to print every one.
+// One R drops 50,000 moves and finds 50,000 disagreements, and quitting has to print every one.
 import io
 import ./driver
 
