@@ -12,9 +12,6 @@ const summary_while_holding = [
   "+/- zoom  r route  t train  u undo  s save  R read again  ? help  q quit",
 ]
 
-// On a shorter screen, the diagram can't spare a second row for the keys.
-const rows_for_whole_summary = 24
-
 const entries = [
   ("n p  ↓ ↑", "next or previous signal, by smallest margin"),
   ("w", "the worst signal"),
@@ -38,10 +35,6 @@ const entries = [
   ("? ≤-50 m", "the margin is unknown, but at least 50 m short"),
   ("40→160", "the need ends where the tail clears a limit of 40"),
 ]
-
-pub fn summary_rows(screen_rows: Int) -> Size {
-  if screen_rows >= rows_for_whole_summary { 2 } else { 1 }
-}
 
 pub fn show_summary(is_holding: Bool, rows: Size) {
   lines = if is_holding { summary_while_holding } else { summary }

@@ -43,6 +43,13 @@ test "a short screen warns of unsaved moves, and says why s or R did nothing" {
   expect user.shows(bad_speed)
 }
 
+test "with no message, the keys are the first to go from a short screen" {
+  (keys, rows, foot) = each(("", 7, "n/p jump"), ("m", 8, "f find a place"))
+  expect sit(sample, keys, (80, rows)).shows(foot)
+  shorter = sit(sample, keys, (80, rows - 1))
+  expect not shorter.shows(foot) and shorter.shows("2 K27 -77 m Intermodal 100 1,772 m -172 …")
+}
+
 test "the list's keys still work while a message has its rows" {
   key = each("\x1b[H", "\x1b[F", "\x1b[6~")
   var user = sit(sample, "nu", size: (80, 2))

@@ -8,13 +8,11 @@ import ./hold_panel
 import ./keys
 import ./messages
 import ./review { Review, Verdict }
+import ./row_budget { RowBudget }
 import ./train_table
 import ./wording
 
-const min_table_rows = 3
-
-// The title, the verdict, its reason and the tables.
-const min_review_rows = 3 + min_table_rows
+const message_style = Style { bold: true, reverse: true }
 
 // On a narrower screen, the two tables wouldn't have room for any names.
 const columns_for_both_tables = 70
@@ -25,30 +23,22 @@ pub fn show(edit editor: Editor, path: Path) {
   ui.intercept_keys(event => keys.handle(edit editor, event, path))
 
   ui.with_size((columns, rows) => {
-    said = messages.fit(editor, columns, rows)
-    var key_rows = help.summary_rows(rows)
-    if said.is_empty() {
-      show_review(edit editor, columns, rows)
-    } else {
-      // Left to itself, the review would push the messages off a short screen.
-      spare = rows - said.sum(message => message.rows)
-      if spare < min_review_rows + key_rows { key_rows = 0 }
-      ui.column(height: :fixed(spare - key_rows), () => show_review(edit editor, columns, rows))
-      messages.show(said)
+    budget = RowBudget.new(editor, columns, rows)
+    ui.column(height: :fixed(budget.review), () => show_review(edit editor, columns, budget.tables))
+    for message in budget.messages {
+      ui.column(height: :fixed(message.rows), () => ui.text(message.text, style: message_style))
     }
 
-    help.show_summary(editor.held is not none, key_rows)
+    help.show_summary(editor.held is not none, budget.keys)
   })
 
   messages.time_clashes(edit editor)
   if editor.focus.is_help_open { help.show_dialog() }
 }
 
-// `columns` and `rows` are the whole screen's.
-fn show_review(edit editor: Editor, columns: Size, rows: Size) {
+fn show_review(edit editor: Editor, columns: Size, table_rows: Size) {
   plan = copy editor.plan
   reviewed = plan.reviewed
-  table_rows = max((rows + 1) / 5, min_table_rows)
   title_bar(reviewed, editor.unsaved)
   ui.canvas((edit frame) => diagram.draw(edit frame, editor))
   if editor.held is some(hold) { hold_panel.show(hold, reviewed, columns) }
