@@ -5,6 +5,7 @@ import ./focus { Focus }
 import ./judgment { Margin, Post }
 import ./layout_file { Problem }
 import ./measures { Position }
+import ./messages { Messages }
 import ./plan { Plan }
 import ./review { Layout }
 import ./saving { KnownFile }
@@ -17,27 +18,10 @@ pub data Hold { post: Post, at: Position, margins: Map<Int, Margin> }
 // The posts at one position went to another, while this signal was selected.
 data Move { from: Position, to: Position, signal: Size }
 
-// What the screen says about the latest key.
-pub type Notice =
-  | no_warning
-  | already_clear
-  | no_place
-  | nothing_to_undo
-  | save(saving.Outcome)
-  | unsaved(posts: Int)
-  | read_again
-  | unreadable(io.Error)
-  | mistake(Problem)
-
-// How far a message has got. Until it's `seen`, any key that comes was typed ahead of it.
-pub type Showing = not_drawn | drawn | seen
-
 // This is copied for every key, so whatever is large is frozen.
 pub type Editor {
   pub focus: Focus,
-  pub notice: Notice? = none,
-  pub readonly clashes: ClashLog = ClashLog.new(),
-  pub clashes_showing: Showing = :not_drawn,
+  pub readonly messages: Messages = Messages.new(),
   pub readonly plan: Frozen<Plan>,
   pub readonly held: Hold? = none,
   moves: List<Move> = [],
@@ -48,7 +32,9 @@ pub type Editor {
   claim @unsaved == @file.unsaved(@plan.reviewed.layout).size
 
   // **No clash is ever forgotten,** and they keep their order.
-  claim every method { (old @clashes.all).is_prefix_of(@clashes.all) }
+  claim every method {
+    (old @messages.clashes.all).is_prefix_of(@messages.clashes.all)
+  }
 
 // `layout` is the one that `text` gives.
 pub fn Editor.new(text: Str, take layout: Layout) -> Editor {
@@ -78,7 +64,7 @@ pub fn Editor.pick_up_warning(edit self) {
   if @plan.reviewed.layout.signals[@selected()].warning is some(first) {
     @pick_up(first)
   } else {
-    @notice = :no_warning
+    @messages.say(:no_warning)
   }
 }
 
@@ -105,11 +91,11 @@ pub fn Editor.step(edit self, meters: Int) {
 pub fn Editor.find_place(edit self) {
   at = @held?.at else return
   if review.verdict(@plan.reviewed.judgments[@selected()].margin) is :clear {
-    @notice = :already_clear
+    @messages.say(:already_clear)
   } else if search.nearest_place(@plan.reviewed, @selected(), at) is some(place) {
     @carry_to(place)
   } else {
-    @notice = :no_place
+    @messages.say(:no_place)
   }
 }
 
@@ -129,7 +115,7 @@ pub fn Editor.undo(edit self) {
   require @held is none
 
   move = @moves.pop() else {
-    @notice = :nothing_to_undo
+    @messages.say(:nothing_to_undo)
     return
   }
 
@@ -140,7 +126,7 @@ pub fn Editor.undo(edit self) {
 
 pub fn Editor.save(edit self, path: Path) {
   var file = copy @file.value
-  @notice = :save(file.save(path, @plan.reviewed.layout))
+  @messages.say(:save(file.save(path, @plan.reviewed.layout)))
   @update(@plan, Frozen.of(file))
 }
 
@@ -151,7 +137,8 @@ pub fn Editor.read_again(edit self, path: Path) {
   // **No unsaved move is lost without a word.** It's kept, or it's listed for the screen.
   claim every move in (old self).file.unsaved((old self).plan.reviewed.layout) {
     @plan.reviewed.layout.posts().has(move)
-      or (clashes.lists_as_dropped(@clashes.to_show(), move) and @clashes_showing is :not_drawn)
+      or (clashes.lists_as_dropped(@messages.clashes.to_show(), move)
+        and @messages.awaits_drawing())
   }
 
   // **Nor is a position that was edited in the file.** It's taken, or it's listed for the screen.
@@ -159,25 +146,26 @@ pub fn Editor.read_again(edit self, path: Path) {
     filed = @file.positions.get(post.name)
     (old self).file.positions.get(post.name) == filed
       or post.at == filed
-      or (clashes.lists_as_disagreement(@clashes.to_show(), post, filed)
-        and @clashes_showing is :not_drawn)
+      or (clashes.lists_as_disagreement(@messages.clashes.to_show(), post, filed)
+        and @messages.awaits_drawing())
   }
 
-  claim (old self).clashes.to_show().is_prefix_of(@clashes.to_show())
+  claim (old self).messages.clashes.to_show().is_prefix_of(@messages.clashes.to_show())
 
   // **A file that can't be read changes nothing** but the notice.
-  claim @notice is some(:read_again | :unreadable(_) | :mistake(_))
-  claim if @notice is some(:read_again) {
+  claim @messages.notice is some(:read_again | :unreadable(_) | :mistake(_))
+  claim if @messages.notice is some(:read_again) {
     @moves.is_empty()
   } else {
-    identical(self, Editor { ..old self, notice: @notice })
+    identical(self, Editor { ..old self, messages: @messages })
+      and @messages.differs_only_in_notice(old @messages)
   }
 
   moved = @file.unsaved(@plan.reviewed.layout)
   (file, layout) = saving.read_again(path, moved) catch e {
-    @notice = match e {
-      io.Error(error) => :unreadable(error)
-      Problem(problem) => :mistake(problem)
+    match e {
+      io.Error(error) => @messages.say(:unreadable(error))
+      Problem(problem) => @messages.say(:mistake(problem))
     }
 
     return
@@ -188,15 +176,18 @@ pub fn Editor.read_again(edit self, path: Path) {
   @focus.carry_over(@plan.reviewed, plan.reviewed)
   @update(plan, Frozen.of(file))
   @moves = []
-  @clashes.add(found)
-  (@notice, @clashes_showing) = (:read_again, :not_drawn)
+  @messages.report(found)
+  @messages.say(:read_again)
 }
 
-// Takes the messages off the screen, and returns the notice that was there.
-pub fn Editor.dismiss(edit self) -> Notice? {
-  if @clashes_showing is :seen { @clashes.dismiss() }
-  @notice.take()
+pub fn Editor.warn_of_unsaved(edit self) {
+  @messages.say(:unsaved(@unsaved))
+  @focus.is_help_open = false  // It would hide the warning.
 }
+
+pub fn Editor.dismiss_messages(edit self) { @messages.dismiss() }
+
+pub fn Editor.time_messages(edit self) { @messages.keep_time(@focus.is_help_open) }
 
 fn Editor.carry_to(edit self, to: Position) {
   hold = @held else panic("a post is held")

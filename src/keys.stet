@@ -90,7 +90,8 @@ pub fn handle(edit editor: Editor, event: Event, path: Path) -> Bool {
 }
 
 fn handle_one(edit editor: Editor, event: Event, path: Path) -> Bool {
-  was_warned = editor.dismiss() is some(:unsaved(_))
+  was_warned = editor.messages.notice is some(:unsaved(_))
+  editor.dismiss_messages()
   :key(key, :plain) = event else return false
   if editor.focus.is_help_open and key is :escape | :char('?') {
     editor.focus.is_help_open = false
@@ -124,7 +125,7 @@ fn obey(edit editor: Editor, command: Command, path: Path) {
     :scroll(eighths) => editor.focus.viewport.scroll(eighths)
     :next_train => editor.focus.next_train(plan.reviewed)
     :help => editor.focus.is_help_open = true
-    :quit => quit_or_warn(edit editor)
+    :quit => if editor.unsaved == 0 { ui.quit() } else { editor.warn_of_unsaved() }
     :pick_up_signal => editor.pick_up_signal()
     :pick_up_warning => editor.pick_up_warning()
     :step(meters) => editor.step(meters)
@@ -135,12 +136,4 @@ fn obey(edit editor: Editor, command: Command, path: Path) {
     :save => editor.save(path)
     :read_again => editor.read_again(path)
   }
-}
-
-fn quit_or_warn(edit editor: Editor) {
-  posts = editor.unsaved
-  if posts == 0 { return ui.quit() }
-
-  editor.notice = :unsaved(posts)
-  editor.focus.is_help_open = false  // It would hide the warning.
 }

@@ -46,7 +46,7 @@ fn run_on_screen(edit editor: Editor, path: Path) -> ui.Ending {
 
 // The user may have missed these on the screen, or want them again.
 fn print_clashes(editor: Editor) {
-  for clash in editor.clashes.all {
+  for clash in editor.messages.clashes.all {
     io.print_error("braking: {system.unquoted_line(wording.clash(clash))}")
   }
 }

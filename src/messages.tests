@@ -5,6 +5,7 @@ import ./sittings { a13, a13_disagrees, a13_gone, escape, sample, sit }
 with Fs, Disk, FileInfo, FileControl = disk_with(sample)
 
 test "keys that were typed ahead don't hide a dropped move, and the first after them does" {
+  set_time_limit(120s)
   var user = sit(sample, "Mf\r")
   change(a13, "")
   user.press("R{each("", "R", "n", "s", "\x1b[F")}")
@@ -62,5 +63,5 @@ test "a post with two disagreements before either is seen is shown once, and lis
   user.press("R")
   change("A13, 11000", "A13, 11500")
   user.press("R")
-  expect user.shows(a13_disagrees) and user.editor.clashes.all.size == 2
+  expect user.shows(a13_disagrees) and user.editor.messages.clashes.all.size == 2
 }

@@ -44,11 +44,11 @@ pub fn RowBudget.new(editor: Editor, columns: Size, rows: Size) -> RowBudget {
 // The notice is on top, but the clashes get their rows before it does.
 fn fit_messages(editor: Editor, columns: Size, rows: Size) -> List<Message> {
   var all = List<Message>(), spare = rows
-  for text in wording.clash_messages(editor.clashes.to_show(), rows_for_names * columns) {
+  for text in wording.clash_messages(editor.messages.clashes.to_show(), rows_for_names * columns) {
     all.push(take_rows(text, columns, edit spare))
   }
 
-  notice = editor.notice else return all
+  notice = editor.messages.notice else return all
   text = wording.notice(notice, editor.plan.reviewed, editor.selected())
   [take_rows(text, columns, edit spare)] + all
 }

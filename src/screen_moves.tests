@@ -245,7 +245,7 @@ test "R loses no move or edit without naming it, however the file is edited betw
 
       (before, known) = (layout_file.parse(model.now.file).posts(), copy model.saved)
       user.press(key.typed)
-      dropped = user.editor.clashes.to_show()
+      dropped = user.editor.messages.clashes.to_show()
         .filter(clash => clash.outcome is :dropped(_))
         .map(clash => clash.move.name)
       model.press(key, user.editor.held?.at, dropped)

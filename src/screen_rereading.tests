@@ -99,7 +99,7 @@ test "there's no disagreement if the file has the post where it was, or where th
   change("A13, 12400", "A13, 11891")
   user.press("R")
   expect user.shows("Read the file again. n/p jump") and not user.shows("unsaved")
-  expect user.editor.clashes.all.is_empty()
+  expect user.editor.messages.clashes.all.is_empty()
 }
 
 test "a position that's only spelled differently is no disagreement" {

@@ -6,7 +6,6 @@ import ./editor { Editor }
 import ./help
 import ./hold_panel
 import ./keys
-import ./messages
 import ./review { Review, Verdict }
 import ./row_budget { RowBudget }
 import ./train_table
@@ -32,7 +31,7 @@ pub fn show(edit editor: Editor, path: Path) {
     help.show_summary(editor.held is not none, budget.keys)
   })
 
-  messages.time_clashes(edit editor)
+  editor.time_messages()
   if editor.focus.is_help_open { help.show_dialog() }
 }
 
@@ -98,7 +97,7 @@ fn ranking(edit editor: Editor, reviewed: Review, width: ui.Length) {
     },
   )
   if rank != editor.focus.rank {
-    _ = editor.dismiss()
+    editor.dismiss_messages()
     editor.put_down()
     editor.focus.select(reviewed, rank)
   }

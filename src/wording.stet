@@ -2,9 +2,9 @@
 import extra/tui { Color, Style }
 import ./braking { Need }
 import ./clashes { Clash, Reason }
-import ./editor { Notice }
 import ./judgment { Margin }
 import ./measures { Thousandths }
+import ./messages { Notice }
 import ./review { Review, Verdict }
 
 pub const held_color: Color = :cyan
