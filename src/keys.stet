@@ -6,7 +6,8 @@ import ./saving { KnownFile }
 
 type Command =
   | jump(Int)
-  | worst
+  | select(rank: Size)
+  | leave_to_list
   | along(Int)
   | approach
   | route
@@ -14,8 +15,10 @@ type Command =
   | zoom_out
   | scroll(Int)
   | next_train
-  | help
+  | open_help
+  | close_help
   | quit
+  | quit_anyway
   | pick_up_signal
   | pick_up_warning
   | step(meters: Int)
@@ -26,10 +29,12 @@ type Command =
   | save
   | read_again
 
-table command_for(key: Key) -> Command? {
+table usual_command(key: Key) -> Command? {
   :char('n') or :down      => :jump(1)
   :char('p') or :up        => :jump(-1)
-  :char('w')               => :worst
+  :char('w')               => :select(0)
+  :home or :end            => :leave_to_list
+  :page_up or :page_down   => :leave_to_list
   :char(']')               => :along(1)
   :char('[')               => :along(-1)
   :enter                   => :approach
@@ -44,7 +49,7 @@ table command_for(key: Key) -> Command? {
   :char('u')               => :undo
   :char('s')               => :save
   :char('R')               => :read_again
-  :char('?')               => :help
+  :char('?')               => :open_help
   :char('q')               => :quit
   else                     => none
 }
@@ -59,7 +64,31 @@ table command_while_holding(key: Key) -> Command? {
   :char('f') => :find_place
   :enter     => :put_down
   :escape    => :put_back
-  else       => command_for(key)
+  else       => usual_command(key)
+}
+
+table command_in_help(key: Key) -> Command? {
+  :escape or :char('?') => :close_help
+  :char('q')            => :quit
+  else                  => none
+}
+
+table command_after_quit_warning(key: Key) -> Command? {
+  :char('q') => :quit_anyway
+  else       => usual_command(key)
+}
+
+fn command_for(editor: Editor, event: Event) -> Command? {
+  :key(key, :plain) = event else return none
+  if editor.focus.is_help_open {
+    command_in_help(key)
+  } else if editor.held is not none {
+    command_while_holding(key)
+  } else if editor.messages.notice is some(:unsaved(_)) {
+    command_after_quit_warning(key)
+  } else {
+    usual_command(key)
+  }
 }
 
 // Any other command puts the post down first.
@@ -71,7 +100,8 @@ fn keeps_hold(command: Command) -> Bool {
     | :zoom_in
     | :zoom_out
     | :next_train
-    | :help
+    | :open_help
+    | :close_help
 }
 
 // Returns false if the event is left to the help or to the list of signals.
@@ -90,33 +120,30 @@ pub fn handle(edit editor: Editor, event: Event, path: Path) -> Bool {
 }
 
 fn handle_one(edit editor: Editor, event: Event, path: Path) -> Bool {
-  was_warned = editor.messages.notice is some(:unsaved(_))
-  editor.dismiss_messages()
-  :key(key, :plain) = event else return false
-  if editor.focus.is_help_open and key is :escape | :char('?') {
-    editor.focus.is_help_open = false
-    return true
-  }
-
-  if editor.focus.is_help_open and key is not :char('q') { return false }
-
-  // The list of signals has these commands.
-  if key is :home | :end | :page_up | :page_down { editor.put_down() }
-
-  found = if editor.held is none { command_for(key) } else { command_while_holding(key) }
-  command = found else return false
-  if was_warned and command is :quit { ui.quit() } else { obey(edit editor, command, path) }
-
-  true
+  command = command_for(editor, event)
+  obey(edit editor, command, path)
+  command is not none | some(:leave_to_list)
 }
 
-fn obey(edit editor: Editor, command: Command, path: Path) {
+// The list of signals has chosen another. A click or the wheel gets there without passing through
+// `handle`, so this is a command in its own right, which dismisses messages and puts a post down.
+pub fn handle_choice(edit editor: Editor, rank: Size, path: Path) {
+  claim KnownFile.save never called
+
+  obey(edit editor, :select(rank), path)
+}
+
+fn obey(edit editor: Editor, given: Command?, path: Path) {
+  // Even a key that's no command does this.
+  editor.dismiss_messages()
+  command = given else return
   if not keeps_hold(command) { editor.put_down() }
 
   plan = editor.plan
   match command {
     :jump(steps) => editor.focus.jump(plan.reviewed, steps)
-    :worst => editor.focus.select(plan.reviewed, 0)
+    :select(rank) => editor.focus.select(plan.reviewed, rank)
+    :leave_to_list => {}  // Its answer comes to `handle_choice`.
     :along(steps) => editor.focus.step(plan.reviewed, steps)
     :approach => editor.focus.show_approach(plan.reviewed)
     :route => editor.focus.show_route()
@@ -124,8 +151,10 @@ fn obey(edit editor: Editor, command: Command, path: Path) {
     :zoom_out => editor.focus.viewport.zoom_out(editor.anchor())
     :scroll(eighths) => editor.focus.viewport.scroll(eighths)
     :next_train => editor.focus.next_train(plan.reviewed)
-    :help => editor.focus.is_help_open = true
+    :open_help => editor.focus.is_help_open = true
+    :close_help => editor.focus.is_help_open = false
     :quit => if editor.unsaved == 0 { ui.quit() } else { editor.warn_of_unsaved() }
+    :quit_anyway => ui.quit()
     :pick_up_signal => editor.pick_up_signal()
     :pick_up_warning => editor.pick_up_warning()
     :step(meters) => editor.step(meters)

@@ -23,7 +23,10 @@ pub fn show(edit editor: Editor, path: Path) {
 
   ui.with_size((columns, rows) => {
     budget = RowBudget.new(editor, columns, rows)
-    ui.column(height: :fixed(budget.review), () => show_review(edit editor, columns, budget.tables))
+    ui.column(
+      height: :fixed(budget.review),
+      () => show_review(edit editor, path, columns, budget.tables),
+    )
     for message in budget.messages {
       ui.column(height: :fixed(message.rows), () => ui.text(message.text, style: message_style))
     }
@@ -35,7 +38,7 @@ pub fn show(edit editor: Editor, path: Path) {
   if editor.focus.is_help_open { help.show_dialog() }
 }
 
-fn show_review(edit editor: Editor, columns: Size, table_rows: Size) {
+fn show_review(edit editor: Editor, path: Path, columns: Size, table_rows: Size) {
   plan = copy editor.plan
   reviewed = plan.reviewed
   title_bar(reviewed, editor.unsaved)
@@ -44,7 +47,8 @@ fn show_review(edit editor: Editor, columns: Size, table_rows: Size) {
   verdict_banner(reviewed, editor.focus.signal(reviewed))
   ui.row(height: :fixed(table_rows), gap: 1, () => {
     has_room = columns >= columns_for_both_tables
-    ranking(edit editor, reviewed, if has_room { :percent(35) } else { :fill })
+    rank = ranking(reviewed, editor.focus.rank, if has_room { :percent(35) } else { :fill })
+    if rank != editor.focus.rank { keys.handle_choice(edit editor, rank, path) }
     if has_room { train_table.show(editor.focus, reviewed, table_rows) }
   })
 }
@@ -73,32 +77,21 @@ fn verdict_banner(reviewed: Review, signal: Size) {
   ui.column(padding: (1, 0), () => ui.text(wording.explanation(reviewed, signal)))
 }
 
-fn ranking(edit editor: Editor, reviewed: Review, width: ui.Length) {
+// Returns the rank that's selected, after any click or key that the list has taken.
+fn ranking(reviewed: Review, rank: Size, width: ui.Length) -> Size {
   columns = [
     ui.TableColumn { title: "#", width: :fixed("{reviewed.order.size}".size + 1), align: :right },
     ui.TableColumn { title: "Signal" },
     // The padding keeps the column still, unless a margin needs more room.
     ui.TableColumn { title: "Margin".pad_start(11), width: :fit, align: :right },
   ]
-  rank = ui.table_list(
-    "ranking",
-    columns,
-    reviewed.order.size,
-    editor.focus.rank,
-    width: width,
-    (row, column) => {
-      signal = reviewed.order[row]
-      margin = reviewed.judgments[signal].margin
-      match column {
-        0 => ui.label("{row + 1}", align: :right)
-        1 => ui.label(reviewed.layout.signals[signal].post.name)
-        else => ui.label(wording.margin(margin), style: wording.margin_style(margin), align: :right)
-      }
-    },
-  )
-  if rank != editor.focus.rank {
-    editor.dismiss_messages()
-    editor.put_down()
-    editor.focus.select(reviewed, rank)
-  }
+  ui.table_list("ranking", columns, reviewed.order.size, rank, width: width, (row, column) => {
+    signal = reviewed.order[row]
+    margin = reviewed.judgments[signal].margin
+    match column {
+      0 => ui.label("{row + 1}", align: :right)
+      1 => ui.label(reviewed.layout.signals[signal].post.name)
+      else => ui.label(wording.margin(margin), style: wording.margin_style(margin), align: :right)
+    }
+  })
 }
