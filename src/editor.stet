@@ -5,10 +5,11 @@ import ./focus { Focus }
 import ./judgment { Margin, Post }
 import ./layout_file { Problem }
 import ./measures { Position }
+import ./merging
 import ./messages { Messages }
 import ./plan { Plan }
 import ./review { Layout }
-import ./saving { KnownFile }
+import ./known_file { KnownFile }
 import ./search
 
 // `post` is as it was picked up, and `at` is where it is now. Any others there move with it.
@@ -161,8 +162,7 @@ pub fn Editor.read_again(edit self, path: Path) {
       and @messages.differs_only_in_notice(old @messages)
   }
 
-  moved = @file.unsaved(@plan.reviewed.layout)
-  (file, layout) = saving.read_again(path, moved) catch e {
+  (file, filed) = KnownFile.read(path) catch e {
     match e {
       io.Error(error) => @messages.say(:unreadable(error))
       Problem(problem) => @messages.say(:mistake(problem))
@@ -171,6 +171,8 @@ pub fn Editor.read_again(edit self, path: Path) {
     return
   }
 
+  moved = @file.unsaved(@plan.reviewed.layout)
+  layout = merging.merge(file.last_read, filed, moved)
   found = clashes.find(moved, layout, @file.positions, file.positions)
   plan = Frozen.of(Plan.new(layout))
   @focus.carry_over(@plan.reviewed, plan.reviewed)

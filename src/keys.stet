@@ -2,7 +2,7 @@
 import extra/term_ui as ui
 import extra/tui { Event, Key }
 import ./editor { Editor }
-import ./saving { KnownFile }
+import ./known_file { KnownFile }
 
 type Command =
   | jump(Int)

@@ -10,7 +10,7 @@ import terminal
 import extra/term_ui as ui
 import ./editor { Editor }
 import ./layout_file
-import ./saving { KnownFile }
+import ./known_file { KnownFile }
 import ./view
 import ./wording
 

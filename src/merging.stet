@@ -15,11 +15,11 @@ spec fn is_like(layout: Layout, filed: Layout) -> Bool {
 
 // `filed` is the layout that `text` gives. Returns that, with as many of the moves as can be kept.
 pub fn merge(text: Str, filed: Layout, moves: [Post]) -> Layout {
-  claim if succeeds { is_like(result, filed) }
+  claim is_like(result, filed)
 
   if moves.is_empty() { return filed }
 
-  rows = PostRows.new(text)
+  rows = PostRows.new(text) catch _ { panic("it was read before") }
   var layout = copy filed, kept = Map<Text, Position>(), waiting = batches(moves)
   loop {
     var refused = List<List<Post>>()

@@ -5,7 +5,7 @@ import io
 import extra/term_ui as ui
 import ./clashes { Clash, ClashLog }
 import ./layout_file { Problem }
-import ./saving
+import ./known_file
 
 // A key that comes this soon after a message was typed before it could be seen. An Esc comes 50 ms
 // late, after a wait for the rest of an arrow, so this has to be longer.
@@ -17,7 +17,7 @@ pub type Notice =
   | already_clear
   | no_place
   | nothing_to_undo
-  | save(saving.Outcome)
+  | save(known_file.SaveOutcome)
   | unsaved(posts: Int)
   | read_again
   | unreadable(io.Error)

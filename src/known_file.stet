@@ -1,11 +1,10 @@
-// The layout file, as it was last read or saved, how moves are saved to it, and reading it again.
+// The layout file on the disk: what it's known to hold, reading it again, and saving moves to it.
 import file_changes { Snapshot }
 import io
 import tasks
 import ./judgment { Post }
 import ./layout_file
 import ./measures { Position }
-import ./merging
 import ./review { Layout }
 import ./rewriting
 
@@ -14,13 +13,13 @@ const patience = 10s
 
 pub type KnownFile {
   // Each save starts from this, so a post that goes back gets its old spelling back.
-  last_read: Text,
+  pub readonly last_read: Text,
   // What the file holds after any saves since, and where that has each post, by name.
   contents: Text,
   pub readonly positions: Map<Text, Position>,
 }
 
-pub type Outcome =
+pub type SaveOutcome =
   | saved(posts: Int)
   | nothing_to_save
   | changed  // Something else has changed the file, so it's left as it is.
@@ -42,18 +41,18 @@ pub fn KnownFile.unsaved(self, layout: Layout) -> List<Post> {
   layout.posts_where(post => @positions.get(post.name) != post.at)
 }
 
-// The file as it is now, and its layout with those of the moves that can be kept.
-pub fn read_again(path: Path, moves: [Post]) -> (KnownFile, Layout) {
+// The file as it is now, and the layout that it gives.
+pub fn KnownFile.read(path: Path) -> (KnownFile, Layout) {
   // A pipe or a terminal would wait for more to be written.
   if io.stat(path)?.kind is some(:pipe | :char_device) { fail io.error(path, :not_file) }
 
   bytes = tasks.limit_waits(patience, () => io.read(path))
   text = layout_file.decode(bytes)
-  filed = layout_file.parse(text)
-  (KnownFile.new(text, filed), merging.merge(text, filed, moves))
+  layout = layout_file.parse(text)
+  (KnownFile.new(text, layout), layout)
 }
 
-pub fn KnownFile.save(edit self, path: Path, layout: Layout) -> Outcome {
+pub fn KnownFile.save(edit self, path: Path, layout: Layout) -> SaveOutcome {
   // **It only writes the moves, and only over what it last read or saved.**
   claim never uses files except [files.read, Snapshot.replace_if_unchanged]
   claim before Snapshot.replace_if_unchanged(snapshot, _, data, _) {
@@ -74,7 +73,7 @@ pub fn KnownFile.save(edit self, path: Path, layout: Layout) -> Outcome {
 
   text = rewriting.with_positions(@last_read, layout)
   expected = Snapshot { bytes: copy @contents.bytes }
-  var outcome = Outcome.saved(moves.size)
+  var outcome = SaveOutcome.saved(moves.size)
   tasks.limit_waits(patience, () => expected.replace_if_unchanged(path, text)) catch e {
     if e.reason is :changed { return :changed }
 
