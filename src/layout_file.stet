@@ -45,11 +45,11 @@ pub fn parse(text: Str) -> Layout {
     is_layout_of(split_rows(text.trim_prefix("\u{feff}").lines()), result)
   }
 
-  rows = split_rows(text.trim_prefix("\u{feff}").lines())
+  rows = rows_of(text)
   title = read_title(rows)
   trains = read_trains(rows)
   track = Track { gradients: read_gradients(rows), limits: read_limits(rows) }
-  (signals, distants) = read_signals(rows)
+  (signals, distants) = read_posts(rows)
   if signals.is_empty() {
     fail Problem { line: none, message: "there's no signal row" }
   }
@@ -57,29 +57,34 @@ pub fn parse(text: Str) -> Layout {
   Layout { title, track, trains, signals, distants }
 }
 
-// Each signal and distant, with the number of its line.
-pub fn posts_by_line(text: Str) -> List<(Int, Post)> {
-  rows = split_rows(text.trim_prefix("\u{feff}").lines())
-  Posts.read(rows).placed.map(((row, post)) => (row.line, post))
-}
-
-// A file's signal and distant rows, for trying out other positions without reading it all again.
+// The signal and distant rows of a file that has been accepted, for giving them other positions.
 pub type PostRows { rows: List<Row> }
 
 pub fn PostRows.new(text: Str) -> PostRows {
-  rows = split_rows(text.trim_prefix("\u{feff}").lines())
-  PostRows { rows: rows.filter(row => row.kind is :signal | :distant) }
+  var rows = rows_of(text) catch _ { panic("it was read before") }
+  rows.retain(row => row.kind is :signal | :distant)
+  PostRows { rows }
+}
+
+// Each post, with the number of its line.
+pub fn PostRows.by_line(self) -> List<(Int, Post)> {
+  @rows.map(row => (row.line, row.post())) catch _ { panic("it was read before") }
 }
 
 // The signals and the distants that the file would give, if it had these positions for these names.
 pub fn PostRows.read_with(self, moves: Map<Text, Position>) -> (List<Signal>, List<Post>) {
+  // The positions go in as text, just as a save would write them. Then the reader that's proved
+  // against a row's text orders the posts and finds their warnings, and no second one is needed.
   var rows = copy @rows
   for edit row in rows {
     if moves.get(row.values[0]) is some(at) { row.values[1] = "{at}" }
   }
 
-  read_signals(rows)
+  read_posts(rows)
 }
+
+// All reading starts here. A spreadsheet may begin its file with a byte order mark.
+fn rows_of(text: Str) -> List<Row> { split_rows(text.trim_prefix("\u{feff}").lines()) }
 
 fn split_rows(lines: [Str]) -> List<Row> {
   claim if succeeds { are_rows_of(lines, result) }
@@ -212,19 +217,19 @@ fn Row.limit(self) -> Limit {
 }
 
 // Returns the signals and the distant signals.
-fn read_signals(rows: [Row]) -> (List<Signal>, List<Post>) {
+fn read_posts(rows: [Row]) -> (List<Signal>, List<Post>) {
   claim if succeeds {
     has_signals_of(rows, result.0) and has_distants_of(rows, result.1)
   }
 
   claim if succeeds { has_unique_names(rows) }
 
-  posts = Posts.read(rows)
+  index = PostIndex.new(rows)
   var signals = List<Signal>(), distants = List<Post>()
-  for done, (row, post) in posts.placed {
-    invariant signals.size == posts.placed[..done].count(each => each.0.kind is :signal)
-    invariant distants.size == posts.placed[..done].count(each => each.0.kind is :distant)
-    invariant every each in posts.placed[..done] {
+  for done, (row, post) in index.placed {
+    invariant signals.size == index.placed[..done].count(each => each.0.kind is :signal)
+    invariant distants.size == index.placed[..done].count(each => each.0.kind is :distant)
+    invariant every each in index.placed[..done] {
       if each.0.kind is :signal {
         any signal in signals { gives_signal(rows, each.0, signal) }
       } else {
@@ -243,15 +248,15 @@ fn read_signals(rows: [Row]) -> (List<Signal>, List<Post>) {
     if row.kind is :distant {
       distants.push(post)
     } else {
-      signals.push(Signal { post, warning: posts.first_warning(row, post) })
+      signals.push(Signal { post, warning: index.first_warning(row, post) })
     }
   }
 
   (signals, distants)
 }
 
-// The signals and distants of a file's rows.
-type Posts { rows: [Row], placed: List<(read Row, Post)>, by_name: Map<Text, Post> }
+// For finding a signal's first warning. It has the posts in order along the line, and by name.
+type PostIndex { rows: [Row], placed: List<(read Row, Post)>, by_name: Map<Text, Post> }
   claim every each in @placed { @rows.has(each.0) and gives_post(each.0, each.1) }
   claim every row in @rows {
     if is_post(row) {
@@ -263,7 +268,7 @@ type Posts { rows: [Row], placed: List<(read Row, Post)>, by_name: Map<Text, Pos
     every j in 0..i { @placed[j].1.at <= @placed[i].1.at }
   }
 
-fn Posts.read(rows: [Row]) -> Posts {
+fn PostIndex.new(rows: [Row]) -> PostIndex {
   claim if succeeds { result.rows == rows and has_unique_names(rows) }
   claim if succeeds {
     result.placed.count(each => each.0.kind is :signal) == rows.count(row => row.kind is :signal)
@@ -286,7 +291,7 @@ fn Posts.read(rows: [Row]) -> Posts {
       == rows[..done].count(each => each.kind is :signal)
 
     if row.kind is not :signal | :distant { continue }
-    post = Post { name: row.name(), at: row.position(1) }
+    post = row.post()
     if by_name.has(post.name) {
       fail row.problem("there's already a signal named {post.name}")
     }
@@ -296,11 +301,11 @@ fn Posts.read(rows: [Row]) -> Posts {
   }
 
   placed.sort_by(((_, post)) => post.at)
-  Posts { rows, placed, by_name }
+  PostIndex { rows, placed, by_name }
 }
 
 // The post that a signal's row names, or else the nearest one before the signal.
-fn Posts.first_warning(self, row: Row, post: Post) -> Post? {
+fn PostIndex.first_warning(self, row: Row, post: Post) -> Post? {
   claim if succeeds { is_first_warning(@rows, row, post, result) }
 
   if row.values.get(2) is some(name) {
@@ -315,6 +320,8 @@ fn Posts.first_warning(self, row: Row, post: Post) -> Post? {
   before = @placed[..@placed.partition_point(((_, other)) => other.at < post.at)]
   before.last()?.1
 }
+
+fn Row.post(self) -> Post { Post { name: @name(), at: @position(1) } }
 
 fn Row.problem(self, message: Str) -> Problem { Problem { line: @line, message } }
 

@@ -19,7 +19,7 @@ pub fn merge(text: Str, filed: Layout, moves: [Post]) -> Layout {
 
   if moves.is_empty() { return filed }
 
-  rows = PostRows.new(text) catch _ { panic("it was read before") }
+  rows = PostRows.new(text)
   var layout = copy filed, kept = Map<Text, Position>(), waiting = batches(moves)
   loop {
     var refused = List<List<Post>>()

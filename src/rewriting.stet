@@ -1,5 +1,5 @@
 // Writes moved posts' positions into a layout file's text, and leaves every other byte alone.
-import ./layout_file
+import ./layout_file { PostRows }
 import ./measures { Position }
 import ./review { Layout }
 
@@ -12,8 +12,7 @@ pub fn with_positions(text: Str, layout: Layout) -> Text {
 
   now = layout.positions_by_name()
   var lines = text.split('\n').map(line => Text(line))
-  posts = layout_file.posts_by_line(text) catch _ { panic("it was read before") }
-  for (line, post) in posts {
+  for (line, post) in PostRows.new(text).by_line() {
     at = now.get(post.name) else panic("no move renames a post")
     if at != post.at { lines[line - 1] = with_position(lines[line - 1], at) }
   }
