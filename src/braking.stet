@@ -1,7 +1,7 @@
 // How much room one train needs to stop at one signal.
 import ./curve { Curve }
 import ./gradients { Gradients }
-import ./measures { Position, Train }
+import ./measures { Position, Speed, Train }
 import ./physics
 import ./speed_limits { Limit, Lookout }
 
@@ -141,6 +141,21 @@ pub fn room_needed(track: Track, train: Train, approach: Approach) -> Need {
   }
 
   Need { outcome: :stops, meters }
+}
+
+// What a train is permitted where its need begins. If that's just where its tail clears a limit, it
+// was the higher speed a meter later that set the need. Otherwise the two are the same.
+pub data StartingSpeeds { at_start: Speed, highest: Speed }
+
+pub fn starting_speeds(
+  track: Track,
+  train: Train,
+  signal: Position,
+  meters: Int,
+) -> StartingSpeeds {
+  at_start = speed_limits.permitted_at(track.limits, train, signal - meters).speed
+  just_after = speed_limits.permitted_at(track.limits, train, signal - meters + 1).speed
+  StartingSpeeds { at_start, highest: max(at_start, just_after) }
 }
 
 // Whether the train's own verdict is clear. This is much quicker than finding the room that it

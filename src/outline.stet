@@ -5,7 +5,6 @@ import ./judgment { Signal }
 import ./measures { Position, Train }
 import ./physics
 import ./review { Layout, Review }
-import ./speed_limits { permitted_at }
 
 const max_segments = 64
 
@@ -80,11 +79,7 @@ pub fn Outline.new(track: Track, train: Train, signal: Position, meters: Int) ->
     if curve.reach() % step != 0 { points.push(far_end(curve)) }
   }
 
-  // If the need ends where the tail clears a limit, it was the speed just after that which set it.
-  top_speed = max(
-    permitted_at(track.limits, train, signal - meters).speed,
-    permitted_at(track.limits, train, signal - meters + 1).speed,
-  )
+  top_speed = braking.starting_speeds(track, train, signal, meters).highest
   Outline { top_speed: F64(top_speed), points }
 }
 

@@ -2,11 +2,10 @@
 import extra/term_ui as ui
 import extra/tui { Style }
 import ./focus { Focus }
-import ./braking { Need, Track }
+import ./braking { Need, StartingSpeeds, Track }
 import ./judgment
-import ./measures { Train }
+import ./measures { Position, Train }
 import ./review { Review }
-import ./speed_limits { permitted_at }
 import ./wording
 
 const heading = Style { bold: true }
@@ -36,7 +35,7 @@ pub fn show(focus: Focus, reviewed: Review, rows: Size) {
     margin = judgment.margin_for(signal, need)
     cells = [
       "{if index == marked { "▸" } else { " " }} {train.name}",
-      starting_speed(layout.track, train, signal.post.at, need),
+      speed_cell(layout.track, train, signal.post.at, need),
       wording.need(need),
       wording.margin(margin),
     ]
@@ -62,12 +61,11 @@ pub fn show(focus: Focus, reviewed: Review, rows: Size) {
 }
 
 // Gives two speeds if the need ends just where the tail clears a limit.
-fn starting_speed(track: Track, train: Train, signal: Int, need: Need) -> Text {
+fn speed_cell(track: Track, train: Train, signal: Position, need: Need) -> Text {
   if need.outcome is not :stops { return "" }
 
-  at_start = permitted_at(track.limits, train, signal - need.meters).speed
-  just_after = permitted_at(track.limits, train, signal - need.meters + 1).speed
-  if just_after > at_start { "{at_start}→{just_after}" } else { "{at_start}" }
+  StartingSpeeds { at_start, highest } = braking.starting_speeds(track, train, signal, need.meters)
+  if highest > at_start { "{at_start}→{highest}" } else { "{at_start}" }
 }
 
 fn Line.show(self, widths: [Size; 3]) {
