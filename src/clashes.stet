@@ -32,7 +32,7 @@ pub fn find(
   filed: Map<Text, Position>,
 ) -> List<Clash> {
   // **Each move is kept or listed,** and so is each position that was edited in the file.
-  claim every move in moves { merged.posts().has(move) or lists_as_dropped(result, move) }
+  claim every move in moves { merged.has_post(move) or lists_as_dropped(result, move) }
   claim every post in merged.posts() {
     at = filed.get(post.name)
     at == earlier.get(post.name) or at == post.at or lists_as_disagreement(result, post, at)

@@ -137,7 +137,7 @@ pub fn Editor.read_again(edit self, path: Path) {
 
   // **No unsaved move is lost without a word.** It's kept, or it's listed for the screen.
   claim every move in (old self).file.unsaved((old self).plan.reviewed.layout) {
-    @plan.reviewed.layout.posts().has(move)
+    @plan.reviewed.layout.has_post(move)
       or (clashes.lists_as_dropped(@messages.clashes.to_show(), move)
         and @messages.awaits_drawing())
   }
@@ -172,14 +172,14 @@ pub fn Editor.read_again(edit self, path: Path) {
   }
 
   moved = @file.unsaved(@plan.reviewed.layout)
-  layout = merging.merge(file.last_read, filed, moved)
-  found = clashes.find(moved, layout, @file.positions, file.positions)
-  plan = Frozen.of(Plan.new(layout))
+  plan = Frozen.of(Plan.new(merging.merge(file.last_read, filed, moved)))
+  found = clashes.find(moved, plan.reviewed.layout, @file.positions, file.positions)
   @focus.carry_over(@plan.reviewed, plan.reviewed)
   @update(plan, Frozen.of(file))
   @moves = []
   @messages.report(found)
   @messages.say(:read_again)
+  prove every clash in found { @messages.clashes.to_show().has(clash) }
 }
 
 pub fn Editor.warn_of_unsaved(edit self) {

@@ -35,7 +35,7 @@ pub fn KnownFile.new(text: Str, layout: Layout) -> KnownFile {
 pub fn KnownFile.unsaved(self, layout: Layout) -> List<Post> {
   claim every post in layout.posts() { @positions.get(post.name) == post.at or result.has(post) }
   claim every post in result {
-    layout.posts().has(post) and @positions.get(post.name) != post.at
+    layout.has_post(post) and @positions.get(post.name) != post.at
   }
 
   layout.posts_where(post => @positions.get(post.name) != post.at)
@@ -58,7 +58,9 @@ pub fn KnownFile.save(edit self, path: Path, layout: Layout) -> SaveOutcome {
   claim before Snapshot.replace_if_unchanged(snapshot, _, data, _) {
     snapshot.bytes is some(bytes)
       and bytes == (old self).contents.bytes
-      and (any post in layout.posts() { (old self).positions.get(post.name) != post.at })
+      and (any post: Post {
+        layout.has_post(post) and (old self).positions.get(post.name) != post.at
+      })
       and any rewriting.with_positions(_, written) returned rewritten {
         written == layout and data == rewritten.bytes
       }
@@ -66,6 +68,7 @@ pub fn KnownFile.save(edit self, path: Path, layout: Layout) -> SaveOutcome {
 
   moves = @unsaved(layout)
   if moves.is_empty() { return :nothing_to_save }
+  prove layout.has_post(moves[0])
 
   // Reading a named pipe again would wait for another writer.
   found = io.stat(path) catch e { return :refused(e) }

@@ -47,6 +47,10 @@ pub fn Layout.positions(self) -> List<Position> {
   @signals.map(signal => signal.post.at) + @distants.map(distant => distant.at)
 }
 
+pub spec fn Layout.has_post(self, post: Post) -> Bool {
+  (any signal in @signals { signal.post == post }) or @distants.has(post)
+}
+
 // The signals, and then the distants.
 pub fn Layout.posts(self) -> List<Post> { @signals.map(signal => signal.post) + @distants }
 
