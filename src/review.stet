@@ -132,6 +132,13 @@ spec fn may_precede(first: Margin, second: Margin) -> Bool {
     and (if verdict(second) is :too_late { verdict(first) is :runaway | :too_late } else { true })
 }
 
+// **Nothing is buried** behind a milder verdict, in any order that has the smallest margin first.
+// This checks `is_more_urgent` itself, so Review needs no claim of its own for it.
+pub proof fn buries_nothing(first: Margin, second: Margin) {
+  require is_more_urgent(first, second) or not is_more_urgent(second, first)
+  claim may_precede(first, second)
+}
+
 // `order` holds indexes of signals, with the smallest margin first.
 pub type Review {
   pub readonly layout: Layout,
@@ -161,13 +168,6 @@ pub type Review {
     every j in i + 1..@order.size {
       (first, second) = (@judgments[@order[i]].margin, @judgments[@order[j]].margin)
       is_more_urgent(first, second) or (not is_more_urgent(second, first) and @order[i] < @order[j])
-    }
-  }
-
-  // **Nothing is buried** behind a signal with a milder verdict.
-  claim every i in 0..@order.size {
-    every j in i + 1..@order.size {
-      may_precede(@judgments[@order[i]].margin, @judgments[@order[j]].margin)
     }
   }
 
