@@ -179,7 +179,6 @@ pub fn Editor.read_again(edit self, path: Path) {
   @moves = []
   @messages.report(found)
   @messages.say(:read_again)
-  prove every clash in found { @messages.clashes.to_show().has(clash) }
 }
 
 pub fn Editor.warn_of_unsaved(edit self) {

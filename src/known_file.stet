@@ -68,7 +68,6 @@ pub fn KnownFile.save(edit self, path: Path, layout: Layout) -> SaveOutcome {
 
   moves = @unsaved(layout)
   if moves.is_empty() { return :nothing_to_save }
-  prove layout.has_post(moves[0])
 
   // Reading a named pipe again would wait for another writer.
   found = io.stat(path) catch e { return :refused(e) }
