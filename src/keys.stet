@@ -122,7 +122,7 @@ pub fn handle(edit editor: Editor, event: Event, path: Path) -> Bool {
 fn handle_one(edit editor: Editor, event: Event, path: Path) -> Bool {
   command = command_for(editor, event)
   obey(edit editor, command, path)
-  command is not none | some(:leave_to_list)
+  command is not none and command is not some(:leave_to_list)
 }
 
 // The list of signals has chosen another. A click or the wheel gets there without passing through
